@@ -1,0 +1,66 @@
+// How water is counted. A cup is never split, so the books balance exactly.
+
+pub type Cups = Int where it >= 0
+
+// What became of the water that was collected, by one household or many, in a night or a season.
+pub type Ledger {
+  pub readonly collected: Cups = 0,
+  pub readonly delivered: Cups = 0,
+  pub readonly used: Cups = 0,
+  pub readonly spilled: Cups = 0,
+  pub readonly hidden: Cups = 0,
+}
+  // Every cup collected is delivered, used, spilled or hidden.
+  claim @collected == @delivered + @used + @spilled + @hidden
+
+pub const empty_ledger = Ledger {}
+
+pub fn Ledger.new(
+  collected: Cups,
+  delivered: Cups,
+  used: Cups,
+  spilled: Cups,
+  hidden: Cups,
+) -> Ledger {
+  proved require collected == delivered + used + spilled + hidden
+
+  Ledger { collected, delivered, used, spilled, hidden }
+}
+
+pub fn Ledger.plus(self, other: Ledger) -> Ledger {
+  Ledger {
+    collected: @collected + other.collected,
+    delivered: @delivered + other.delivered,
+    used: @used + other.used,
+    spilled: @spilled + other.spilled,
+    hidden: @hidden + other.hidden,
+  }
+}
+
+// Moves water that a household had kept into the common tank.
+pub fn Ledger.hand_over(edit self, from_cellar: Cups, from_kitchen: Cups) {
+  proved require from_cellar <= @hidden and from_kitchen <= @used
+  claim @delivered == old @delivered + from_cellar + from_kitchen
+  claim @hidden == old @hidden - from_cellar
+  claim @collected == old @collected and @spilled == old @spilled
+
+  @hidden -= from_cellar
+  @used -= from_kitchen
+  @delivered += from_cellar + from_kitchen
+}
+
+pub fn total(ledgers: [Ledger]) -> Ledger {
+  claim result.collected == ledgers.sum(ledger => ledger.collected)
+  claim result.delivered == ledgers.sum(ledger => ledger.delivered)
+  claim result.used == ledgers.sum(ledger => ledger.used)
+  claim result.spilled == ledgers.sum(ledger => ledger.spilled)
+  claim result.hidden == ledgers.sum(ledger => ledger.hidden)
+
+  Ledger {
+    collected: ledgers.sum(ledger => ledger.collected),
+    delivered: ledgers.sum(ledger => ledger.delivered),
+    used: ledgers.sum(ledger => ledger.used),
+    spilled: ledgers.sum(ledger => ledger.spilled),
+    hidden: ledgers.sum(ledger => ledger.hidden),
+  }
+}
