@@ -1,0 +1,98 @@
+// The three ways in which a keeper learns anything: by watching, by asking and by inspecting.
+import ./delivery { Cause, Delivery }
+import ./luck { Alibi, Hardship }
+import ./motive { Trust }
+import ./village { Family }
+import ./water { Cups }
+
+// The facts of one household's morning. The keeper sees them whole only in the chronicle.
+pub data Truth {
+  delivery: Delivery,
+  hardship: Hardship?,
+  alibi: Alibi,
+  // These two are as they were at dawn. The cellar has what was hidden on earlier nights too.
+  trust: Trust,
+  cellar: Cups,
+}
+
+pub type Manner = secretive | wary | civil | open
+
+pub fn manner_of(family: Family, trust: Trust) -> Manner {
+  seeming = trust + family.front
+  if seeming >= 70 { return :open }
+  if seeming >= 52 { return :civil }
+  if seeming >= 32 { :wary } else { :secretive }
+}
+
+pub proof fn trust_never_makes_a_family_colder(family: Family, trust: Trust, more: Trust) {
+  require more >= trust
+  claim Int(manner_of(family, more)) >= Int(manner_of(family, trust))
+}
+
+// What a household says when it's asked.
+pub type Account = blames(Alibi) | pleads(Hardship) | confesses | refuses
+
+// With this much trust, a household that has hidden water will own up to it.
+const candid_trust = 58
+const sullen_trust = 38
+
+pub fn account_of(family: Family, truth: Truth) -> Account {
+  // A household that has hidden nothing never lies, and never confesses.
+  claim if truth.delivery.books.hidden == 0 { is_true(result, truth) }
+
+  has_hidden = truth.delivery.books.hidden > 0
+  if has_hidden and truth.trust >= candid_trust { return :confesses }
+  if truth.trust + family.front < sullen_trust { return :refuses }
+
+  // Half of the truth makes a better story than a lie does.
+  if truth.hardship is some(hardship) and truth.delivery.lost_to(:need) > 0 {
+    return :pleads(hardship)
+  }
+
+  for mishap in Alibi.all {
+    if truth.delivery.lost_to(cause_of(mishap)) > 0 { return :blames(mishap) }
+  }
+
+  if has_hidden { :blames(truth.alibi) } else { :refuses }
+}
+
+pub table cause_of(alibi: Alibi) -> Cause {
+  :dry     => :dry
+  :torn    => :torn
+  :spilled => :spilled
+}
+
+pub fn is_true(account: Account, truth: Truth) -> Bool {
+  match account {
+    :blames(mishap) => truth.delivery.lost_to(cause_of(mishap)) > 0
+    :pleads(hardship) => truth.hardship == hardship
+    :confesses => truth.delivery.books.hidden > 0
+    :refuses => true
+  }
+}
+
+// The gauge is a mossy stone beside each net, which shows how much fog really came.
+pub type Subject = gauge | net | path | cellar
+
+// The cups that a gap took, that a tear lost, that wet the path or that lie in the cellar.
+pub data Finding { subject: Subject, cups: Cups }
+
+pub fn inspect(truth: Truth, subject: Subject) -> Finding {
+  claim result.subject == subject and is_accurate(result, truth)
+
+  cups = match subject {
+    :gauge => truth.delivery.lost_to(:dry)
+    :net => truth.delivery.lost_to(:torn)
+    :path => truth.delivery.lost_to(:spilled)
+    :cellar => truth.cellar
+  }
+
+  Finding { subject, cups }
+}
+
+pub spec fn is_accurate(finding: Finding, truth: Truth) -> Bool {
+  (finding.subject == :gauge and finding.cups == truth.delivery.lost_to_gap)
+    or (finding.subject == :net and finding.cups == truth.delivery.lost_to_tear)
+    or (finding.subject == :path and finding.cups == truth.delivery.books.spilled)
+    or (finding.subject == :cellar and finding.cups == truth.cellar)
+}

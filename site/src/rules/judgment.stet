@@ -1,0 +1,38 @@
+// What a verdict turns out to have been, and what the village makes of it. Neighbors know each
+// other's business, so they go by the truth and not by what the keeper could see.
+import ./inquiry { Truth }
+
+pub type Verdict = excuse | accuse
+
+// The columns are the change in trust, for the household and for each of its neighbors.
+pub table Outcome | own: Int | neighbors: Int {
+  believed        | 5        | 1
+  merciful        | 10       | -2
+  fooled          | -4       | -6
+  caught          | 6        | 4
+  harsh           | -10      | -1
+  wronged         | -24      | -8
+}
+
+pub fn outcome_of(verdict: Verdict, truth: Truth) -> Outcome {
+  claim (result == :wronged) == (verdict == :accuse and truth.cellar == 0)
+
+  // Accusing the innocent never wins anyone's trust, and believing them never loses it.
+  claim if verdict == :accuse and truth.cellar == 0 { result.own < 0 and result.neighbors < 0 }
+  claim if verdict == :excuse and truth.delivery.books.hidden == 0 {
+    result.own > 0 and result.neighbors > 0
+  }
+
+  // An excuse is only for this morning's jar, but an accusation is true if anything lies hidden.
+  is_guilty = if verdict == :excuse { truth.delivery.books.hidden > 0 } else { truth.cellar > 0 }
+  weigh(verdict, is_guilty, truth.hardship is not none)
+}
+
+table weigh(verdict: Verdict, is_guilty: Bool, is_in_need: Bool) -> Outcome {
+  :excuse | false | _     => :believed
+  :excuse | true  | true  => :merciful
+  :excuse | true  | false => :fooled
+  :accuse | false | _     => :wronged
+  :accuse | true  | true  => :harsh
+  :accuse | true  | false => :caught
+}
