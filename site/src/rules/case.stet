@@ -1,0 +1,97 @@
+// One household's morning: what the keeper knows of it, beside what really happened.
+import ./delivery { drinking_share }
+import ./inquiry { Account, Finding, Manner, Subject, Truth, is_accurate }
+import ./judgment { Outcome, Verdict }
+import ./luck { Hardship }
+import ./motive { hold_back }
+import ./village { Family }
+import ./water { Cups }
+import ./weather { Cover, Day }
+
+// All that the keeper knows about a delivery.
+pub data Jar {
+  family: Family,
+  day: Day,
+  mark: Cups,
+  delivered: Cups,
+  cover: Cover,
+  manner: Manner,
+  rumor: Hardship? = none,
+  account: Account? = none,
+  findings: List<Finding> = [],
+  verdict: Verdict? = none,
+  // What the household handed over when it was accused.
+  paid: Cups = 0,
+}
+
+// The fine is no more than a household's drinking share, so the innocent can pay it as readily as
+// the guilty, and paying gives nothing away.
+pub const largest_fine = drinking_share
+
+pub fn Jar.shortfall(self) -> Int { @mark - @delivered }
+
+pub fn Jar.is_short(self) -> Bool { @delivered < @mark }
+
+pub fn Jar.awaits_verdict(self) -> Bool { @is_short() and @verdict is none }
+
+pub fn Jar.found(self, subject: Subject) -> Cups? {
+  @findings.first_where(finding => finding.subject == subject)?.cups
+}
+
+// The cups that an accusation would bring in: all that a search has turned up, or else a fine.
+pub fn Jar.demand(self) -> Cups {
+  if @found(:cellar) is some(cups) and cups > 0 { return cups }
+  @shortfall().clamp(0, largest_fine)
+}
+
+pub type Case { pub readonly jar: Jar, pub readonly truth: Truth }
+  claim @jar.mark == @truth.delivery.mark and @jar.delivered == @truth.delivery.books.delivered
+  // An inspection always tells the truth about the one thing inspected.
+  claim every finding in @jar.findings { is_accurate(finding, @truth) }
+  claim follows_from_motive(@truth)
+
+// A household holds water back only because of its own need and its view of the keeper's fairness.
+pub spec fn follows_from_motive(truth: Truth) -> Bool {
+  night = truth.delivery.books
+  held = hold_back(night.collected - drinking_share, truth.hardship?.cups else 0, truth.trust)
+  night.used == drinking_share + held.drunk and night.hidden == held.hidden
+}
+
+pub fn Case.new(
+  family: Family,
+  day: Day,
+  cover: Cover,
+  rumor: Hardship?,
+  take truth: Truth,
+) -> Case {
+  proved require follows_from_motive(truth)
+
+  jar = Jar {
+    family,
+    day,
+    mark: truth.delivery.mark,
+    delivered: truth.delivery.books.delivered,
+    cover,
+    manner: inquiry.manner_of(family, truth.trust),
+    rumor,
+  }
+
+  Case { jar, truth }
+}
+
+pub fn Case.ask(edit self) { @jar.account = inquiry.account_of(@jar.family, @truth) }
+
+pub fn Case.inspect(edit self, subject: Subject) {
+  // The keeper learns one thing, about that subject, and nothing else.
+  claim @jar == Jar { ..old @jar, findings: @jar.findings }
+  claim @jar.findings == old @jar.findings + [inquiry.inspect(@truth, subject)]
+
+  @jar.findings.push(inquiry.inspect(@truth, subject))
+}
+
+pub fn Case.close(edit self, verdict: Verdict) {
+  @jar.paid = if verdict == :accuse { @jar.demand() } else { 0 }
+  @jar.verdict = verdict
+}
+
+pub fn Case.outcome(self) -> Outcome? { judgment.outcome_of(try @jar.verdict, @truth) }

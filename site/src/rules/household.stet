@@ -1,0 +1,137 @@
+// One household through the season: its water, its net and its view of the keeper.
+import ./case { Case }
+import ./delivery { Delivery, drinking_share }
+import ./inquiry { Subject, Truth }
+import ./judgment { Outcome, Verdict }
+import ./luck { Hardship, Luck }
+import ./motive { Trust, full_trust }
+import ./village { Family }
+import ./water { Cups, Ledger }
+import ./weather { Day, Sky }
+
+// A household gets round to its own tear after this many nights, unless the keeper mends it first.
+pub const nights_to_mend = 4
+
+const trust_from_being_heard = 2
+
+// What it costs to search a cellar that turns out to be empty.
+const trust_lost_to_a_search = 8
+
+// What a household carries from one night to the next.
+data Condition { trust: Trust, torn_nights: Int = 0, is_thirsty: Bool = false }
+
+pub type Household {
+  pub readonly family: Family,
+  condition: Condition,
+  // The season so far. What's hidden here is what now lies in the cellar.
+  pub readonly books: Ledger,
+  pub readonly today: Case,
+  pub readonly past: List<Case> = [],
+}
+  // The season's books have every cup of every night.
+  claim @books.collected
+    == @past.sum(case => case.truth.delivery.books.collected)
+      + @today.truth.delivery.books.collected
+  // Until the verdict, the cellar that a search looks into is the real one.
+  claim if @today.jar.awaits_verdict() {
+    @today.truth.cellar == @books.hidden and @books.used >= drinking_share
+  }
+
+pub fn Household.new(family: Family, trust: Trust, sky: Sky, luck: Luck) -> Household {
+  var condition = Condition { trust }
+  today = live_through(edit condition, family, 1, sky, luck, 0)
+  Household { family, condition, books: today.truth.delivery.books, today }
+}
+
+pub fn Household.trust(self) -> Trust { @condition.trust }
+
+pub fn Household.wake(edit self, day: Day, sky: Sky, luck: Luck) {
+  // The need and the trust that the night goes by are this household's own.
+  claim @today.truth.trust == old @trust()
+  claim @today.truth.hardship == luck.hardship
+    or (luck.hardship is none and old @condition.is_thirsty)
+
+  morning = live_through(edit @condition, @family, day, sky, luck, @books.hidden)
+  @books = @books.plus(morning.truth.delivery.books)
+  @past.push(replace(edit @today, morning))
+}
+
+fn live_through(
+  edit condition: Condition,
+  family: Family,
+  day: Day,
+  sky: Sky,
+  luck: Luck,
+  cellar: Cups,
+) -> Case {
+  hardship: Hardship? = if luck.hardship is none and condition.is_thirsty {
+    :thirst
+  } else {
+    luck.hardship
+  }
+
+  condition.is_thirsty = false
+  condition.torn_nights = if luck.net_tears {
+    nights_to_mend
+  } else {
+    max(0, condition.torn_nights - 1)
+  }
+
+  need = hardship?.cups else 0
+  delivery = Delivery(sky.catch_at(family), luck, condition.torn_nights > 0, need, condition.trust)
+  truth = Truth {
+    delivery,
+    hardship,
+    alibi: luck.alibi,
+    trust: condition.trust,
+    cellar: cellar + delivery.books.hidden,
+  }
+
+  Case(family, day, sky.cover_at(family), if luck.is_talked_of { hardship } else { none }, truth)
+}
+
+pub fn Household.shift_trust(edit self, change: Int) {
+  @condition.trust = motive.shifted(@condition.trust, change)
+}
+
+pub fn Household.answer(edit self) {
+  @today.ask()
+  @shift_trust(trust_from_being_heard)
+}
+
+// A keeper who climbs up to a torn net mends it while there.
+pub fn Household.show(edit self, subject: Subject) {
+  proved require @today.jar.awaits_verdict()
+  claim @books == old @books
+
+  @today.inspect(subject)
+  if subject == :net { @condition.torn_nights = 0 }
+  if subject == :cellar and @books.hidden == 0 { @shift_trust(-trust_lost_to_a_search) }
+}
+
+// What's demanded comes out of the cellar first, and then out of the day's drinking water.
+pub fn Household.receive(edit self, verdict: Verdict) -> Outcome {
+  proved require @today.jar.awaits_verdict()
+  claim @books.delivered == old @books.delivered + @today.jar.paid
+
+  outcome = judgment.outcome_of(verdict, @today.truth)
+  @today.close(verdict)
+  from_cellar = min(@today.jar.paid, @books.hidden)
+  from_kitchen = @today.jar.paid - from_cellar
+  @books.hand_over(from_cellar, from_kitchen)
+  @condition.is_thirsty = from_kitchen > 0
+  @shift_trust(outcome.own)
+  outcome
+}
+
+// A household that has come to trust the keeper empties its cellar into the tank, under cover of
+// dark. Returns the cups that it gives.
+pub fn Household.make_amends(edit self) -> Cups {
+  proved require not @today.jar.awaits_verdict()
+  claim @books.delivered == old @books.delivered + result
+
+  if @condition.trust < full_trust { return 0 }
+  cups = @books.hidden
+  @books.hand_over(cups, 0)
+  cups
+}
