@@ -1,0 +1,147 @@
+// A dry season, from the first jar to the rains. Until it's over, this file gives out only what the
+// keeper could know.
+import ./case { Jar }
+import ./delivery
+import ./household { Household }
+import ./inquiry { Subject }
+import ./judgment { Verdict }
+import ./luck { Deal }
+import ./tank { Tank }
+import ./village { Family, family_count }
+import ./water { Cups }
+import ./weather { Day, Sky, season_length }
+
+pub const hours_in_a_morning = 5
+pub const hours_to_ask = 1
+pub const hours_to_inspect = 2
+
+// The terraces are planted to need this much of what the season's fog promises.
+const planted_percent = 86
+
+pub type Move = ask(Family) | inspect(Family, Subject) | judge(Family, Verdict) | end_day
+
+// What happened at the tank last evening.
+pub data Evening { returned: Cups = 0, missed: Cups = 0 }
+
+pub type Season {
+  deal: Deal,
+  households: List<Household>,
+  pub readonly tank: Tank,
+  pub readonly daily_draw: Cups,
+  pub readonly day: Day = 1,
+  pub readonly hours: Int = hours_in_a_morning,
+  pub readonly last_evening: Evening = Evening {},
+  pub readonly is_over: Bool = false,
+}
+  claim @households.size == family_count
+  claim 0 <= @hours <= hours_in_a_morning
+  // The tank has received every cup that a household delivered, and no other.
+  claim @tank.received == @households.sum(home => home.books.delivered)
+
+pub fn Season.new(take deal: Deal) -> Season {
+  first = deal.nights[0]
+  households = Family.all.map(family => {
+    Household(family, deal.trusts[Int(family)], first.sky, first.lucks[Int(family)])
+  })
+
+  var tank = Tank()
+  tank.pour(households.sum(home => home.books.delivered))
+  Season { daily_draw: daily_draw_for(deal), deal, households, tank }
+}
+
+// A village with little fog plants less, so that every season can be won.
+fn daily_draw_for(deal: Deal) -> Cups {
+  promised = deal.nights.sum(night => {
+    Family.all.sum(family => night.sky.catch_at(family) - delivery.drinking_share)
+  })
+
+  promised * planted_percent / 100 / season_length
+}
+
+pub fn Season.jar(self, family: Family) -> read Jar { @households[Int(family)].today.jar }
+
+pub fn Season.jars(self) -> List<Jar> { @households.map(home => home.today.jar) }
+
+pub fn Season.earlier_jars(self, family: Family) -> List<Jar> {
+  @households[Int(family)].past.map(case => case.jar)
+}
+
+// Last night's sky. The nights to come stay unknown.
+pub fn Season.sky(self) -> read Sky { @deal.nights[@day - 1].sky }
+
+pub fn Season.allows(self, move: Move) -> Bool {
+  if @is_over { return false }
+  match move {
+    :ask(family) =>
+      @jar(family).awaits_verdict() and @jar(family).account is none and @hours >= hours_to_ask
+    :inspect(family, subject) => @jar(family).awaits_verdict()
+      and @jar(family).found(subject) is none
+      and @hours >= hours_to_inspect
+    :judge(family, _) => @jar(family).awaits_verdict()
+    :end_day => @households.all(home => not home.today.jar.awaits_verdict())
+  }
+}
+
+// Returns false, and changes nothing, if the move isn't allowed.
+pub fn Season.play(edit self, move: Move) -> Bool {
+  claim result == old @allows(move)
+  claim if not result { identical(self, old self) }
+  claim identical(@deal, old @deal)
+
+  if not @allows(move) { return false }
+  match move {
+    :ask(family) => {
+      @hours -= hours_to_ask
+      @households[Int(family)].answer()
+    }
+    :inspect(family, subject) => {
+      @hours -= hours_to_inspect
+      @households[Int(family)].show(subject)
+    }
+    :judge(family, verdict) => @judge(family, verdict)
+    :end_day => {
+      @close_evening()
+      if @day < season_length { @open_morning() } else { @is_over = true }
+    }
+  }
+
+  true
+}
+
+fn Season.judge(edit self, family: Family, verdict: Verdict) {
+  proved require @jar(family).awaits_verdict()
+
+  outcome = @households[Int(family)].receive(verdict)
+  @tank.pour(@households[Int(family)].today.jar.paid)
+  for neighbor in Family.all {
+    if neighbor.is_next_to(family) { @households[Int(neighbor)].shift_trust(outcome.neighbors) }
+  }
+}
+
+fn Season.close_evening(edit self) {
+  proved require @allows(:end_day)
+
+  var returned = 0
+  for edit home in @households { returned += home.make_amends() }
+  @tank.pour(returned)
+  @last_evening = Evening { returned, missed: @tank.draw(@daily_draw) }
+}
+
+fn Season.open_morning(edit self) {
+  proved require @day < season_length
+
+  night = @deal.nights[@day]
+  @day += 1
+  @hours = hours_in_a_morning
+  for index in 0..family_count {
+    @households[index].wake(@day, night.sky, night.lucks[index])
+    @tank.pour(@households[index].today.jar.delivered)
+  }
+}
+
+// The truth about every household, which is sealed until the rains.
+pub fn Season.unseal(self) -> List<Household>? {
+  claim (result is none) == not @is_over
+
+  if @is_over { copy @households } else { none }
+}

@@ -1,0 +1,86 @@
+import ./luck { Luck, Night }
+import ./motive { Trust }
+import ./weather { Bank }
+
+// A season of solid fog, where every mark is 15. Only the first night has any bad luck.
+pub fn staged(trusts: List<Trust>, first_night: List<Luck>) -> Season {
+  sky = Sky { wind: :still, banks: [Bank { x: 500, y: 300, reach: 100_000, strength: 100 }] }
+  var nights = List.filled(season_length, Night { sky, lucks: List.filled(family_count, Luck {}) })
+  nights[0] = Night { sky, lucks: first_night }
+  Season(Deal { trusts, nights })
+}
+
+// The Rojas hide 2 cups, the Varelas spill 4, and the other jars are full.
+pub fn two_short_jars() -> Season {
+  staged([60, 40, 60, 60, 60, 60], [Luck {}, Luck {}, Luck {}, Luck { spill: 4 }, Luck {}, Luck {}])
+}
+
+fn trusts(season: Season) -> List<Int> { season.households.map(home => home.trust()) }
+
+test "the morning's jars go into the tank, and the terraces draw on it at dusk" {
+  var season = two_short_jars()
+  expect season.jars().map(jar => jar.delivered) == [15, 13, 15, 11, 15, 15]
+  expect season.tank.level == 30 + 84 and season.daily_draw == 77
+  expect season.play(:judge(:rojas, :accuse)) and season.play(:judge(:varela, :excuse))
+  expect season.tank.level == 116
+  expect season.play(:end_day)
+  expect season.day == 2 and season.tank.level == 116 - 77 + 90
+  expect season.earlier_jars(:varela).map(jar => jar.verdict) == [:excuse]
+}
+
+test "a verdict reaches the household and those next door, and nobody else" {
+  var season = two_short_jars()
+  _ = season.play(:judge(:varela, :accuse))
+  expect trusts(season) == [60, 40, 52, 36, 52, 60]
+  _ = season.play(:judge(:rojas, :excuse))
+  expect trusts(season) == [54, 36, 46, 36, 52, 60]
+}
+
+test "the day can't end until each short jar is judged, once" {
+  var season = two_short_jars()
+  expect not season.play(:judge(:quispe, :accuse)) and not season.play(:ask(:quispe))
+  expect season.play(:judge(:rojas, :excuse)) and not season.play(:end_day)
+  expect not season.play(:judge(:rojas, :accuse)) and not season.play(:inspect(:rojas, :cellar))
+  expect season.play(:judge(:varela, :excuse)) and season.play(:end_day)
+}
+
+test "the morning has five hours, and nothing can be asked or inspected twice" {
+  var season = two_short_jars()
+  expect season.play(:ask(:rojas)) and not season.play(:ask(:rojas))
+  expect season.play(:inspect(:rojas, :net)) and not season.play(:inspect(:rojas, :net))
+  expect season.play(:ask(:varela)) and season.hours == 1
+  expect not season.play(:inspect(:varela, :path))
+}
+
+test "the terraces go without when the tank runs dry" {
+  var season = staged([0, 0, 0, 0, 0, 0], List.filled(family_count, Luck {}))
+  for _ in 0..2 {
+    for family in Family.all { _ = season.play(:judge(family, :excuse)) }
+    _ = season.play(:end_day)
+  }
+
+  // 30 cups and two mornings of 54 fall short of two evenings of 77.
+  expect season.last_evening.missed == 16 and season.tank.harvest_percent() == 84
+}
+
+test "whatever the keeper does, the season ends and its water adds up" (
+  seed: u16,
+  days: List<List<Move>>,
+) {
+  var season = Season(luck.deal(seed))
+  for day in 0..season_length {
+    expect season.unseal() is none
+    for move in days.get(day) else [] {
+      if move != :end_day { _ = season.play(move) }
+    }
+
+    for family in Family.all { _ = season.play(:judge(family, :excuse)) }
+    expect season.play(:end_day)
+  }
+
+  homes = season.unseal() else panic("the season should be over")
+  jars = homes.flat_map(home => home.past + [home.today]).map(case => case.jar)
+  expect jars.size == season_length * family_count and not season.play(:end_day)
+  expect season.tank.drawn + season.tank.missed == season.daily_draw * season_length
+  expect season.tank.received >= jars.sum(jar => jar.delivered + jar.paid)
+}
