@@ -18,7 +18,7 @@ const trust_from_being_heard = 2
 const trust_lost_to_a_search = 8
 
 // What a household carries from one night to the next.
-data Condition { trust: Trust, torn_nights: Int = 0, is_thirsty: Bool = false }
+data Condition { trust: Trust, first_trust: Trust, torn_nights: Int = 0, is_thirsty: Bool = false }
 
 pub type Household {
   pub readonly family: Family,
@@ -38,7 +38,7 @@ pub type Household {
   }
 
 pub fn Household.new(family: Family, trust: Trust, sky: Sky, luck: Luck) -> Household {
-  var condition = Condition { trust }
+  var condition = Condition { trust, first_trust: trust }
   today = live_through(edit condition, family, 1, sky, luck, 0)
   Household { family, condition, books: today.truth.delivery.books, today }
 }
@@ -92,6 +92,11 @@ fn live_through(
 
 pub fn Household.shift_trust(edit self, change: Int) {
   @condition.trust = motive.shifted(@condition.trust, change)
+}
+
+// Old opinions die hard, so each evening a household's trust slips a little toward where it began.
+pub fn Household.reflect(edit self) {
+  @shift_trust((@condition.first_trust - @condition.trust) / 10)
 }
 
 pub fn Household.answer(edit self) {

@@ -71,3 +71,13 @@ test "a household that's still unsure keeps its cellar" {
   _ = home.receive(:excuse)
   expect home.make_amends() == 0 and home.books.hidden == 3
 }
+
+test "trust slips back toward where it began" {
+  var home = mamanis(50)
+  home.shift_trust(30)
+  home.reflect()
+  expect home.trust() == 77
+  home.shift_trust(-67)
+  home.reflect()
+  expect home.trust() == 14
+}

@@ -122,7 +122,11 @@ fn Season.close_evening(edit self) {
   proved require @allows(:end_day)
 
   var returned = 0
-  for edit home in @households { returned += home.make_amends() }
+  for edit home in @households {
+    returned += home.make_amends()
+    home.reflect()
+  }
+
   @tank.pour(returned)
   @last_evening = Evening { returned, missed: @tank.draw(@daily_draw) }
 }
@@ -139,9 +143,15 @@ fn Season.open_morning(edit self) {
   }
 }
 
-// The truth about every household, which is sealed until the rains.
-pub fn Season.unseal(self) -> List<Household>? {
-  claim (result is none) == not @is_over
+pub data Unsealed { deal: Deal, households: List<Household> }
 
-  if @is_over { copy @households } else { none }
+// The truth about every night and every household, which is sealed until the rains.
+pub fn Season.unseal(self) -> Unsealed? {
+  claim (result is none) == not @is_over
+  claim if result is some(truth) { truth.households == @households }
+  claim if result is some(truth) {
+    @tank.received == truth.households.sum(home => home.books.delivered)
+  }
+
+  if @is_over { Unsealed { deal: @deal, households: @households } } else { none }
 }

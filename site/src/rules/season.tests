@@ -78,7 +78,7 @@ test "whatever the keeper does, the season ends and its water adds up" (
     expect season.play(:end_day)
   }
 
-  homes = season.unseal() else panic("the season should be over")
+  homes = season.unseal()?.households else panic("the season should be over")
   jars = homes.flat_map(home => home.past + [home.today]).map(case => case.jar)
   expect jars.size == season_length * family_count and not season.play(:end_day)
   expect season.tank.drawn + season.tank.missed == season.daily_draw * season_length

@@ -1,0 +1,71 @@
+// The account of a finished season, with nothing held back.
+import ./case { Case }
+import ./household { Household }
+import ./judgment { Outcome }
+import ./luck { Deal }
+import ./season { Season }
+import ./tank { Tank }
+import ./village { Family, family_count }
+import ./water { Ledger }
+import ./weather { Day }
+
+pub type Chronicle {
+  pub readonly deal: Deal,
+  pub readonly households: List<Household>,
+  pub readonly books: Ledger,
+  pub readonly tank: Tank,
+}
+  // The village's books agree with the tank's.
+  claim @books.delivered == @tank.received
+
+pub fn Chronicle.of(season: Season) -> Chronicle? {
+  claim (result is none) == not season.is_over
+
+  truth = try season.unseal()
+  books = water.total(truth.households.map(home => home.books))
+  Chronicle { deal: truth.deal, households: truth.households, books, tank: season.tank }
+}
+
+pub fn Chronicle.cases_of(self, family: Family) -> List<Case> {
+  home = @households[Int(family)]
+  home.past + [home.today]
+}
+
+pub fn Chronicle.morning(self, day: Day) -> List<Case> {
+  Family.all.map(family => @cases_of(family)[day - 1])
+}
+
+// Every short jar of the season, morning by morning.
+pub fn Chronicle.shortfalls(self) -> List<Case> {
+  Family.all
+    .flat_map(family => @cases_of(family))
+    .filter(case => case.jar.is_short())
+    .sorted_by(case => case.jar.day)
+}
+
+pub fn Chronicle.count(self, outcome: Outcome) -> Int {
+  @shortfalls().count(case => case.outcome() == outcome)
+}
+
+// A household's trust at each dawn, and then when the rains came.
+pub fn Chronicle.trust_history(self, family: Family) -> List<Int> {
+  @cases_of(family).map(case => Int(case.truth.trust)) + [Int(@households[Int(family)].trust())]
+}
+
+pub fn Chronicle.first_trust(self) -> Int { @deal.trusts.sum() / family_count }
+
+pub fn Chronicle.last_trust(self) -> Int { @households.sum(home => home.trust()) / family_count }
+
+// How the keeper is remembered.
+pub type Legacy = beloved | respected | feared | kindly | forgotten | cursed
+
+pub fn Chronicle.legacy(self) -> Legacy { legacy_for(@tank.harvest_percent(), @last_trust()) }
+
+table legacy_for(harvest_percent: Int, trust: Int) -> Legacy {
+  100      | 75..=100 => :beloved
+  85..=100 | 50..=100 => :respected
+  85..=100 | _        => :feared
+  _        | 60..=100 => :kindly
+  _        | 35..=59  => :forgotten
+  _        | _        => :cursed
+}
