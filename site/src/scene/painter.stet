@@ -1,11 +1,23 @@
 // Paints a Picture in layers, and eases from one picture to the next.
+import ../rules/case { Jar }
+import ../rules/village { Family, family_count }
 import ../rules/weather { Wind }
 import ./brush { Brush }
+import ./colors
 import ./fog { Fog }
+import ./homestead
 import ./land
 import ./picture { Picture }
+import ./villager
+import ./yard
 
-pub type Painter { fog: Fog, seconds: F64 = 0.0, wind: F64 = 0.0 }
+pub type Painter {
+  fog: Fog,
+  seconds: F64 = 0.0,
+  wind: F64 = 0.0,
+  tank_level: F64 = 0.0,
+  jar_levels: [F64; family_count] = [0.0; family_count],
+}
 
 pub fn Painter.new() -> Painter { Painter { fog: Fog() } }
 
@@ -22,6 +34,11 @@ pub fn Painter.advance(edit self, picture: Picture, elapsed: F64, is_calm: Bool)
   ease = if is_calm { 1.0 } else { 1.0 - (-3.0 * elapsed).exp() }
   @seconds += step
   @wind += (strength_of(picture.sky.wind) - @wind) * ease
+  @tank_level += (F64(picture.tank_level) - @tank_level) * ease
+  for index, jar in picture.jars {
+    @jar_levels[index] += (F64(jar.delivered) - @jar_levels[index]) * ease
+  }
+
   @fog.drift(picture.sky, step * (5.0 + 26.0 * @wind), ease)
 }
 
@@ -29,6 +46,47 @@ pub fn Painter.paint(self, brush: Brush, picture: Picture) {
   land.draw_sky(brush, @seconds)
   land.draw_hill(brush)
   land.draw_tower(brush, @wind, @seconds)
+  yard.draw_terraces(brush, picture.harvest_percent, @seconds)
+  for family in Family.all { homestead.draw_path(brush, family) }
   @fog.draw(brush, false)
+  for jar in picture.jars { @paint_homestead(brush, picture, jar) }
   @fog.draw(brush, true)
+  @paint_yard(brush, picture)
+}
+
+fn Painter.paint_homestead(self, brush: Brush, picture: Picture, jar: Jar) {
+  family = jar.family
+  billow = @wind * (6.0 + 4.0 * (@seconds * 3.0 + F64(family.x)).sin())
+  brush.at(F64(family.x), F64(family.y), () => {
+    homestead.draw_net(brush, billow, picture.shows_tear(family))
+    homestead.draw_drops(brush, picture.sky.density_at(family.x, family.y) / 5, @seconds)
+    brush.at(
+      0.0,
+      homestead.door_depth,
+      () => homestead.draw_house(brush, family, jar.manner, @seconds),
+    )
+  })
+}
+
+fn Painter.paint_yard(self, brush: Brush, picture: Picture) {
+  yard.draw_ground(brush)
+  for jar in picture.jars {
+    brush.at(
+      F64(jar.family.x) - 31.0,
+      yard.wall_top + 8.0,
+      () => villager.draw(brush, jar.family, jar.manner, @seconds),
+    )
+  }
+
+  yard.draw_wall(brush)
+  yard.draw_tank(brush, @tank_level, @seconds)
+  for index, jar in picture.jars {
+    brush.at(F64(jar.family.x) + 25.0, yard.wall_top, () => {
+      yard.draw_jar(
+        brush,
+        F64(jar.mark),
+        () => yard.draw_band(brush, 0.0, @jar_levels[index], colors.water),
+      )
+    })
+  }
 }
