@@ -2,4 +2,64 @@
 
 @palette { color: #2b6f80; gray: warm }
 
-.stage canvas { display: block; width: 100%; max-width: 1000px; aspect-ratio: 1000 / 720 }
+:root {
+  --font-heading: "Iowan Old Style", "Palatino Linotype", Palatino, Georgia, "Liberation Serif", serif;
+  --dusk: #1e1a20;
+  --paper: #f6eedc;
+  --ink: #2e241f;
+  --faded-ink: #6b5a4c;
+  --rule: #d3c3a5;
+  --excuse: #33704f;
+  --accuse: #a8402f;
+
+  /* The picture is as large as the window's height allows, with the desk beside it. */
+  --scene-width: clamp(640px, (100dvh - 176px) * 1000 / 720, 1240px);
+  --desk-width: 390px;
+}
+
+html, body { background: var(--dusk) }
+
+h1, h2, h3 { font-family: var(--font-heading); letter-spacing: 0 }
+
+.game {
+  max-width: calc(var(--scene-width) + var(--desk-width) + 48px);
+  margin: 0 auto;
+  padding: 0 16px 16px;
+  background: none;
+  color: #f6ecd9;
+}
+
+.masthead { display: flex; flex-wrap: wrap; align-items: center; gap: 4px 28px; min-height: 60px; padding: 8px 0 }
+.masthead h1 { margin: 0 auto 0 0; font-size: 1.6rem }
+
+.figures { display: flex; gap: 28px; margin: 0; line-height: 1.2 }
+.figures dt { font-size: 0.75rem; font-weight: 400; color: #b9a999 }
+.figures dd { margin: 0; font: 600 1.05rem var(--font-heading) }
+
+.spread { display: grid; grid-template-columns: minmax(0, 1fr) var(--desk-width); gap: 16px }
+
+.paper {
+  display: flex;
+  flex-direction: column;
+  gap: 12px;
+  padding: 18px;
+  border-radius: 12px;
+  background: var(--paper);
+  color: var(--ink);
+  outline: none;
+}
+
+.interlude { flex: 1; display: grid; align-content: center; gap: 8px; padding: 24px 12px; text-align: center }
+.interlude h2 { font-size: 1.6rem }
+
+.onward { width: 100%; min-height: 42px }
+.onward:disabled { background: none; border: 1px dashed var(--rule); color: var(--faded-ink); opacity: 1 }
+
+@keyframes appear { from { opacity: 0 } }
+
+@media (max-width: 900px) {
+  .game { padding: 0 8px 8px }
+  .spread { grid-template-columns: minmax(0, 1fr); gap: 8px }
+  .masthead h1 { font-size: 1.3rem }
+  .paper { padding: 14px }
+}

@@ -1,12 +1,17 @@
 import ./game
-import ./scene/canvas { Hillside }
-import ./scene/picture
+import ./rules/weather { season_length }
+import ./views/morning { Morning }
 
 view Page() {
-  <main class="game">
-    <header><h1>"Keeper of the Fog Nets"</h1></header>
-    <div class="stage">
-      <Hillside picture={picture.of_morning(game.season)} label="The hillside"/>
-    </div>
+  <main class="game dark">
+    <header class="masthead">
+      <h1>"Keeper of the Fog Nets"</h1>
+      <dl class="figures">
+        <div><dt>"Day"</dt><dd>"{game.season.day} of {season_length}"</dd></div>
+        <div><dt>"Beans need"</dt><dd>"{game.season.daily_draw} cups a day"</dd></div>
+        <div><dt>"Harvest"</dt><dd>"{game.season.tank.harvest_percent()}%"</dd></div>
+      </dl>
+    </header>
+    <Morning/>
   </main>
 }

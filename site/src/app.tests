@@ -1,5 +1,79 @@
-import test_tabs { open_tab, role }
+import test_tabs { css }
+import ./helpers { judge_all, open_village_seven, text_of }
 
-test "the page shows the hillside" with test_tabs {
-  expect open_tab("/").is_visible(role(:img, "The hillside"))
+with test_tabs
+
+test "the first morning shows each jar against its fog, and opens at the first short one" {
+  tab = open_village_seven()
+  expect text_of(tab, ".standing") == "3 short | 10 short | full | full | 8 short | full"
+  expect tab.texts(css(".cover"))
+    == ["thin", "thick", "thick", "patchy", "patchy", "patchy"].map(it => "{it} fog")
+  expect text_of(tab, ".figures dd") == "1 of 12 | 48 cups a day | 100%"
+  expect text_of(tab, ".tank-label span") == "69 cups"
+  expect text_of(tab, ".hearing h2, .manner") == "The Quispes | seem secretive"
+  expect text_of(tab, ".measure > *") == "3 cups short | 3 brought, 6 expected"
+  expect text_of(tab, ".clues dd")
+    == "Thin. It sometimes has dry gaps. | A gale, though their net is sheltered. | You've heard nothing."
+}
+
+test "asking and inspecting use up the morning's hours, across households" {
+  tab = open_village_seven()
+  tab.click("Rojas: 10 short")
+  tab.click("Ask what happened")
+  expect text_of(tab, ".account") == "“Our net is torn. The fog blows straight through the hole.”"
+  tab.click("Inspect the net")
+  expect text_of(tab, ".finding small") == "Tear mended: 6 cups lost."
+    and tab.is_visible("2 hours left")
+
+  tab.click("Choque: 8 short")
+  expect tab.count(css(".finding, .account")) == 0
+  tab.click("Inspect the gauge")
+  expect text_of(tab, ".finding small") == "A dry gap cost 4 cups."
+  expect tab.is_disabled("Ask what happened") and tab.is_disabled("Inspect the cellar")
+  expect tab.is_enabled("Excuse") and tab.is_enabled("Accuse")
+}
+
+test "an inspection tells of the one thing inspected" {
+  tab = open_village_seven()
+  tab.click("Inspect the path")
+  expect text_of(tab, ".finding small") == "The path is dry."
+  tab.click("Inspect the cellar")
+  expect text_of(tab, ".finding small") == "The path is dry. | 3 cups hidden."
+}
+
+test "an accusation takes a fine, or whatever a search has found" {
+  tab = open_village_seven()
+  tab.click("Choque: 8 short")
+  expect text_of(tab, ".accuse small") == "Fine them 3 cups"
+  tab.click("Inspect the cellar")
+  expect text_of(tab, ".accuse small") == "Seize the 2 cups"
+  tab.click("Accuse")
+  expect text_of(tab, ".reply b") == "You accused them, and took 2 cups."
+  expect text_of(tab, ".tank-label span") == "71 cups" and tab.is_visible("Choque: accused")
+  expect tab.is_disabled("Ask what happened") and not tab.is_visible("Excuse")
+}
+
+test "a full jar can be looked at, but not judged" {
+  tab = open_village_seven()
+  tab.click("Mamani: full")
+  expect text_of(tab, ".measure > *") == "A full jar | 13 brought, 13 expected"
+  expect not tab.is_visible("Accuse")
+  tab.click("Next short jar")
+  expect text_of(tab, ".hearing h2") == "The Quispes"
+}
+
+test "the day ends only once every short jar has its verdict" {
+  tab = open_village_seven()
+  expect tab.is_disabled("3 jars to judge")
+  judge_all(tab, "Excuse")
+  expect tab.is_focused("End the day")
+  tab.click("End the day")
+  expect text_of(tab, ".figures dd") == "2 of 12 | 48 cups a day | 100%"
+}
+
+test "a double click gives one verdict, and never one on the next jar" {
+  tab = open_village_seven()
+  tab.double_click("Accuse")
+  tab.double_click("Next short jar")
+  expect text_of(tab, ".standing") == "accused | 10 short | full | full | 8 short | full"
 }

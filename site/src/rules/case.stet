@@ -38,6 +38,8 @@ pub fn Jar.found(self, subject: Subject) -> Cups? {
   @findings.first_where(finding => finding.subject == subject)?.cups
 }
 
+pub fn Jar.has_proof(self) -> Bool { @found(:cellar) is some(cups) and cups > 0 }
+
 // The cups that an accusation would bring in: all that a search has turned up, or else a fine.
 pub fn Jar.demand(self) -> Cups {
   if @found(:cellar) is some(cups) and cups > 0 { return cups }

@@ -1,0 +1,28 @@
+import test_tabs { BrowserTab, css, open_blank_tab }
+
+// The first morning in village 7, after a gale, as worked out from its deal:
+//
+//   family  trust  fog  mark  brought  why
+//   Quispe  34     9    6     3        3 hidden, with no need
+//   Rojas   72     18   15    5        6 lost to a tear, and 4 spilled
+//   Mamani  50     16   13    13
+//   Varela  56     12   9     9
+//   Choque  42     11   8     0        4 lost to a gap, 2 to a tear, and 2 hidden
+//   Araya   62     12   9     9
+pub fn open_village_seven() -> BrowserTab {
+  tab = open_blank_tab()
+  tab.set_reduced_motion(true)
+  tab.set_frame_rate(2)
+  tab.visit("/")
+  tab
+}
+
+pub fn text_of(tab: BrowserTab, selector: Str) -> Text { tab.texts(css(selector)).join(" | ") }
+
+// Gives every jar that's waiting the same verdict.
+pub fn judge_all(tab: BrowserTab, verdict: Str) {
+  while tab.count(css(".plot.waiting")) > 0 {
+    if tab.is_visible("Next short jar") { tab.click("Next short jar") }
+    tab.click(verdict)
+  }
+}

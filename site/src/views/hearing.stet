@@ -1,0 +1,138 @@
+// The keeper's page on one household: the evidence, the inquiries and the verdict.
+import icons { Icon }
+import ../game
+import ../rules/case { Jar }
+import ../rules/inquiry { Subject }
+import ../rules/season { hours_in_a_morning, hours_to_ask, hours_to_inspect }
+import ../scene/colors
+import ../words/evidence { cups }
+import ../words/people
+
+pub view Hearing(jar: Jar) {
+  speaker = people.speaker_of(jar.family)
+
+  <article class="hearing">
+    <header style.border-color={colors.color_of(jar.family)}>
+      <h2>"The {people.plural_of(jar.family)}"</h2>
+      <span class="manner {jar.manner.name}">"seem {jar.manner.name}"</span>
+      <p>"{speaker.name} brings the jar, and {speaker.sketch}."</p>
+    </header>
+    <p class="measure">
+      <strong>
+        if jar.is_short() { "{cups(jar.shortfall())} short" } else { "A full jar" }
+      </strong>
+      <span>"{jar.delivered} brought, {jar.mark} expected"</span>
+    </p>
+    <Clues jar={jar}/>
+    if jar.is_short() {
+      <Inquiries jar={jar}/>
+      <Ruling jar={jar}/>
+    }
+  </article>
+}
+
+view Clues(jar: Jar) {
+  <dl class="clues">
+    <dt>"Fog"</dt>
+    <dd>{evidence.fog_hint(jar.cover)}</dd>
+    <dt>"Wind"</dt>
+    <dd>{evidence.wind_hint(game.season.sky().wind, jar.family)}</dd>
+    <dt>"Talk"</dt>
+    <dd>
+      if jar.rumor is some(rumor) {
+        <b>"They {people.gossip(rumor)}."</b>
+      } else {
+        "You've heard nothing."
+      }
+    </dd>
+  </dl>
+}
+
+view Inquiries(jar: Jar) {
+  <section class="inquiries" aria-live="polite">
+    <h3>"Ask or inspect" <Hours left={game.season.hours}/></h3>
+    if jar.account is some(account) {
+      <blockquote class="account">"“{people.answer(account)}”"</blockquote>
+    } else {
+      <button
+        class="errand ask"
+        aria-label="Ask what happened"
+        disabled={not game.season.allows(:ask(jar.family))}
+        on.click={game.play(:ask(jar.family))}
+      >
+        <b><Icon name={icons.message_circle}/>"Ask what happened" <i>"{hours_to_ask} h"</i></b>
+        <small>"People like to be heard, but they can lie."</small>
+      </button>
+    }
+    for subject in Subject.all { <Inspection jar={jar} subject={subject}/> }
+  </section>
+}
+
+view Hours(left: Int) {
+  <span class="hours">
+    for hour in 0..hours_in_a_morning { <i class.spent={hour >= left}></i> }
+    <span>"{left.with_noun("hour", "hours")} left"</span>
+  </span>
+}
+
+view Inspection(jar: Jar, subject: Subject) {
+  errand = evidence.errand_to(subject)
+
+  if jar.found(subject) is some(count) {
+    <p class="errand finding" class.telling={count > 0}>
+      <b><SubjectIcon subject={subject}/>{errand.title}</b>
+      <small>{evidence.finding(subject, count)}</small>
+    </p>
+  } else {
+    <button
+      class="errand"
+      aria-label="Inspect the {subject.name}"
+      disabled={not game.season.allows(:inspect(jar.family, subject))}
+      on.click={game.play(:inspect(jar.family, subject))}
+    >
+      <b><SubjectIcon subject={subject}/>{errand.title} <i>"{hours_to_inspect} h"</i></b>
+      <small>{errand.question}</small>
+    </button>
+  }
+}
+
+view SubjectIcon(subject: Subject) {
+  match subject {
+    :gauge => <Icon name={icons.cloud_fog}/>
+    :net => <Icon name={icons.grid_3x3}/>
+    :path => <Icon name={icons.footprints}/>
+    :cellar => <Icon name={icons.key_round}/>
+  }
+}
+
+view Ruling(jar: Jar) {
+  <section class="ruling" aria-live="polite">
+    if jar.verdict is some(verdict) {
+      <p class="reply">
+        <b>
+          if verdict == :excuse {
+            "You excused them."
+          } else {
+            "You accused them, and took {cups(jar.paid)}."
+          }
+        </b>
+        <span>"“{people.reply(verdict, jar.manner)}”"</span>
+      </p>
+    } else {
+      <button class="excuse" aria-label="Excuse" on.click={game.play(:judge(jar.family, :excuse))}>
+        <b>"Excuse"</b>
+        <small>"Let it pass"</small>
+      </button>
+      <button class="accuse" aria-label="Accuse" on.click={game.play(:judge(jar.family, :accuse))}>
+        <b>"Accuse"</b>
+        <small>
+          if jar.has_proof() {
+            "Seize the {cups(jar.demand())}"
+          } else {
+            "Fine them {cups(jar.demand())}"
+          }
+        </small>
+      </button>
+    }
+  </section>
+}

@@ -1,0 +1,53 @@
+// How the page puts what the keeper sees and finds.
+import ../rules/case { Jar }
+import ../rules/inquiry { Subject }
+import ../rules/village { Family }
+import ../rules/weather { Cover, Wind }
+
+pub fn cups(count: Int) -> Text { count.with_noun("cup", "cups") }
+
+pub table fog_hint(cover: Cover) -> Str {
+  :thick  => "Thick. It seldom fails a net."
+  :patchy => "Patchy. It often has dry gaps."
+  :thin   => "Thin. It sometimes has dry gaps."
+}
+
+pub fn wind_hint(wind: Wind, family: Family) -> Str {
+  match (wind, family.is_on_ridge()) {
+    (:still, _) => "Still. Any tear is an old one."
+    (:breeze, _) => "A breeze, which seldom tears a net."
+    (:gale, false) => "A gale, though their net is sheltered."
+    (:gale, true) => "A gale, and their net is on the ridge."
+  }
+}
+
+pub data Errand { title: Literal, question: Literal }
+
+pub table errand_to(subject: Subject) -> Errand {
+  :gauge  => Errand { title: "Fog gauge", question: "Was it a dry night?" }
+  :net    => Errand { title: "Net", question: "If it's torn, you mend it." }
+  :path   => Errand { title: "Path", question: "Was any spilled?" }
+  :cellar => Errand { title: "Cellar", question: "An insult, if it's empty." }
+}
+
+pub fn finding(subject: Subject, count: Int) -> Text {
+  match (subject, count > 0) {
+    (:gauge, true) => "A dry gap cost {cups(count)}."
+    (:gauge, false) => "The fog came in full."
+    (:net, true) => "Tear mended: {cups(count)} lost."
+    (:net, false) => "The net is whole."
+    (:path, true) => "{cups(count)} spilled."
+    (:path, false) => "The path is dry."
+    (:cellar, true) => "{cups(count)} hidden."
+    (:cellar, false) => "Nothing is hidden."
+  }
+}
+
+// Where a jar stands, in a word or two.
+pub fn standing(jar: Jar) -> Text {
+  match jar.verdict {
+    some(:excuse) => "excused"
+    some(:accuse) => "accused"
+    none => if jar.is_short() { "{jar.shortfall()} short" } else { "full" }
+  }
+}
