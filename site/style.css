@@ -36,7 +36,11 @@ h1, h2, h3 { font-family: var(--font-heading); letter-spacing: 0 }
 .figures dt { font-size: 0.75rem; font-weight: 400; color: #b9a999 }
 .figures dd { margin: 0; font: 600 1.05rem var(--font-heading) }
 
-.spread { display: grid; grid-template-columns: minmax(0, 1fr) var(--desk-width); gap: 16px }
+.spread { display: grid; grid-template-columns: minmax(0, 1fr) var(--desk-width); grid-template-rows: auto 1fr; gap: 12px 16px }
+
+/* The desk's height is steady, so that its buttons don't move under the pointer. */
+.desk { grid-row: span 2; align-self: start; min-height: 648px; transition: background-color 0.8s, color 0.8s }
+.desk.night { background: #252b4a; color: #dfe4f7 }
 
 .paper {
   display: flex;
@@ -48,6 +52,11 @@ h1, h2, h3 { font-family: var(--font-heading); letter-spacing: 0 }
   color: var(--ink);
   outline: none;
 }
+
+.news { padding: 0 4px }
+.news h2 { margin: 0 0 2px; font-size: 1rem; color: #f2b950 }
+.news ul { columns: 2 18rem; margin: 0; padding-left: 1.1em; font-size: 0.9rem; color: #e4d7c3 }
+.news li { margin: 0; break-inside: avoid }
 
 .interlude { flex: 1; display: grid; align-content: center; gap: 8px; padding: 24px 12px; text-align: center }
 .interlude h2 { font-size: 1.6rem }

@@ -1,3 +1,4 @@
+import widgets/tooltips
 import ./game
 import ./rules/weather { season_length }
 import ./views/morning { Morning }
@@ -13,5 +14,6 @@ view Page() {
       </dl>
     </header>
     <Morning/>
+    <tooltips.Tooltips/>
   </main>
 }

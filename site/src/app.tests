@@ -1,4 +1,4 @@
-import test_tabs { css }
+import test_tabs { css, wait }
 import ./helpers { judge_all, open_village_seven, text_of }
 
 with test_tabs
@@ -13,7 +13,7 @@ test "the first morning shows each jar against its fog, and opens at the first s
   expect text_of(tab, ".hearing h2, .manner") == "The Quispes | seem secretive"
   expect text_of(tab, ".measure > *") == "3 cups short | 3 brought, 6 expected"
   expect text_of(tab, ".clues dd")
-    == "Thin. It sometimes has dry gaps. | A gale, though their net is sheltered. | You've heard nothing."
+    == "Thin. It sometimes has dry gaps. | A gale, though their net is sheltered. | You've heard nothing. | This is their first jar."
 }
 
 test "asking and inspecting use up the morning's hours, across households" {
@@ -76,4 +76,27 @@ test "a double click gives one verdict, and never one on the next jar" {
   tab.double_click("Accuse")
   tab.double_click("Next short jar")
   expect text_of(tab, ".standing") == "accused | 10 short | full | full | 8 short | full"
+}
+
+test "the beans drink at dusk, and the new jars come in at dawn" {
+  tab = open_village_seven()
+  judge_all(tab, "Excuse")
+  tab.click("End the day")
+  expect tab.is_visible("Night falls") and tab.count(css(".plot")) == 0
+  expect text_of(tab, ".tank-label span") == "21 cups"
+  wait(4s)
+
+  // The Quispes hide 3 of 15, and the Rojases' tear loses 6 of 15. The Varelas meet a gap, a tear
+  // and a fever, and bring none of their 9. The Choques lose 5 of 12 to their tear, and hide 2.
+  expect text_of(tab, ".standing") == "3 short | 6 short | full | 9 short | 7 short | full"
+  expect text_of(tab, ".tank-label span") == "65 cups" and tab.is_visible("5 hours left")
+  expect tab.attribute(css(".record li"), "aria-label") == "Day 1: 3 of 6, excused"
+  expect tab.attribute(css(".record i"), "style") == "height: 50%;"
+}
+
+test "a double click on End the day skips the night, and no more" {
+  tab = open_village_seven()
+  judge_all(tab, "Excuse")
+  tab.double_click("End the day")
+  expect tab.is_visible("2 of 12") and tab.is_disabled("4 jars to judge")
 }

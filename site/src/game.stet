@@ -7,6 +7,7 @@ pub var season = Season(luck.deal(7))
 
 var picked: Family? = none
 
+pub live is_night = pass_night.running
 pub live waiting = @season.jars().filter(jar => jar.awaits_verdict()).map(jar => jar.family)
 pub live attended: Family? = if @picked is none { @waiting.first() } else { @picked }
 
@@ -18,7 +19,17 @@ pub fn play(move: Move) {
   _ = @season.play(move)
 }
 
-// Goes to the next jar that's waiting, or ends the day if there's none.
+// The next morning is already settled by the time that night falls, so this is only a wait.
+action pass_night() {
+  restart if running
+
+  await sleep(4s)
+}
+
+// Skips the rest of the night, or goes to the next jar that's waiting, or else ends the day.
 pub fn go_on() {
-  if @waiting.first() is some(family) { attend(family) } else { play(:end_day) }
+  if pass_night.running { return pass_night.stop() }
+  if @waiting.first() is some(family) { return attend(family) }
+  play(:end_day)
+  if not @season.is_over { pass_night() }
 }

@@ -10,10 +10,10 @@ const upper_fold = "M0 480 L150 440 C260 400 300 350 420 338 C540 326 580 310 68
 const lower_fold =
   "M0 470 C140 450 240 440 360 440 C500 440 600 420 720 416 C840 412 920 400 1000 380 V720 H0 Z"
 
-pub fn draw_sky(brush: Brush, seconds: F64) {
+pub fn draw_sky(brush: Brush, sunshine: F64, seconds: F64) {
   brush.wash(whole_scene, 0.0, 340.0, ["#4f7fa3", "#8fb0c0", "#e8c9ad", "#f7d9a6"])
-  brush.glow(760.0, 130.0, 330.0, "255 226 170", 0.75)
-  brush.dot(770.0, 122.0, 30.0, "#fff4d6")
+  brush.glow(760.0, 130.0, 330.0, "255 226 170", 0.75 * sunshine)
+  brush.dot(770.0, 215.0 - 93.0 * sunshine, 30.0, "#fff4d6")
   brush.shape(
     "M330 300 L450 186 L492 204 L580 132 L626 160 L668 138 L740 168 L830 104 L880 122 L950 70 L1000 96 V300 Z",
     "#a795a5",

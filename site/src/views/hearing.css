@@ -25,13 +25,30 @@ header p { grid-column: 1 / -1; font-size: 0.85rem; color: var(--faded-ink) }
 .clues {
   display: grid;
   grid-template-columns: 3.2rem 1fr;
-  gap: 4px 8px;
+  gap: 2px 8px;
   padding: 10px 0;
   border-block: 1px solid var(--rule);
   font-size: 0.9rem;
 }
 
-.clues dt { color: var(--faded-ink); font-weight: 400 }
+.clues dt { color: var(--faded-ink); font: inherit }
+
+.record { display: flex; gap: 5px; margin: 0; padding: 0; list-style: none }
+
+.record li {
+  display: flex;
+  align-items: end;
+  width: 18px;
+  height: 22px;
+  margin: 0;
+  border: 1px solid var(--rule);
+  border-radius: 3px;
+  background: #fffaf0;
+}
+
+.record i { flex: 1; background: #4db4d6 }
+.record .excused { border: 2px solid var(--excuse) }
+.record .accused { border: 2px dashed var(--accuse) }
 
 .inquiries { display: grid; grid-template-columns: 1fr 1fr; gap: 6px }
 .inquiries h3, .ask, .account { grid-column: 1 / -1 }

@@ -31,7 +31,27 @@ pub view Hearing(jar: Jar) {
   </article>
 }
 
+// A small jar for each earlier morning, in which a tear or a habit of hiding shows as a pattern.
+view Record(jars: List<Jar>) {
+  <ol class="record">
+    for jar in jars key jar.day {
+      summary = "Day {jar.day}: {jar.delivered} of {jar.mark}, {evidence.standing(jar)}"
+      <li
+        class.excused={jar.verdict == :excuse}
+        class.accused={jar.verdict == :accuse}
+        role="img"
+        aria-label={summary}
+        data-tip={summary}
+      >
+        <i style.height="{jar.delivered * 100 / jar.mark}%"></i>
+      </li>
+    }
+  </ol>
+}
+
 view Clues(jar: Jar) {
+  earlier = game.season.earlier_jars(jar.family)
+
   <dl class="clues">
     <dt>"Fog"</dt>
     <dd>{evidence.fog_hint(jar.cover)}</dd>
@@ -44,6 +64,10 @@ view Clues(jar: Jar) {
       } else {
         "You've heard nothing."
       }
+    </dd>
+    <dt>"Before"</dt>
+    <dd>
+      if earlier.is_empty() { "This is their first jar." } else { <Record jars={earlier}/> }
     </dd>
   </dl>
 }

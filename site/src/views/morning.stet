@@ -1,35 +1,59 @@
 // The screen on which the season is played.
 import ../game
 import ../scene/picture
+import ../words/news
 import ./hearing { Hearing }
 import ./stage { Stage }
 
 pub view Morning() {
+  live scene = if game.is_night {
+    picture.of_night(game.season)
+  } else {
+    picture.of_morning(game.season)
+  }
+
   <div class="spread">
-    <div class="scene">
-      <Stage
-        picture={picture.of_morning(game.season)}
-        attended={game.attended}
-        on.pick={game.attend(value)}
-      />
-    </div>
-    <aside class="paper light" id="desk" tabindex="-1" aria-label="The keeper's desk">
-      if game.attended is some(family) {
+    <Stage picture={@scene} attended={game.attended} on.pick={game.attend(value)}/>
+    <aside
+      class="desk paper light"
+      class.night={game.is_night}
+      tabindex="-1"
+      aria-label="The keeper's desk"
+    >
+      if game.is_night {
+        <Interlude title="Night falls" text={news.of_night(game.season.sky().wind)}/>
+      } else if game.attended is some(family) {
         <Hearing key={family} jar={game.season.jar(family)}/>
       } else {
-        <div class="interlude">
-          <h2>"Every jar is full"</h2>
-          <p>"There's nothing to judge this morning."</p>
-        </div>
+        <Interlude title="Every jar is full" text="There's nothing to judge this morning."/>
       }
       <Onward/>
     </aside>
+    <News/>
   </div>
+}
+
+view Interlude(title: Str, text: Str) {
+  <div class="interlude">
+    <h2>{title}</h2>
+    <p>{text}</p>
+  </div>
+}
+
+view News() {
+  <section class="news" aria-live="polite">
+    if not game.is_night {
+      <h2>"Heard at the tank"</h2>
+      <ul>
+        for line in news.of_morning(game.season) { <li>{line}</li> }
+      </ul>
+    }
+  </section>
 }
 
 // This button keeps its own place, so that a double click can't land on the next jar's verdict.
 view Onward() {
-  live is_judging = game.attended is some(family) and game.waiting.has(family)
+  live is_judging = not game.is_night and game.attended is some(family) and game.waiting.has(family)
 
   <button
     class="onward primary"
@@ -37,7 +61,9 @@ view Onward() {
     autofocus={not @is_judging}
     on.click={game.go_on()}
   >
-    if @is_judging {
+    if game.is_night {
+      "Skip to dawn"
+    } else if @is_judging {
       "{game.waiting.size.with_noun("jar", "jars")} to judge"
     } else if game.waiting.is_empty() {
       "End the day"

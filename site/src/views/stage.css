@@ -28,6 +28,7 @@
   color: inherit;
   cursor: pointer;
   outline-offset: -2px;
+  animation: appear 0.8s;
   transition: background-color 0.2s, box-shadow 0.2s;
 }
 

@@ -10,8 +10,10 @@ pub view Stage(picture: Picture, attended: Family?, on.pick: Family) {
   <div class="stage">
     <Hillside picture={picture} label="The hillside"/>
     <p class="tank-label"><b>"Tank"</b> <span>{evidence.cups(picture.tank_level)}</span></p>
-    for jar in picture.jars key jar.family {
-      <Plot jar={jar} is_attended={attended == jar.family} on.pick={on.pick(jar.family)}/>
+    if not picture.is_night {
+      for jar in picture.jars key jar.family {
+        <Plot jar={jar} is_attended={attended == jar.family} on.pick={on.pick(jar.family)}/>
+      }
     }
   </div>
 }
