@@ -32,6 +32,8 @@ h1, h2, h3 { font-family: var(--font-heading); letter-spacing: 0 }
 .masthead { display: flex; flex-wrap: wrap; align-items: center; gap: 4px 28px; min-height: 60px; padding: 8px 0 }
 .masthead h1 { margin: 0 auto 0 0; font-size: 1.6rem }
 
+.tools { display: flex }
+
 .figures { display: flex; gap: 28px; margin: 0; line-height: 1.2 }
 .figures dt { font-size: 0.75rem; font-weight: 400; color: #b9a999 }
 .figures dd { margin: 0; font: 600 1.05rem var(--font-heading) }
@@ -64,11 +66,25 @@ h1, h2, h3 { font-family: var(--font-heading); letter-spacing: 0 }
 .onward { width: 100%; min-height: 42px }
 .onward:disabled { background: none; border: 1px dashed var(--rule); color: var(--faded-ink); opacity: 1 }
 
+dialog.letter { width: min(36rem, 100% - 24px); max-width: none; background: var(--paper); color: var(--ink) }
+dialog.letter::backdrop { background: rgb(20 16 24 / 0.45); backdrop-filter: none }
+.letter h2 { font-size: 1.7rem; outline: none }
+.letter h3 { margin-bottom: -10px; font-size: 1.1rem }
+.letter form { display: flex; flex-flow: row wrap; align-items: end; gap: 8px }
+.letter form button { align-self: end; margin: 0 }
+.letter p { color: inherit }
+.welcome { flex: 1; display: flex; flex-direction: column; gap: 18px; padding: 14px 6px 4px }
+.welcome p { margin: 0; font: 1.15rem / 1.45 var(--font-heading) }
+.welcome form { margin-top: auto }
+.letter label { width: 6rem; margin-right: auto }
+
 @keyframes appear { from { opacity: 0 } }
 
 @media (max-width: 900px) {
   .game { padding: 0 8px 8px }
   .spread { grid-template-columns: minmax(0, 1fr); gap: 8px }
+  .masthead { column-gap: 8px }
   .masthead h1 { font-size: 1.3rem }
+  .figures { order: 1; width: 100%; justify-content: space-between }
   .paper { padding: 14px }
 }

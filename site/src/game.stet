@@ -1,29 +1,37 @@
 // The season that's being played, and which household the keeper is attending to.
-import ./rules/luck
-import ./rules/season { Move, Season }
+import storage
+import ./rules/diary { Diary, VillageNumber, village_count }
+import ./rules/season { Move }
 import ./rules/village { Family }
 
-pub var season = Season(luck.deal(7))
-
+// This village shows beside the welcome, until the first season is begun.
+var first_village = any_village()
 var picked: Family? = none
+
+live saved = storage.slot<Diary?>("season", none, on.outside_change: @picked = none)
+
+pub live has_begun = @saved.value is not none
+pub live diary = @saved.value else Diary { village: @first_village }
+pub live season = @diary.replay()
 
 pub live is_night = pass_night.running
 pub live waiting = @season.jars().filter(jar => jar.awaits_verdict()).map(jar => jar.family)
 pub live attended: Family? = if @picked is none { @waiting.first() } else { @picked }
+
+pub fn any_village() -> VillageNumber { 1 + Random.below(village_count) }
+
+pub fn begin(village: VillageNumber) {
+  @saved.set(Diary { village })
+  @picked = none
+  pass_night()
+}
 
 pub fn attend(family: Family) { @picked = family }
 
 pub fn play(move: Move) {
   // The keeper stays with a household after its verdict, to hear the reply.
   @picked = if move == :end_day { none } else { @attended }
-  _ = @season.play(move)
-}
-
-// The next morning is already settled by the time that night falls, so this is only a wait.
-action pass_night() {
-  restart if running
-
-  await sleep(4s)
+  @saved.change(it => if edit it is some(kept) { kept.record(move) })
 }
 
 // Skips the rest of the night, or goes to the next jar that's waiting, or else ends the day.
@@ -32,4 +40,11 @@ pub fn go_on() {
   if @waiting.first() is some(family) { return attend(family) }
   play(:end_day)
   if not @season.is_over { pass_night() }
+}
+
+// The next morning is already settled by the time that night falls, so this is only a wait.
+action pass_night() {
+  restart if running
+
+  await sleep(4s)
 }

@@ -10,6 +10,15 @@ import test_tabs { BrowserTab, css, open_blank_tab }
 //   Choque  42     11   8     0        4 lost to a gap, 2 to a tear, and 2 hidden
 //   Araya   62     12   9     9
 pub fn open_village_seven() -> BrowserTab {
+  tab = open_page()
+  tab.type("Village", "7")
+  tab.click("Begin the season")
+  tab.click("Skip to dawn")
+  tab
+}
+
+// A still picture and few frames keep the tests quick.
+pub fn open_page() -> BrowserTab {
   tab = open_blank_tab()
   tab.set_reduced_motion(true)
   tab.set_frame_rate(2)

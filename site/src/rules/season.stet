@@ -1,5 +1,6 @@
 // A dry season, from the first jar to the rains. Until it's over, this file gives out only what the
 // keeper could know.
+import json { Json }
 import ./case { Jar }
 import ./delivery
 import ./household { Household }
@@ -19,6 +20,7 @@ pub const hours_to_inspect = 2
 const planted_percent = 86
 
 pub type Move = ask(Family) | inspect(Family, Subject) | judge(Family, Verdict) | end_day
+pub Move is Json
 
 // What happened at the tank last evening.
 pub data Evening { returned: Cups = 0, missed: Cups = 0 }

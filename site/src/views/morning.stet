@@ -2,6 +2,7 @@
 import ../game
 import ../scene/picture
 import ../words/news
+import ./dialogs { Welcome }
 import ./hearing { Hearing }
 import ./stage { Stage }
 
@@ -13,24 +14,34 @@ pub view Morning() {
   }
 
   <div class="spread">
-    <Stage picture={@scene} attended={game.attended} on.pick={game.attend(value)}/>
+    <div inert={not game.has_begun}>
+      <Stage
+        picture={@scene}
+        attended={if game.has_begun { game.attended } else { none }}
+        on.pick={game.attend(value)}
+      />
+    </div>
     <aside
       class="desk paper light"
       class.night={game.is_night}
       tabindex="-1"
       aria-label="The keeper's desk"
     >
-      if game.is_night {
-        <Interlude title="Night falls" text={news.of_night(game.season.sky().wind)}/>
-      } else if game.attended is some(family) {
-        <Hearing key={family} jar={game.season.jar(family)}/>
-      } else {
-        <Interlude title="Every jar is full" text="There's nothing to judge this morning."/>
-      }
-      <Onward/>
+      if game.has_begun { <Desk/> } else { <Welcome/> }
     </aside>
     <News/>
   </div>
+}
+
+view Desk() {
+  if game.is_night {
+    <Interlude title="Night falls" text={news.of_night(game.season.sky().wind)}/>
+  } else if game.attended is some(family) {
+    <Hearing key={family} jar={game.season.jar(family)}/>
+  } else {
+    <Interlude title="Every jar is full" text="There's nothing to judge this morning."/>
+  }
+  <Onward/>
 }
 
 view Interlude(title: Str, text: Str) {
@@ -42,7 +53,7 @@ view Interlude(title: Str, text: Str) {
 
 view News() {
   <section class="news" aria-live="polite">
-    if not game.is_night {
+    if game.has_begun and not game.is_night {
       <h2>"Heard at the tank"</h2>
       <ul>
         for line in news.of_morning(game.season) { <li>{line}</li> }
