@@ -20,6 +20,13 @@ pub fn Brush.line(self, outline: Str, color: Str, width: F64) {
   @pen.stroke(Path2D(outline))
 }
 
+pub fn Brush.dashes(self, outline: Str, color: Str, width: F64) {
+  @pen.save()
+  @pen.set_line_dash([5, 7])
+  @line(outline, color, width)
+  @pen.restore()
+}
+
 pub fn Brush.box(self, x: F64, y: F64, width: F64, height: F64, color: Str) {
   @pen.fill_style = color
   @pen.fill_rect(x, y, width, height)

@@ -51,7 +51,7 @@ pub fn draw_drops(brush: Brush, count: Int, seconds: F64) {
 
 // The origin is the doorstep. A house shuts itself up as its family grows secretive.
 pub fn draw_house(brush: Brush, family: Family, manner: Manner, seconds: F64) {
-  color = colors.color_of(family)
+  color = colors.of_family(family)
   brush.oval(-8.0, 0.0, 46.0, 5.0, "rgb(60 35 25 / 0.25)")
   brush.box(-32.0, -30.0, 64.0, 30.0, "#f0dfc2")
   brush.box(-32.0, -30.0, 10.0, 30.0, "#cdb797")
@@ -90,4 +90,34 @@ fn draw_fence(brush: Brush) {
   var stakes = "M-42 -5 H42 "
   for stake in -6..=6 { stakes.add("M{stake * 7} 5 v{-17 - stake.abs() % 2 * 3} ") }
   brush.line(stakes, "#4d3526", 3.4)
+}
+
+// A pocket of dry air, around the net at the origin.
+pub fn draw_gap(brush: Brush) {
+  brush.glow(0.0, 0.0, 80.0, "232 180 90", 0.75)
+  brush.dashes("M-60 0 a60 42 0 1 0 120 0 a60 42 0 1 0 -120 0", colors.of_cause(:dry), 2.0)
+}
+
+pub fn draw_puddle(brush: Brush) {
+  brush.oval(0.0, 0.0, 24.0, 7.0, "#6b4834")
+  brush.oval(0.0, 0.0, 17.0, 4.5, colors.water)
+  brush.oval(19.0, 6.0, 5.0, 2.0, colors.water)
+}
+
+const flasks_in_a_row = 10
+const most_flasks = 40
+
+// The ground under a house is cut away, to show a flask for each cup that's hidden there.
+pub fn draw_cellar(brush: Brush, cups: Int) {
+  flasks = min(cups, most_flasks)
+  width = F64(min(flasks, flasks_in_a_row)) * 8.0 + 8.0
+  depth = F64(flasks.ceil_div(flasks_in_a_row)) * 11.0 + 5.0
+  cave = "M{-width / 2.0} 6 h{width} v{depth} h{-width} Z"
+  brush.line(cave, colors.of_cause(:hidden), 5.0)
+  brush.shape(cave, "#24181a")
+  for flask in 0..flasks {
+    x = F64(flask % flasks_in_a_row) * 8.0 + 8.0 - width / 2.0
+    y = 2.0 + depth - F64(flask / flasks_in_a_row) * 11.0
+    brush.shape("M{x - 3.0} {y + 2.0} v-6 l2 -1 v-2 h2 v2 l2 1 v6 Z", colors.water)
+  }
 }

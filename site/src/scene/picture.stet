@@ -1,22 +1,46 @@
 // All that the canvas is told. While the season runs, that's only what the keeper knows.
 import ../rules/case { Jar }
+import ../rules/delivery { Cause }
+import ../rules/inquiry { Manner }
 import ../rules/season { Season }
 import ../rules/village { Family }
 import ../rules/water { Cups }
-import ../rules/weather { Sky }
+import ../rules/weather { Cover, Sky }
+import ../words/evidence
+
+pub type Light = dawn | night
+
+pub data Loss { cause: Cause, cups: Cups }
+
+// One household, from its net down to its jar.
+pub data Plot {
+  family: Family,
+  manner: Manner,
+  water: Cups,
+  caption: Text,
+  mark: Cups? = none,
+  cover: Cover? = none,
+  is_waiting: Bool = false,
+  // These two have only what has come to light.
+  losses: List<Loss> = [],
+  cellar: Cups = 0,
+}
 
 pub data Picture {
   sky: Sky,
-  jars: List<Jar>,
+  light: Light,
+  plots: List<Plot>,
   tank_level: Cups,
   harvest_percent: Int,
-  is_night: Bool = false,
 }
+
+pub fn Plot.shows(self, cause: Cause) -> Bool { @losses.any(loss => loss.cause == cause) }
 
 pub fn of_morning(season: Season) -> Picture {
   Picture {
     sky: season.sky(),
-    jars: season.jars(),
+    light: :dawn,
+    plots: season.jars().map(jar => plot_of(jar)),
     tank_level: season.tank.level,
     harvest_percent: season.tank.harvest_percent(),
   }
@@ -25,10 +49,26 @@ pub fn of_morning(season: Season) -> Picture {
 // The night before this morning, when its jars had yet to be poured into the tank.
 pub fn of_night(season: Season) -> Picture {
   poured = season.jars().sum(jar => jar.delivered + jar.paid)
-  Picture { ..of_morning(season), tank_level: season.tank.level - poured, is_night: true }
+  Picture { ..of_morning(season), light: :night, tank_level: season.tank.level - poured }
 }
 
-// A tear shows only once the keeper has climbed up and found it.
-pub fn Picture.shows_tear(self, family: Family) -> Bool {
-  (@jars[Int(family)].found(:net) else 0) > 0
+fn plot_of(jar: Jar) -> Plot {
+  inspected = [
+    Loss { cause: :dry, cups: jar.found(:gauge) else 0 },
+    Loss { cause: :torn, cups: jar.found(:net) else 0 },
+    Loss { cause: :spilled, cups: jar.found(:path) else 0 },
+  ]
+
+  Plot {
+    family: jar.family,
+    manner: jar.manner,
+    water: jar.delivered,
+    caption: evidence.standing(jar),
+    mark: jar.mark,
+    cover: jar.cover,
+    is_waiting: jar.awaits_verdict(),
+    losses: inspected.filter(loss => loss.cups > 0),
+    // An accusation empties a cellar that has been searched.
+    cellar: if jar.verdict == :accuse { 0 } else { jar.found(:cellar) else 0 },
+  }
 }

@@ -37,7 +37,7 @@ pub fn draw(brush: Brush, family: Family, manner: Manner, seconds: F64) {
   breath = (seconds * 1.6 + F64(Int(family)) * 2.0).sin() * 0.7
   brush.at(0.0, 0.0, () => {
     brush.line("M-7 -30 V0 M7 -30 V0", "#3d2f2c", 8.0)
-    brush.at(0.0, breath / 2.0, () => draw_poncho(brush, colors.color_of(family)))
+    brush.at(0.0, breath / 2.0, () => draw_poncho(brush, colors.of_family(family)))
     brush.at(0.0, breath - 101.0, () => draw_head(brush, looks, expression_of(manner)))
   }, scale: looks.height)
 }

@@ -21,7 +21,7 @@ const glass =
   "M-15 -106 V-99 Q-27 -95 -27 -84 V-7 Q-27 0 -20 0 H20 Q27 0 27 -7 V-84 Q27 -95 15 -99 V-106 Z"
 
 // The origin is the middle of the jar's foot. `contents` draws whatever is inside the glass.
-pub fn draw_jar(brush: Brush, mark: F64, contents: fn()) {
+pub fn draw_jar(brush: Brush, contents: fn()) {
   brush.shape(glass, "rgb(226 238 236 / 0.26)")
   brush.inside(glass, contents)
   var notches = ""
@@ -33,8 +33,10 @@ pub fn draw_jar(brush: Brush, mark: F64, contents: fn()) {
   brush.line(glass, "rgb(236 246 246 / 0.8)", 1.6)
   brush.line("M-20 -80 V-12", "rgb(255 255 255 / 0.3)", 3.0)
   brush.line("M-17 -106 H17", "#e9f1ee", 4.0)
+}
 
-  chalk = -mark * cup_height
+pub fn draw_chalk(brush: Brush, mark: Int) {
+  chalk = -F64(mark) * cup_height
   brush.line("M-31 {chalk} H31", "#fff6dc", 2.2)
   brush.shape("M31 {chalk} l7 -4.5 v9 Z", "#fff6dc")
 }

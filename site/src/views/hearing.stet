@@ -12,7 +12,7 @@ pub view Hearing(jar: Jar) {
   speaker = people.speaker_of(jar.family)
 
   <article class="hearing">
-    <header style.border-color={colors.color_of(jar.family)}>
+    <header style.border-color={colors.of_family(jar.family)}>
       <h2>"The {people.plural_of(jar.family)}"</h2>
       <span class="manner {jar.manner.name}">"seem {jar.manner.name}"</span>
       <p>"{speaker.name} brings the jar, and {speaker.sketch}."</p>

@@ -21,7 +21,6 @@
   translate: -50% 0;
   display: flex;
   flex-direction: column;
-  justify-content: space-between;
   align-items: center;
   border: 0;
   border-radius: 1.2cqw 1.2cqw 0 0;
@@ -59,6 +58,8 @@
   line-height: 1.2;
   white-space: nowrap;
 }
+
+.nameplate { margin-top: auto }
 
 b { font: 600 max(1.85cqw, 10px) / 1.1 var(--font-heading) }
 

@@ -1,0 +1,76 @@
+import test_tabs { BrowserTab, css, wait }
+import ../helpers { open_village_seven }
+import ../rules/delivery { Cause }
+
+with test_tabs
+
+// The color at a point in the scene's own units, as "#rrggbb".
+pub fn color_at(tab: BrowserTab, x: F64, y: F64) -> Text {
+  scale = tab.bounding_box(css("canvas")).width / 1000.0
+  color = tab.color_at(css("canvas"), x * scale, y * scale)
+  "#{color.r.hex(2)}{color.g.hex(2)}{color.b.hex(2)}"
+}
+
+// Reads a jar from the bottom up, with a letter for each cup: w for water, a cause's initial for
+// its band, and a dot for empty glass.
+pub fn read_jar(tab: BrowserTab, family: Family) -> Text {
+  wait(1s)
+  var letters = ""
+  for cup in 0..15 {
+    color = color_at(tab, F64(family.x) + 27.0, 654.0 - (F64(cup) + 0.5) * 5.4)
+    band = Cause.all.first_where(cause => colors.of_cause(cause) == color)
+    letters.add(if color == colors.water { "w" } else { band?.name.first_bytes(1) else "." })
+  }
+
+  letters
+}
+
+test "each jar is drawn with the water that was brought, and gives away nothing else" {
+  tab = open_village_seven()
+  expect Family.all.map(family => read_jar(tab, family)) == [
+    "www............",
+    "wwwww..........",
+    "wwwwwwwwwwwww..",
+    "wwwwwwwww......",
+    "...............",
+    "wwwwwwwww......",
+  ]
+}
+
+test "each jar's chalk mark is at the cups expected" {
+  tab = open_village_seven()
+  wait(1s)
+  for index, mark in [6.0, 15.0, 13.0, 9.0, 8.0, 9.0] {
+    expect color_at(tab, F64(Family.all[index].x) + 60.0, 654.0 - mark * 5.4) == "#fff6dc"
+  }
+}
+
+test "what an inspection finds is drawn into the jar" {
+  tab = open_village_seven()
+  tab.click("Rojas: 10 short")
+  tab.click("Inspect the path")
+  expect read_jar(tab, :rojas) == "wwwwwssss......"
+  tab.click("Inspect the net")
+  expect read_jar(tab, :rojas) == "wwwwwttttttssss"
+}
+
+test "a cellar is drawn only between the search and the seizure" {
+  tab = open_village_seven()
+  first_flask = (242.0, 498.0)
+  wait(1s)
+  expect color_at(tab, first_flask.0, first_flask.1) != colors.water
+  tab.click("Inspect the cellar")
+  wait(1s)
+  expect color_at(tab, first_flask.0, first_flask.1) == colors.water
+  tab.click("Accuse")
+  wait(1s)
+  expect color_at(tab, first_flask.0, first_flask.1) != colors.water
+}
+
+test "the tank is drawn at its level" {
+  tab = open_village_seven()
+  wait(1s)
+
+  // Its 69 cups fill a little over a third of the window, which is 100 high and ends at 650.
+  expect color_at(tab, 94.0, 618.0) == colors.water and color_at(tab, 94.0, 613.0) != colors.water
+}
