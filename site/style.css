@@ -78,6 +78,19 @@ dialog.letter::backdrop { background: rgb(20 16 24 / 0.45); backdrop-filter: non
 .welcome form { margin-top: auto }
 .letter label { width: 6rem; margin-right: auto }
 
+.appendix { display: grid; grid-template-columns: minmax(0, 1fr); gap: 16px; margin-top: 16px }
+.appendix h2 { margin: 0; font-size: 1.4rem }
+
+.legend { display: flex; flex-wrap: wrap; gap: 2px 18px; margin: 0; padding: 0; list-style: none }
+.legend li { display: flex; align-items: center; gap: 6px; margin: 0 }
+.legend i { width: 12px; height: 12px; border-radius: 3px }
+
+/* The outcomes of a judgment. */
+.believed, .caught { background: #cfe6c3; color: #24511c }
+.merciful { background: #d3e4ea; color: #234a55 }
+.fooled, .harsh { background: #f3dca4; color: #654409 }
+.wronged { background: #f0c3b6; color: #7c2416 }
+
 @keyframes appear { from { opacity: 0 } }
 
 @media (max-width: 900px) {

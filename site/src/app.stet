@@ -3,6 +3,7 @@ import widgets/tooltips
 import ./game
 import ./rules/weather { season_length }
 import ./views/dialogs { Handbook, NewSeason }
+import ./views/ending { Ending }
 import ./views/morning { Morning }
 
 type Popup = handbook | new_season
@@ -12,7 +13,7 @@ var popup: Popup? = none
 view Page() {
   <main class="game dark">
     <Masthead/>
-    <Morning/>
+    if game.chronicle is some(chronicle) { <Ending chronicle={chronicle}/> } else { <Morning/> }
     match @popup {
       some(:handbook) => <Handbook on.close={@popup = none}/>
       some(:new_season) => <NewSeason on.close={@popup = none}/>

@@ -1,5 +1,6 @@
 // The season that's being played, and which household the keeper is attending to.
 import storage
+import ./rules/chronicle { Chronicle }
 import ./rules/diary { Diary, VillageNumber, village_count }
 import ./rules/season { Move }
 import ./rules/village { Family }
@@ -13,6 +14,7 @@ live saved = storage.slot<Diary?>("season", none, on.outside_change: @picked = n
 pub live has_begun = @saved.value is not none
 pub live diary = @saved.value else Diary { village: @first_village }
 pub live season = @diary.replay()
+pub live chronicle = Chronicle.of(@season)
 
 pub live is_night = pass_night.running
 pub live waiting = @season.jars().filter(jar => jar.awaits_verdict()).map(jar => jar.family)

@@ -1,4 +1,8 @@
+import json
 import test_tabs { BrowserTab, css, open_blank_tab }
+import ./rules/diary { Diary }
+import ./rules/season { Move }
+import ./rules/village { Family }
 
 // The first morning in village 7, after a gale, as worked out from its deal:
 //
@@ -34,4 +38,19 @@ pub fn judge_all(tab: BrowserTab, verdict: Str) {
     if tab.is_visible("Next short jar") { tab.click("Next short jar") }
     tab.click(verdict)
   }
+}
+
+// Opens the chronicle of a season in village 7, in which the keeper made `opening` and after that
+// excused everyone.
+pub fn open_chronicle(opening: [Move]) -> BrowserTab {
+  var diary = Diary { village: 7 }
+  for move in opening { diary.record(move) }
+  while not diary.replay().is_over {
+    for family in Family.all { diary.record(:judge(family, :excuse)) }
+    diary.record(:end_day)
+  }
+
+  tab = open_page()
+  tab.store(:local, "season", json.encode(diary))
+  tab
 }

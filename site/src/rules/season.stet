@@ -51,7 +51,7 @@ pub fn Season.new(take deal: Deal) -> Season {
   Season { daily_draw: daily_draw_for(deal), deal, households, tank }
 }
 
-// A village with little fog plants less, so that every season can be won.
+// A village with little fog plants less, so that one season is about as hard as another.
 fn daily_draw_for(deal: Deal) -> Cups {
   promised = deal.nights.sum(night => {
     Family.all.sum(family => night.sky.catch_at(family) - delivery.drinking_share)

@@ -3,7 +3,7 @@ import ./brush { Brush, scatter, scene_width }
 
 pub const whole_scene = "M0 0 H1000 V720 H0 Z"
 
-const hill = "M-9 402 C60 398 110 380 170 346 C240 306 280 262 360 246 C440 230 480 246 550 218 C620 190 680 184 760 180 C840 176 900 140 1009 132 V729 H-9 Z"
+pub const hill = "M-9 402 C60 398 110 380 170 346 C240 306 280 262 360 246 C440 230 480 246 550 218 C620 190 680 184 760 180 C840 176 900 140 1009 132 V729 H-9 Z"
 
 const upper_fold = "M0 480 L150 440 C260 400 300 350 420 338 C540 326 580 310 680 292 C790 274 880 268 1000 240 V720 H0 Z"
 

@@ -8,6 +8,7 @@ import ./homestead
 import ./land
 import ./night
 import ./picture { Picture, Plot }
+import ./rain
 import ./villager
 import ./yard
 
@@ -16,6 +17,7 @@ pub type Painter {
   seconds: F64 = 0.0,
   wind: F64 = 0.0,
   darkness: F64 = 0.0,
+  rainfall: F64 = 0.0,
   tank_level: F64 = 0.0,
   jar_levels: [F64; family_count] = [0.0; family_count],
 }
@@ -36,6 +38,7 @@ pub fn Painter.advance(edit self, picture: Picture, elapsed: F64, is_calm: Bool)
   @seconds += step
   @wind += (strength_of(picture.sky.wind) - @wind) * ease
   @darkness += ((if picture.light == :night { 1.0 } else { 0.0 }) - @darkness) * ease
+  @rainfall += ((if picture.light == :rain { 1.0 } else { 0.0 }) - @rainfall) * ease
   @tank_level += (F64(picture.tank_level) - @tank_level) * ease
   for index, plot in picture.plots {
     level = if picture.light == :night { 0.0 } else { F64(plot.water) }
@@ -46,8 +49,10 @@ pub fn Painter.advance(edit self, picture: Picture, elapsed: F64, is_calm: Bool)
 }
 
 pub fn Painter.paint(self, brush: Brush, picture: Picture) {
-  land.draw_sky(brush, 1.0 - @darkness, @seconds)
+  land.draw_sky(brush, 1.0 - max(@darkness, @rainfall), @seconds)
+  rain.draw_clouds(brush, @rainfall, @seconds)
   land.draw_hill(brush)
+  rain.draw_bloom(brush, @rainfall)
   land.draw_tower(brush, @wind, @seconds)
   yard.draw_terraces(brush, picture.harvest_percent, @seconds)
   for family in Family.all { homestead.draw_path(brush, family) }
@@ -59,6 +64,7 @@ pub fn Painter.paint(self, brush: Brush, picture: Picture) {
   @paint_yard(brush, picture)
   night.draw(brush, @darkness, picture.plots, @seconds)
   @fog.draw(brush, true)
+  rain.draw_rain(brush, @rainfall, @seconds)
 }
 
 fn Painter.paint_homestead(self, brush: Brush, plot: Plot, density: Int) {

@@ -1,5 +1,6 @@
 // All that the canvas is told. While the season runs, that's only what the keeper knows.
 import ../rules/case { Jar }
+import ../rules/chronicle { Chronicle }
 import ../rules/delivery { Cause }
 import ../rules/inquiry { Manner }
 import ../rules/season { Season }
@@ -8,7 +9,9 @@ import ../rules/water { Cups }
 import ../rules/weather { Cover, Sky }
 import ../words/evidence
 
-pub type Light = dawn | night
+const brimful = 17
+
+pub type Light = dawn | night | rain
 
 pub data Loss { cause: Cause, cups: Cups }
 
@@ -50,6 +53,25 @@ pub fn of_morning(season: Season) -> Picture {
 pub fn of_night(season: Season) -> Picture {
   poured = season.jars().sum(jar => jar.delivered + jar.paid)
   Picture { ..of_morning(season), light: :night, tank_level: season.tank.level - poured }
+}
+
+// The rain fills every jar, and the cellars are laid open.
+pub fn of_rains(chronicle: Chronicle) -> Picture {
+  plots = chronicle.households.map(home => Plot {
+    family: home.family,
+    manner: inquiry.manner_of(home.family, home.trust()),
+    water: brimful,
+    caption: if home.books.hidden > 0 { "{home.books.hidden} hidden" } else { "none hidden" },
+    cellar: home.books.hidden,
+  })
+
+  Picture {
+    sky: Sky { wind: :breeze, banks: [] },
+    light: :rain,
+    plots,
+    tank_level: chronicle.tank.level,
+    harvest_percent: chronicle.tank.harvest_percent(),
+  }
 }
 
 fn plot_of(jar: Jar) -> Plot {

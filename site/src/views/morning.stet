@@ -1,5 +1,6 @@
 // The screen on which the season is played.
 import ../game
+import ../rules/weather { season_length }
 import ../scene/picture
 import ../words/news
 import ./dialogs { Welcome }
@@ -77,7 +78,7 @@ view Onward() {
     } else if @is_judging {
       "{game.waiting.size.with_noun("jar", "jars")} to judge"
     } else if game.waiting.is_empty() {
-      "End the day"
+      if game.season.day < season_length { "End the day" } else { "End the season" }
     } else {
       "Next short jar"
     }

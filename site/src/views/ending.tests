@@ -1,0 +1,47 @@
+// The figures here were worked out from village 7's deal by a separate model of the rules.
+import test_tabs { BrowserTab, css }
+import ../helpers { judge_all, open_chronicle, open_village_seven, text_of }
+
+with test_tabs
+
+// The keeper catches the Quispes and wrongs the Rojases on the first morning, and then gives up.
+fn open_sorry_chronicle() -> BrowserTab {
+  open_chronicle([:judge(:quispe, :accuse), :judge(:rojas, :accuse)])
+}
+
+test "a season played through by its buttons ends in the chronicle" {
+  set_time_limit(120s)
+  tab = open_village_seven()
+  for _ in 1..12 {
+    judge_all(tab, "Accuse")
+    tab.click("End the day")
+    tab.click("Skip to dawn")
+  }
+
+  judge_all(tab, "Accuse")
+  expect tab.count(css(".summary")) == 0
+  tab.click("End the season")
+  expect tab.is_focused(css(".summary h2")) and text_of(tab, ".summary h2") == "The Doubted Keeper"
+  expect text_of(tab, ".tally dd") == "0 | 0 | 0 | 28 | 26 | 4"
+  expect text_of(tab, ".figures dd") == "12 of 12 | 48 cups a day | 62%"
+}
+
+test "the chronicle counts the judgments, and compares the keeper with two others" {
+  tab = open_sorry_chronicle()
+  expect text_of(tab, ".summary h2") == "The Keeper of the Dry Year"
+  expect tab.is_visible("Your 62 judgments")
+  expect text_of(tab, ".tally dt, .tally dd")
+    == "Rightly excused | 8 | Spared in need | 9 | Fooled you | 43 | Rightly accused | 1 | Punished in need | 0 | Wrongly accused | 1"
+  expect text_of(tab, ".rival > *")
+    == "You | Harvest 0% | Trust 11 | Always excusing | Harvest 0% | Trust 48 | Always accusing | Harvest 62% | Trust 44"
+}
+
+test "the chronicle's water adds up, and the cellars are laid open" {
+  tab = open_sorry_chronicle()
+  expect text_of(tab, ".books h2, .books li")
+    == "The nets collected 762 cups | 303 delivered | 238 used at home | 14 spilled | 207 still hidden"
+  expect text_of(tab, ".tank-books")
+    == "The tank began with 30 and received 303. The beans drank 333, which left 0. They went without 243."
+  expect text_of(tab, ".standing")
+    == "30 hidden | 30 hidden | 43 hidden | 45 hidden | 54 hidden | 5 hidden"
+}

@@ -1,0 +1,30 @@
+.summary { flex: 1; display: flex; flex-direction: column; justify-content: space-between; gap: 16px; animation: appear 1.2s }
+p, h2, h3, dl, dd, ul { margin: 0 }
+h3 { margin-bottom: 8px; font-size: 1.05rem }
+
+header { display: grid; gap: 6px; padding-top: 6px; text-align: center }
+header h2 { font-size: 1.9rem; outline: none }
+header p:first-child, small { color: var(--faded-ink); font-size: 0.85rem }
+.epitaph { font: italic 1.05rem / 1.35 var(--font-heading) }
+
+.tally { display: grid; grid-template-columns: repeat(3, 1fr); gap: 6px }
+.tally div { display: flex; flex-direction: column-reverse; padding: 8px 2px; border-radius: 8px; text-align: center }
+.tally dt { color: inherit; font-size: 0.78rem; font-weight: 400 }
+.tally dd { font: 700 1.6rem / 1.1 var(--font-heading) }
+
+.rival { display: grid; grid-template-columns: 1.25fr 1fr 1fr; align-items: center; gap: 6px; margin-bottom: 6px; font-size: 0.85rem }
+.rival b { font-weight: 600 }
+
+.gauge {
+  padding: 4px 8px;
+  border-radius: 5px;
+  background: linear-gradient(to right, var(--fill) var(--share), #e9dfc9 0);
+  white-space: nowrap;
+}
+
+.harvest { --fill: #a9d18e }
+.trust { --fill: #f2c466 }
+
+.shares { display: flex; height: 28px; border-radius: 6px; overflow: hidden }
+.shares i { flex-basis: 0 }
+.tank-books { color: var(--faded-ink) }

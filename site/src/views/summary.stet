@@ -1,0 +1,84 @@
+// The chronicle's first page: how the keeper is remembered, and where the water went.
+import ../rules/chronicle { Chronicle }
+import ../rules/judgment { Outcome }
+import ../rules/rivals
+import ../rules/tank { opening_level }
+import ../scene/colors
+import ../words/history
+
+pub view Summary(chronicle: Chronicle) {
+  epitaph = history.epitaph(chronicle.legacy())
+
+  <article class="summary">
+    <header>
+      <p>"The rains have come. The chronicle calls you"</p>
+      <h2 tabindex="-1" autofocus>{epitaph.title}</h2>
+      <p class="epitaph">{epitaph.text}</p>
+    </header>
+    <section>
+      <h3>"Your {chronicle.shortfalls().size} judgments"</h3>
+      <dl class="tally">
+        for outcome in Outcome.all {
+          <div class={outcome.name}>
+            <dt>{history.title_of(outcome)}</dt><dd>{chronicle.count(outcome)}</dd>
+          </div>
+        }
+      </dl>
+    </section>
+    <Rivals chronicle={chronicle}/>
+  </article>
+}
+
+view Rivals(chronicle: Chronicle) {
+  live lenient = rivals.always(:excuse, chronicle.deal)
+  live stern = rivals.always(:accuse, chronicle.deal)
+
+  <section class="rivals">
+    <h3>"Given the same twelve nights"</h3>
+    <Standing name="You" chronicle={chronicle}/>
+    <Standing name="Always excusing" chronicle={@lenient}/>
+    <Standing name="Always accusing" chronicle={@stern}/>
+    <small>"Trust is out of 100, and began at {chronicle.first_trust()}."</small>
+  </section>
+}
+
+view Standing(name: Str, chronicle: Chronicle) {
+  harvest = chronicle.tank.harvest_percent()
+
+  <div class="rival">
+    <b>{name}</b>
+    <span class="gauge harvest" style.--share="{harvest}%">"Harvest {harvest}%"</span>
+    <span class="gauge trust" style.--share="{chronicle.last_trust()}%">
+      "Trust {chronicle.last_trust()}"
+    </span>
+  </div>
+}
+
+pub view WaterBooks(chronicle: Chronicle) {
+  books = chronicle.books
+  tank = chronicle.tank
+  shares: List<(Literal, Int, Literal)> = [
+    ("delivered", books.delivered, colors.water),
+    ("used at home", books.used, colors.of_cause(:need)),
+    ("spilled", books.spilled, colors.of_cause(:spilled)),
+    ("still hidden", books.hidden, colors.of_cause(:hidden)),
+  ]
+
+  <section class="books paper light">
+    <h2>"The nets collected {books.collected} cups"</h2>
+    <div class="shares" aria-hidden="true">
+      for (name, count, color) in shares key name {
+        <i style.flex-grow={count} style.background-color={color}></i>
+      }
+    </div>
+    <ul class="legend">
+      for (name, count, color) in shares key name {
+        <li><i style.background-color={color}></i>"{count} {name}"</li>
+      }
+    </ul>
+    <p class="tank-books">
+      "The tank began with {opening_level} and received {tank.received}. The beans drank {tank.drawn}, which left {tank.level}."
+      if tank.missed > 0 { " They went without {tank.missed}." }
+    </p>
+  </section>
+}
