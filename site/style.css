@@ -41,7 +41,7 @@ h1, h2, h3 { font-family: var(--font-heading); letter-spacing: 0 }
 .spread { display: grid; grid-template-columns: minmax(0, 1fr) var(--desk-width); grid-template-rows: auto 1fr; gap: 12px 16px }
 
 /* The desk's height is steady, so that its buttons don't move under the pointer. */
-.desk { grid-row: span 2; align-self: start; min-height: 648px; transition: background-color 0.8s, color 0.8s }
+.desk { grid-area: 1 / 2 / span 2; align-self: start; min-height: 648px; transition: background-color 0.8s, color 0.8s }
 .desk.night { background: #252b4a; color: #dfe4f7 }
 
 .paper {
@@ -81,6 +81,28 @@ dialog.letter::backdrop { background: rgb(20 16 24 / 0.45); backdrop-filter: non
 .appendix { display: grid; grid-template-columns: minmax(0, 1fr); gap: 16px; margin-top: 16px }
 .appendix h2 { margin: 0; font-size: 1.4rem }
 
+.revisit { display: flex; flex-wrap: wrap; align-items: center; align-self: start; gap: 4px 12px }
+.revisit > span { font: 600 1rem var(--font-heading); color: #f2b950 }
+.revisit [role="tablist"] { flex: 1 1 32rem; display: flex; flex-wrap: wrap; gap: 4px; margin: 0; border: 0; box-shadow: none }
+
+.revisit [role="tab"] {
+  flex: 1 0 auto;
+  justify-content: center;
+  min-width: 36px;
+  min-height: 32px;
+  height: auto;
+  padding: 0 8px;
+  border: 0;
+  border-radius: 6px;
+  box-shadow: none;
+  background: #3a3038;
+  color: #f6ecd9;
+}
+
+.revisit [role="tab"][aria-selected="true"] { background: #f2b950; color: #2c1e12 }
+
+.outcome { padding: 2px 10px; border-radius: 1em; font-size: 0.8rem; font-weight: 600; white-space: nowrap }
+
 .legend { display: flex; flex-wrap: wrap; gap: 2px 18px; margin: 0; padding: 0; list-style: none }
 .legend li { display: flex; align-items: center; gap: 6px; margin: 0 }
 .legend i { width: 12px; height: 12px; border-radius: 3px }
@@ -100,4 +122,5 @@ dialog.letter::backdrop { background: rgb(20 16 24 / 0.45); backdrop-filter: non
   .masthead h1 { font-size: 1.3rem }
   .figures { order: 1; width: 100%; justify-content: space-between }
   .paper { padding: 14px }
+  .desk { grid-area: auto }
 }

@@ -14,6 +14,7 @@ pub type Chronicle {
   pub readonly households: List<Household>,
   pub readonly books: Ledger,
   pub readonly tank: Tank,
+  pub readonly morning_tanks: List<Tank>,
 }
   // The village's books agree with the tank's.
   claim @books.delivered == @tank.received
@@ -23,7 +24,13 @@ pub fn Chronicle.of(season: Season) -> Chronicle? {
 
   truth = try season.unseal()
   books = water.total(truth.households.map(home => home.books))
-  Chronicle { deal: truth.deal, households: truth.households, books, tank: season.tank }
+  Chronicle {
+    deal: truth.deal,
+    households: truth.households,
+    books,
+    tank: season.tank,
+    morning_tanks: season.earlier_tanks,
+  }
 }
 
 pub fn Chronicle.cases_of(self, family: Family) -> List<Case> {

@@ -29,6 +29,8 @@ pub type Season {
   deal: Deal,
   households: List<Household>,
   pub readonly tank: Tank,
+  // The tank as it stood at the end of each earlier morning.
+  pub readonly earlier_tanks: List<Tank> = [],
   pub readonly daily_draw: Cups,
   pub readonly day: Day = 1,
   pub readonly hours: Int = hours_in_a_morning,
@@ -123,6 +125,7 @@ fn Season.judge(edit self, family: Family, verdict: Verdict) {
 fn Season.close_evening(edit self) {
   proved require @allows(:end_day)
 
+  @earlier_tanks.push(@tank)
   var returned = 0
   for edit home in @households {
     returned += home.make_amends()

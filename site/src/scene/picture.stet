@@ -1,12 +1,12 @@
 // All that the canvas is told. While the season runs, that's only what the keeper knows.
-import ../rules/case { Jar }
+import ../rules/case { Case, Jar }
 import ../rules/chronicle { Chronicle }
 import ../rules/delivery { Cause }
 import ../rules/inquiry { Manner }
 import ../rules/season { Season }
 import ../rules/village { Family }
 import ../rules/water { Cups }
-import ../rules/weather { Cover, Sky }
+import ../rules/weather { Cover, Day, Sky }
 import ../words/evidence
 
 const brimful = 17
@@ -72,6 +72,24 @@ pub fn of_rains(chronicle: Chronicle) -> Picture {
     tank_level: chronicle.tank.level,
     harvest_percent: chronicle.tank.harvest_percent(),
   }
+}
+
+// A morning from the chronicle, with every loss and every cellar showing.
+pub fn of_truth(chronicle: Chronicle, day: Day) -> Picture {
+  tank = chronicle.morning_tanks[day - 1]
+  Picture {
+    sky: chronicle.deal.nights[day - 1].sky,
+    light: :dawn,
+    plots: chronicle.morning(day).map(case => true_plot_of(case)),
+    tank_level: tank.level,
+    harvest_percent: tank.harvest_percent(),
+  }
+}
+
+fn true_plot_of(case: Case) -> Plot {
+  delivery = case.truth.delivery
+  losses = delivery.causes().map(cause => Loss { cause, cups: delivery.lost_to(cause) })
+  Plot { ..plot_of(case.jar), losses, cellar: case.truth.cellar }
 }
 
 fn plot_of(jar: Jar) -> Plot {

@@ -1,6 +1,7 @@
 // The figures here were worked out from village 7's deal by a separate model of the rules.
-import test_tabs { BrowserTab, css }
+import test_tabs { BrowserTab, css, role }
 import ../helpers { judge_all, open_chronicle, open_village_seven, text_of }
+import ../scene/painter { read_jar }
 
 with test_tabs
 
@@ -44,4 +45,34 @@ test "the chronicle's water adds up, and the cellars are laid open" {
     == "The tank began with 30 and received 303. The beans drank 333, which left 0. They went without 243."
   expect text_of(tab, ".standing")
     == "30 hidden | 30 hidden | 43 hidden | 45 hidden | 54 hidden | 5 hidden"
+}
+
+test "a morning can be seen again, with what each shortfall really was" {
+  tab = open_chronicle([
+    :ask(:rojas), :ask(:choque), :judge(:quispe, :accuse), :judge(:rojas, :accuse),
+  ])
+  tab.click(role(:tab, "1"))
+  expect text_of(tab, ".story h3, .story .outcome, .story li")
+    == [
+      "The Quispes, 3 short | Rightly accused | 3 hidden",
+      "The Rojases, 10 short | Wrongly accused | 6 to a torn net | 4 spilled",
+      "The Choques, 8 short | Fooled you | 4 to a dry gap | 2 to a torn net | 2 hidden",
+    ].join(" | ")
+  expect tab.texts(css(".story p")) == [
+    "You didn't ask. Even they admitted that it was fair.",
+    "They told you the truth. They paid with their drinking water, and the neighbors saw.",
+    "They told you half the truth. The neighbors knew, and thought less of you.",
+  ]
+  expect text_of(tab, ".tank-label span") == "75 cups"
+  expect read_jar(tab, :quispe) == "wwwhhh........." and read_jar(tab, :choque) == "ddddtthh......."
+}
+
+test "the arrow keys leaf through the mornings and back to the rains" {
+  tab = open_sorry_chronicle()
+  tab.click(role(:tab, "11"))
+  tab.press("right")
+  expect tab.is_visible("Day 12, as it really was")
+    and text_of(tab, ".tank-label span") == "15 cups"
+  tab.press("right")
+  expect tab.is_visible("The Keeper of the Dry Year") and tab.is_focused(role(:tab, "The rains"))
 }

@@ -12,7 +12,7 @@ pub view Summary(chronicle: Chronicle) {
   <article class="summary">
     <header>
       <p>"The rains have come. The chronicle calls you"</p>
-      <h2 tabindex="-1" autofocus>{epitaph.title}</h2>
+      <h2 id="legacy" tabindex="-1">{epitaph.title}</h2>
       <p class="epitaph">{epitaph.text}</p>
     </header>
     <section>

@@ -1,6 +1,10 @@
 // The chronicler's words.
+import ../rules/case { Case }
 import ../rules/chronicle { Legacy }
+import ../rules/delivery { Cause }
+import ../rules/inquiry
 import ../rules/judgment { Outcome }
+import ../rules/luck { Hardship }
 
 pub data Epitaph { title: Literal, text: Literal }
 
@@ -20,4 +24,60 @@ pub table title_of(outcome: Outcome) -> Str {
   :caught   => "Rightly accused"
   :harsh    => "Punished in need"
   :wronged  => "Wrongly accused"
+}
+
+pub table label_of(cause: Cause) -> Str {
+  :dry     => "dry gap"
+  :torn    => "torn net"
+  :spilled => "spilled"
+  :need    => "needed"
+  :hidden  => "hidden"
+}
+
+pub fn loss(case: Case, cause: Cause) -> Text {
+  count = case.truth.delivery.lost_to(cause)
+  match cause {
+    :dry | :torn => "{count} to a {label_of(cause)}"
+    :spilled | :hidden => "{count} {label_of(cause)}"
+    :need => "{count} for {case.truth.hardship.map(hardship => object_of(hardship)) else "need"}"
+  }
+}
+
+table object_of(hardship: Hardship) -> Str {
+  :fever   => "a fever"
+  :guests  => "guests"
+  :newborn => "a newborn"
+  :goat    => "a sick goat"
+  :thirst  => "thirst"
+}
+
+// How what the household said compares with what happened.
+pub fn candor(case: Case) -> Str {
+  match case.jar.account {
+    none => "You didn't ask."
+    some(:refuses) => "They wouldn't say."
+    some(:confesses) => "They owned up."
+    some(account) if not inquiry.is_true(account, case.truth) => "They lied to you."
+    some(_) if case.truth.delivery.books.hidden > 0 => "They told you half the truth."
+    some(_) => "They told you the truth."
+  }
+}
+
+// What the verdict made of the shortfall.
+pub fn consequence(case: Case, outcome: Outcome) -> Text {
+  aftermath = match outcome {
+    :believed => "They were glad to be believed."
+    :merciful => "They were grateful, though the neighbors muttered."
+    :fooled => "The neighbors knew, and thought less of you."
+    :caught => "Even they admitted that it was fair."
+    :harsh => "They were in need, and it rankled."
+    :wronged => "They paid with their drinking water, and the neighbors saw."
+  }
+
+  is_for_old_water = outcome is :caught | :harsh and case.truth.delivery.books.hidden == 0
+  if is_for_old_water {
+    "What they'd hidden was from an earlier night. {aftermath}"
+  } else {
+    aftermath
+  }
 }

@@ -1,0 +1,19 @@
+.stories { display: grid; gap: 14px }
+h2, h3, p { margin: 0 }
+h2 { font-size: 1.5rem }
+
+.story {
+  display: grid;
+  grid-template-columns: 1fr auto;
+  align-items: center;
+  gap: 2px 8px;
+  padding-left: 10px;
+  border-left: 4px solid;
+  font-size: 0.86rem;
+  line-height: 1.35;
+}
+
+.story h3 { font-size: 1.05rem }
+.story p, .legend { grid-column: 1 / -1 }
+.story p { color: var(--faded-ink) }
+.legend { column-gap: 12px }

@@ -1,0 +1,23 @@
+import ../rules/inquiry { truth_of }
+import ../rules/luck { Luck }
+
+fn asked(luck: Luck, trust: Int, old_cellar: Int = 0) -> Case {
+  var case = Case(:mamani, 1, :thick, none, truth_of(luck, trust, old_cellar: old_cellar))
+  case.ask()
+  case
+}
+
+test "the chronicle says how honest each answer was" {
+  expect candor(asked(Luck { gap: 2 }, 60)) == "They told you the truth."
+  expect candor(asked(Luck { gap: 2 }, 40)) == "They told you half the truth."
+  expect candor(asked(Luck {}, 40)) == "They lied to you."
+  expect candor(asked(Luck {}, 20)) == "They wouldn't say."
+  expect candor(asked(Luck { hardship: :goat }, 60)) == "They owned up."
+}
+
+test "it says so when an accusation was true only of an earlier night" {
+  expect consequence(asked(Luck { gap: 2 }, 60, old_cellar: 3), :caught).contains("earlier night")
+  expect not consequence(asked(Luck {}, 40, old_cellar: 3), :caught).contains("earlier night")
+}
+
+expect loss(asked(Luck { hardship: :fever }, 80), :need) == "3 for a fever"
