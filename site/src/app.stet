@@ -13,7 +13,11 @@ var popup: Popup? = none
 view Page() {
   <main class="game dark">
     <Masthead/>
-    if game.chronicle is some(chronicle) { <Ending chronicle={chronicle}/> } else { <Morning/> }
+    if game.chronicle is some(chronicle) {
+      <Ending chronicle={chronicle} on.again={@popup = :new_season}/>
+    } else {
+      <Morning/>
+    }
     match @popup {
       some(:handbook) => <Handbook on.close={@popup = none}/>
       some(:new_season) => <NewSeason on.close={@popup = none}/>

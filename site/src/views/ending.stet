@@ -4,16 +4,18 @@ import widgets/tabs
 import ../rules/chronicle { Chronicle }
 import ../rules/weather { Day, season_length }
 import ../scene/picture
+import ./register { Register }
 import ./stage { Stage }
 import ./stories { Stories }
 import ./summary { Summary, WaterBooks }
+import ./trust { TrustCharts }
 
 type Leaf = rains | morning(Day)
 
 const leaves: List<Leaf> =
   List.filled_by(season_length, index => Leaf.morning(index + 1)) + [Leaf.rains]
 
-pub view Ending(chronicle: Chronicle) {
+pub view Ending(chronicle: Chronicle, on.again) {
   var leaf = Leaf.rains
   live scene = match @leaf {
     :rains => picture.of_rains(chronicle)
@@ -22,6 +24,11 @@ pub view Ending(chronicle: Chronicle) {
 
   // This happens once, so that the arrow keys can come back to the summary and stay in the tabs.
   task announce { Window.focus("legacy") }
+
+  fn revisit(day: Day) {
+    @leaf = :morning(day)
+    Window.scroll_to("chronicle")
+  }
 
   <div class="spread" id="chronicle">
     <div inert><Stage picture={@scene} attended={none} on.pick={}/></div>
@@ -50,6 +57,9 @@ pub view Ending(chronicle: Chronicle) {
     </tabs.Panel>
   </div>
   <div class="appendix">
+    <TrustCharts chronicle={chronicle}/>
     <WaterBooks chronicle={chronicle}/>
+    <Register shortfalls={chronicle.shortfalls()} on.revisit={revisit(value)}/>
+    <button class="again primary light" on.click={on.again()}>"Keep another season"</button>
   </div>
 }

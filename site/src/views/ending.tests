@@ -76,3 +76,29 @@ test "the arrow keys leaf through the mornings and back to the rains" {
   tab.press("right")
   expect tab.is_visible("The Keeper of the Dry Year") and tab.is_focused(role(:tab, "The rains"))
 }
+
+test "each household's trust is charted from its first morning to the rains" {
+  tab = open_sorry_chronicle()
+  expect text_of(tab, "figcaption span") == "34 → 5 | 72 → 7 | 50 → 5 | 56 → 5 | 42 → 4 | 62 → 44"
+  expect tab.attribute(css("figure:nth-of-type(2) polyline"), "points")
+    == "0,28 14,46 28,46 42,44 56,49 70,55 84,64 98,75 112,85 126,82 140,91 154,93 168,93"
+  expect tab.count(css("figure circle")) == 62
+  expect tab.attribute(css("figure:nth-of-type(2) circle.wronged"), "cy") == "28"
+}
+
+test "the register lists each short jar, and leads back to its morning" {
+  tab = open_sorry_chronicle()
+  expect tab.texts(css(".register tbody td"))[6..12]
+    == ["Day 1", "Rojas", "10", "6 to a torn net, 4 spilled", "You didn't ask.", "Wrongly accused"]
+  tab.click("See the Varela jar of day 2")
+  expect tab.is_visible("Day 2, as it really was") and tab.bounding_box(css("canvas")).y >= 0.0
+}
+
+test "another season can be begun from the chronicle" {
+  tab = open_sorry_chronicle()
+  tab.click("Keep another season")
+  expect tab.is_visible("This season's chronicle will be lost.")
+  tab.click("Begin the season")
+  expect tab.is_visible("Night falls") and tab.is_visible("1 of 12")
+  expect tab.bounding_box(css("canvas")).y >= 0.0
+}

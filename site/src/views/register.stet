@@ -1,0 +1,53 @@
+// Every shortfall of the season, in a table that can be sorted and filtered.
+import fields
+import extra/data_table { DataTable }
+import ../rules/case { Case }
+import ../rules/weather { Day }
+import ../words/history
+
+data Entry { day: Day, household: Text, short: Int, truth: Text, answer: Text, judgment: Text }
+Entry is fields.Fields
+
+fn entry_of(case: Case) -> Entry {
+  Entry {
+    day: case.jar.day,
+    household: case.jar.family.surname,
+    short: case.jar.shortfall(),
+    truth: case.truth.delivery.causes().map(cause => history.loss(case, cause)).join(", "),
+    answer: history.candor(case),
+    judgment: history.title_of(
+      case.outcome() else panic("a season ends with every short jar judged")
+    ),
+  }
+}
+
+pub view Register(shortfalls: List<Case>, on.revisit: Day) {
+  live columns = [
+    data_table.column("day", "Day"),
+    data_table.column("household", "Household", filter: true),
+    data_table.column("short", "Cups short", numeric: true),
+    data_table.column("truth", "What it really was", sortable: false),
+    data_table.column("answer", "What they said"),
+    data_table.column("judgment", "Your judgment", filter: true),
+  ]
+  live entries = shortfalls.map(case => entry_of(case))
+  live table = data_table.table(@entries, entry => "{entry.day} {entry.household}", @columns)
+
+  <section class="register paper light">
+    <h2>"Every short jar"</h2>
+    <DataTable table={@table} label="Short jars">
+      view cell(entry, field) {
+        match field {
+          "day" => <button
+            class="link"
+            aria-label="See the {entry.household} jar of day {entry.day}"
+            on.click={on.revisit(entry.day)}
+          >
+            "Day {entry.day}"
+          </button>
+          else => "{@table.cell_text(entry, field)}"
+        }
+      }
+    </DataTable>
+  </section>
+}
