@@ -41,7 +41,7 @@ h1, h2, h3 { font-family: var(--font-heading); letter-spacing: 0 }
 .spread { display: grid; grid-template-columns: minmax(0, 1fr) var(--desk-width); grid-template-rows: auto 1fr; gap: 12px 16px }
 
 /* The desk's height is steady, so that its buttons don't move under the pointer. */
-.desk { grid-area: 1 / 2 / span 2; align-self: start; min-height: 648px; transition: background-color 0.8s, color 0.8s }
+.desk { grid-area: 1 / 2 / span 2; align-self: start; min-height: clamp(600px, 100dvh - 76px, 648px); transition: background-color 0.8s, color 0.8s }
 .desk.night { background: #252b4a; color: #dfe4f7 }
 
 .paper {
@@ -69,12 +69,13 @@ h1, h2, h3 { font-family: var(--font-heading); letter-spacing: 0 }
 dialog.letter { width: min(36rem, 100% - 24px); max-width: none; background: var(--paper); color: var(--ink) }
 dialog.letter::backdrop { background: rgb(20 16 24 / 0.45); backdrop-filter: none }
 .letter h2 { font-size: 1.7rem; outline: none }
-.letter h3 { margin-bottom: -10px; font-size: 1.1rem }
+.letter h3 { margin-bottom: 0; font-size: 1.1rem }
 .letter form { display: flex; flex-flow: row wrap; align-items: end; gap: 8px }
 .letter form button { align-self: end; margin: 0 }
 .letter p { color: inherit }
 .welcome { flex: 1; display: flex; flex-direction: column; gap: 18px; padding: 14px 6px 4px }
 .welcome p { margin: 0; font: 1.15rem / 1.45 var(--font-heading) }
+.welcome h2 { margin: 0 }
 .welcome form { margin-top: auto }
 .letter label { width: 6rem; margin-right: auto }
 
@@ -123,5 +124,9 @@ dialog.letter::backdrop { background: rgb(20 16 24 / 0.45); backdrop-filter: non
   .masthead h1 { font-size: 1.3rem }
   .figures { order: 1; width: 100%; justify-content: space-between }
   .paper { padding: 14px }
-  .desk { grid-area: auto }
+  .desk { grid-area: auto; order: 1; min-height: 0 }
+  .desk:has(.hearing) { min-height: 600px }
+  .welcome { gap: 10px; padding: 0 }
+  .welcome p { font-size: 1rem; line-height: 1.35 }
+  .revisit [role="tab"] { flex-basis: 12% }
 }

@@ -1,5 +1,5 @@
 import test_tabs { css, wait }
-import ./helpers { judge_all, open_village_seven, text_of }
+import ./helpers { judge_all, open_chronicle, open_village_seven, text_of }
 
 with test_tabs
 
@@ -99,4 +99,36 @@ test "a double click on End the day skips the night, and no more" {
   judge_all(tab, "Excuse")
   tab.double_click("End the day")
   expect tab.is_visible("2 of 12") and tab.is_disabled("4 jars to judge")
+}
+
+test "a morning can be judged from the keyboard" {
+  tab = open_village_seven()
+  tab.press_in("Accuse", "enter")
+  tab.press("enter")
+  expect text_of(tab, ".hearing h2") == "The Rojases"
+  tab.press("tab")
+  expect tab.is_focused("Ask what happened")
+
+  // Looking at another household doesn't take the focus away from the hillside.
+  tab.press_in("Mamani: full", "enter")
+  expect tab.is_focused("Mamani: full")
+}
+
+test "on a phone nothing is too wide, and the night is brought into view" {
+  tab = open_village_seven()
+  tab.resize(360, 640)
+  judge_all(tab, "Excuse")
+  expect not tab.overflows_horizontally(css("html"))
+  tab.click("End the day")
+  expect tab.bounding_box(css("canvas")).y > -1.0
+
+  chronicle = open_chronicle([])
+  chronicle.resize(360, 640)
+  expect chronicle.is_visible("Every short jar")
+    and not chronicle.overflows_horizontally(css("html"))
+}
+
+test "clicking at random breaks nothing" {
+  set_time_limit(120s)
+  open_village_seven().run_random_steps(60)
 }

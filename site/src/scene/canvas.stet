@@ -11,12 +11,19 @@ pub view Hillside(picture: Picture, label: Str) {
     pen = canvas.get_context("2d") else return
     less_motion = window.match_media("(prefers-reduced-motion: reduce)")
     var painter = Painter(), last_frame = await Window.next_frame()
+    var painted: (Picture, Int)? = none
     loop {
       now = await Window.next_frame()
 
       // A hidden tab gets no frames, so a long gap counts as a short one.
-      painter.advance(@latest, min(now - last_frame, 250.0) / 1000.0, less_motion.matches)
+      elapsed = min(now - last_frame, 250.0) / 1000.0
       last_frame = now
+
+      // A still picture needs painting again only when it changes.
+      wanted = (@latest, Int(canvas.client_width))
+      if less_motion.matches and painted == wanted { continue }
+      painted = wanted
+      painter.advance(@latest, elapsed, less_motion.matches)
       fit(canvas, pen)
       painter.paint(Brush { pen }, @latest)
     }

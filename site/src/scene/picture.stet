@@ -61,7 +61,7 @@ pub fn of_rains(chronicle: Chronicle) -> Picture {
     family: home.family,
     manner: inquiry.manner_of(home.family, home.trust()),
     water: brimful,
-    caption: if home.books.hidden > 0 { "{home.books.hidden} hidden" } else { "none hidden" },
+    caption: "{home.books.hidden} hidden",
     cellar: home.books.hidden,
   })
 

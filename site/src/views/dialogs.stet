@@ -50,7 +50,7 @@ pub view NewSeason(on.close) {
         on.close()
       }
     >
-      <button type="button" on.click={on.close()}>"Cancel"</button>
+      <button type="button" autofocus on.click={on.close()}>"Cancel"</button>
     </VillageForm>
   </dialog.Dialog>
 }
@@ -61,7 +61,7 @@ view VillageForm(first: VillageNumber, on.choose: VillageNumber, children: view(
   <form on.submit={if @village is some(number) { on.choose(number) }}>
     <label>"Village" <input inputmode="numeric" required value={edit @village}/></label>
     children()
-    <button class="primary" autofocus>"Begin the season"</button>
+    <button class="primary">"Begin the season"</button>
   </form>
 }
 

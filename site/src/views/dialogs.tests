@@ -17,7 +17,7 @@ test "the welcome won't begin without a proper village number" {
 test "Enter begins the season in the village that's offered" {
   tab = open_page()
   offered = tab.value("Village")
-  tab.press("enter")
+  tab.press_in("Village", "enter")
   expect not tab.is_visible("You are the new keeper")
   expect tab.stored(:local, "season") == `{"village":` + offered + `,"moves":[]}`
 }

@@ -15,7 +15,7 @@ pub view Hearing(jar: Jar) {
     <header style.border-color={colors.of_family(jar.family)}>
       <h2>"The {people.plural_of(jar.family)}"</h2>
       <span class="manner {jar.manner.name}">"seem {jar.manner.name}"</span>
-      <p>"{speaker.name} brings the jar, and {speaker.sketch}."</p>
+      <p>"{speaker.name} {speaker.sketch}."</p>
     </header>
     <p class="measure">
       <strong>

@@ -15,7 +15,7 @@ pub view Morning() {
   }
 
   <div class="spread">
-    <div inert={not game.has_begun}>
+    <div id="hillside" inert={not game.has_begun}>
       <Stage
         picture={@scene}
         attended={if game.has_begun { game.attended } else { none }}
@@ -23,6 +23,7 @@ pub view Morning() {
       />
     </div>
     <aside
+      id="desk"
       class="desk paper light"
       class.night={game.is_night}
       tabindex="-1"
@@ -32,6 +33,19 @@ pub view Morning() {
     </aside>
     <News/>
   </div>
+}
+
+// On a small screen the hillside may have been scrolled away.
+task watch_the_night {
+  run while game.is_night
+
+  Window.scroll_into_view("hillside")
+}
+
+// The button is about to be disabled, so the focus goes to the top of the next hearing.
+fn go_on() {
+  game.go_on()
+  if not game.is_night { Window.focus("desk") }
 }
 
 view Desk() {
@@ -65,13 +79,16 @@ view News() {
 
 // This button keeps its own place, so that a double click can't land on the next jar's verdict.
 view Onward() {
+  live has_just_judged = game.attended is some(family)
+    and game.diary.moves.last() is some(:judge(judged, _))
+    and judged == family
   live is_judging = not game.is_night and game.attended is some(family) and game.waiting.has(family)
 
   <button
     class="onward primary"
     disabled={@is_judging}
-    autofocus={not @is_judging}
-    on.click={game.go_on()}
+    autofocus={@has_just_judged}
+    on.click={go_on()}
   >
     if game.is_night {
       "Skip to dawn"
