@@ -35,6 +35,9 @@ pub fn Jar.is_short(self) -> Bool { @delivered < @mark }
 pub fn Jar.awaits_verdict(self) -> Bool { @is_short() and @verdict is none }
 
 pub fn Jar.found(self, subject: Subject) -> Cups? {
+  claim (result is none) == (every finding in @findings { finding.subject != subject })
+  claim if result is some(cups) { @findings.has(Finding { subject, cups }) }
+
   @findings.first_where(finding => finding.subject == subject)?.cups
 }
 

@@ -38,6 +38,8 @@ pub type Household {
   }
 
 pub fn Household.new(family: Family, trust: Trust, sky: Sky, luck: Luck) -> Household {
+  claim result.today.truth.trust == trust and result.today.truth.hardship == luck.hardship
+
   var condition = Condition { trust, first_trust: trust }
   today = live_through(edit condition, family, 1, sky, luck, 0)
   Household { family, condition, books: today.truth.delivery.books, today }
@@ -108,6 +110,7 @@ pub fn Household.answer(edit self) {
 pub fn Household.show(edit self, subject: Subject) {
   proved require @today.jar.awaits_verdict()
   claim @books == old @books
+  claim if subject == :cellar { @today.jar.found(:cellar) == @books.hidden }
 
   @today.inspect(subject)
   if subject == :net { @condition.torn_nights = 0 }

@@ -92,6 +92,12 @@ pub fn Season.play(edit self, move: Move) -> Bool {
   claim if not result { identical(self, old self) }
   claim identical(@deal, old @deal)
 
+  // An inspection reports on the very household and subject that the keeper chose.
+  claim if result and move is :inspect(family, subject) {
+    @jar(family).found(subject)
+      == inquiry.inspect(@households[Int(family)].today.truth, subject).cups
+  }
+
   if not @allows(move) { return false }
   match move {
     :ask(family) => {

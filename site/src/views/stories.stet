@@ -10,7 +10,9 @@ pub view Stories(day: Day, cases: List<Case>) {
 
   <article class="stories">
     <h2>"Day {day}, as it really was"</h2>
-    if short.is_empty() { <p>"Every jar was full, and nobody hid a drop."</p> }
+    if short.is_empty() {
+      <p>"Every jar was full, and nobody hid a drop that night."</p>
+    }
     for case in short key case.jar.family { <Story case={case}/> }
   </article>
 }

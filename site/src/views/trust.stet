@@ -15,7 +15,7 @@ pub view TrustCharts(chronicle: Chronicle) {
   <section class="paper light">
     <h2>"What they thought of you"</h2>
     <p class="key">
-      "In the green band a household hides nothing. In the middle it hides water when it's in need, and in the red it hides water every night. Each dot is one of your verdicts."
+      "In the green band a household hides nothing. In the middle it hides water when it's in need, and in the red it hides water whenever it can. Each dot is one of your verdicts."
     </p>
     <div class="charts">
       for family in Family.all {
