@@ -132,3 +132,17 @@ test "clicking at random breaks nothing" {
   set_time_limit(120s)
   open_village_seven().run_random_steps(60)
 }
+
+test "a wrong accusation shows in the family the next morning" {
+  tab = open_village_seven()
+  tab.click("Rojas: 10 short")
+  tab.click("Accuse")
+  expect text_of(tab, ".reply > *")
+    == "You accused them, and took 3 cups. | “You'd say that of us, in front of everyone?”"
+  judge_all(tab, "Excuse")
+  tab.click("End the day")
+  tab.click("Skip to dawn")
+  expect tab.texts(css(".news li")).has("The Rojases have shut their door.")
+  tab.click("Rojas: 10 short")
+  expect text_of(tab, ".manner") == "seem civil" and tab.count(css(".record .accused")) == 1
+}

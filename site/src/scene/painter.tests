@@ -1,13 +1,17 @@
-import test_tabs { BrowserTab, css, wait }
-import ../helpers { open_village_seven }
+import test_tabs { BrowserTab, TestColor, css, role, wait }
+import ../helpers { open_chronicle, open_village_seven }
 import ../rules/delivery { Cause }
 
 with test_tabs
 
-// The color at a point in the scene's own units, as "#rrggbb".
-pub fn color_at(tab: BrowserTab, x: F64, y: F64) -> Text {
+// The point is in the scene's own units.
+fn pixel_at(tab: BrowserTab, x: F64, y: F64) -> TestColor {
   scale = tab.bounding_box(css("canvas")).width / 1000.0
-  color = tab.color_at(css("canvas"), x * scale, y * scale)
+  tab.color_at(css("canvas"), x * scale, y * scale)
+}
+
+fn color_at(tab: BrowserTab, x: F64, y: F64) -> Text {
+  color = pixel_at(tab, x, y)
   "#{color.r.hex(2)}{color.g.hex(2)}{color.b.hex(2)}"
 }
 
@@ -73,4 +77,30 @@ test "the tank is drawn at its level" {
 
   // Its 69 cups fill a little over a third of the window, which is 100 high and ends at 650.
   expect color_at(tab, 94.0, 618.0) == colors.water and color_at(tab, 94.0, 613.0) != colors.water
+}
+
+test "the beans wither as the harvest is lost" {
+  top_bud = (10.0, 423.0)
+  tab = open_village_seven()
+  wait(1s)
+  expect is_green(tab, top_bud.0, top_bud.1)
+  ruined = open_chronicle([])
+  ruined.click(role(:tab, "12"))
+  wait(1s)
+  expect not is_green(ruined, top_bud.0, top_bud.1)
+}
+
+fn is_green(tab: BrowserTab, x: F64, y: F64) -> Bool {
+  color = pixel_at(tab, x, y)
+  color.g > color.r + 20
+}
+
+test "the fog is drawn where the labels say that it's thick" {
+  tab = open_village_seven()
+  wait(1s)
+
+  // Fog turns the brown hill pale, so blue measures it. These points are just beside the nets.
+  thick = pixel_at(tab, 440.0, 375.0).b
+  thin = pixel_at(tab, 190.0, 400.0).b
+  expect thick > thin + 40
 }

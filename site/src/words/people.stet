@@ -45,7 +45,7 @@ pub table reply(verdict: Verdict, manner: Manner) -> Str {
   :excuse | :civil     => "Thank you. We'll hope for a better night."
   :excuse | :wary      => "That's all? Well. Good morning, then."
   :excuse | :secretive => "Hm."
-  :accuse | :open      => "After all this time, you'd say that in front of everyone?"
+  :accuse | :open      => "You'd say that of us, in front of everyone?"
   :accuse | :civil     => "If that's your judgment, keeper. Here."
   :accuse | :wary      => "I knew it would come to this. Take it."
   :accuse | :secretive => "Take it, and choke on it."
