@@ -117,6 +117,11 @@ dialog.letter::backdrop { background: rgb(20 16 24 / 0.45); backdrop-filter: non
 
 @keyframes appear { from { opacity: 0 } }
 
+@media (min-width: 1600px) and (min-height: 920px) {
+  :root { --scene-width: 1125px; --desk-width: 488px }
+  .desk { zoom: 1.25 }
+}
+
 @media (max-width: 900px) {
   .game { padding: 0 8px 8px }
   .spread { grid-template-columns: minmax(0, 1fr); gap: 8px }
