@@ -25,6 +25,7 @@ test "asking and inspecting use up the morning's hours, across households" {
   expect text_of(tab, ".finding small") == "Tear mended: 6 cups lost."
     and tab.is_visible("2 hours left")
 
+  expect tab.count(css(".hours .spent")) == 3
   tab.click("Choque: 8 short")
   expect tab.count(css(".finding, .account")) == 0
   tab.click("Inspect the gauge")
@@ -92,6 +93,8 @@ test "the beans drink at dusk, and the new jars come in at dawn" {
   expect text_of(tab, ".tank-label span") == "65 cups" and tab.is_visible("5 hours left")
   expect tab.attribute(css(".record li"), "aria-label") == "Day 1: 3 of 6, excused"
   expect tab.attribute(css(".record i"), "style") == "height: 50%;"
+  tab.click("Rojas: 6 short")
+  expect tab.attribute(css(".record i"), "style") == "height: 33%;"
 }
 
 test "a double click on End the day skips the night, and no more" {

@@ -35,12 +35,16 @@ test "the chronicle counts the judgments, and compares the keeper with two other
     == "Rightly excused | 8 | Spared in need | 9 | Fooled you | 43 | Rightly accused | 1 | Punished in need | 0 | Wrongly accused | 1"
   expect text_of(tab, ".rival > *")
     == "You | Harvest 0% | Trust 11 | Always excusing | Harvest 0% | Trust 48 | Always accusing | Harvest 62% | Trust 44"
+  expect tab.attribute(css(".gauge", text: "Harvest 62%"), "style") == "--share: 62%;"
+  expect tab.attribute(css(".gauge", text: "Trust 44"), "style") == "--share: 44%;"
 }
 
 test "the chronicle's water adds up, and the cellars are laid open" {
   tab = open_sorry_chronicle()
   expect text_of(tab, ".books h2, .books li")
     == "The nets collected 762 cups | 303 delivered | 238 used at home | 14 spilled | 207 still hidden"
+  bars = tab.bounding_boxes(css(".shares i")).map(bar => bar.width)
+  expect bars.map(width => (width * 762.0 / bars.sum()).round()) == [303.0, 238.0, 14.0, 207.0]
   expect text_of(tab, ".tank-books")
     == "The tank began with 30 and received 303. The beans drank 333, which left 0. They went without 243."
   expect text_of(tab, ".standing")

@@ -1,0 +1,12 @@
+import ../rules/luck
+import ../rules/rivals
+
+test "a morning from the chronicle has that night's sky, and the cellars as they were at dawn" {
+  deal = luck.deal(7)
+  chronicle = rivals.always(:excuse, deal)
+  expect of_truth(chronicle, 2).sky == deal.nights[1].sky
+
+  // The Quispes hid 3 cups on each of the first two nights, and the Choques 2.
+  expect of_truth(chronicle, 1).plots.map(plot => plot.cellar) == [3, 0, 0, 0, 2, 0]
+  expect of_truth(chronicle, 2).plots.map(plot => plot.cellar) == [6, 0, 0, 0, 4, 0]
+}
