@@ -45,7 +45,7 @@ task watch_the_night {
 // The button is about to be disabled, so the focus goes to the top of the next hearing.
 fn go_on() {
   game.go_on()
-  if not game.is_night { Window.focus("desk") }
+  if not game.is_night and not game.season.is_over { Window.focus("desk") }
 }
 
 view Desk() {
