@@ -1,6 +1,6 @@
 // One household's morning: what the keeper knows of it, beside what really happened.
 import ./delivery { drinking_share }
-import ./inquiry { Account, Finding, Manner, Subject, Truth, is_accurate }
+import ./inquiry { Account, Finding, Manner, Subject, Truth, is_accurate, is_honest }
 import ./judgment { Outcome, Verdict }
 import ./luck { Hardship }
 import ./motive { hold_back }
@@ -53,7 +53,13 @@ pub type Case { pub readonly jar: Jar, pub readonly truth: Truth }
   claim @jar.mark == @truth.delivery.mark and @jar.delivered == @truth.delivery.books.delivered
   // An inspection always tells the truth about the one thing inspected.
   claim every finding in @jar.findings { is_accurate(finding, @truth) }
+  // A household that hid nothing that night never lies when it's asked.
+  claim if @jar.account is some(account) and @truth.delivery.books.hidden == 0 {
+    is_honest(account, @truth)
+  }
   claim follows_from_motive(@truth)
+  // Nothing that the keeper does alters what happened.
+  claim every method { identical(@truth, old @truth) }
 
 // A household holds water back only because of its own need and its view of the keeper's fairness.
 pub spec fn follows_from_motive(truth: Truth) -> Bool {

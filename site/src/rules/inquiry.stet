@@ -1,5 +1,5 @@
 // The three ways in which a keeper learns anything: by watching, by asking and by inspecting.
-import ./delivery { Cause, Delivery }
+import ./delivery { Cause, Delivery, drinking_share }
 import ./luck { Alibi, Hardship }
 import ./motive { Trust }
 import ./village { Family }
@@ -38,7 +38,7 @@ const sullen_trust = 38
 
 pub fn account_of(family: Family, truth: Truth) -> Account {
   // A household that has hidden nothing never lies, and never confesses.
-  claim if truth.delivery.books.hidden == 0 { is_true(result, truth) }
+  claim if truth.delivery.books.hidden == 0 { is_honest(result, truth) }
 
   has_hidden = truth.delivery.books.hidden > 0
   if has_hidden and truth.trust >= candid_trust { return :confesses }
@@ -63,9 +63,23 @@ pub table cause_of(alibi: Alibi) -> Cause {
 }
 
 pub fn is_true(account: Account, truth: Truth) -> Bool {
+  claim result == is_honest(account, truth)
+
   match account {
     :blames(mishap) => truth.delivery.lost_to(cause_of(mishap)) > 0
-    :pleads(hardship) => truth.hardship == hardship
+    :pleads(hardship) => truth.hardship == hardship and truth.delivery.lost_to(:need) > 0
+    :confesses => truth.delivery.books.hidden > 0
+    :refuses => true
+  }
+}
+
+// This shares no helper with the code that chooses an answer, so one slip can't change both.
+pub spec fn is_honest(account: Account, truth: Truth) -> Bool {
+  match account {
+    :blames(:dry) => truth.delivery.lost_to_gap > 0
+    :blames(:torn) => truth.delivery.lost_to_tear > 0
+    :blames(:spilled) => truth.delivery.books.spilled > 0
+    :pleads(hardship) => truth.hardship == hardship and truth.delivery.books.used > drinking_share
     :confesses => truth.delivery.books.hidden > 0
     :refuses => true
   }

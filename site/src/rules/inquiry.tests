@@ -40,3 +40,10 @@ test "each inspection finds its own thing" {
   truth = truth_of(Luck { gap: 3, spill: 1 }, 44, is_torn: true, old_cellar: 6)
   expect Subject.all.map(subject => inspect(truth, subject).cups) == [3, 5, 1, 8]
 }
+
+test "a plea is true only if the hardship really cost the jar a cup" {
+  expect is_true(:pleads(:fever), truth_of(Luck { hardship: :fever }, 80))
+  expect not is_true(:pleads(:goat), truth_of(Luck { hardship: :fever }, 80))
+  nothing_to_spare = truth_of(Luck { gap: 14, hardship: :fever }, 80, is_torn: true)
+  expect not is_true(:pleads(:fever), nothing_to_spare)
+}

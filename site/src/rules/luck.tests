@@ -47,3 +47,15 @@ test "more is spilled on the way down from the ridge" {
   expect percent((_, family) => family.is_on_ridge(), luck => luck.spill > 0)
     > percent((_, family) => not family.is_on_ridge(), luck => luck.spill > 0)
 }
+
+// A household that pleads thirst blames it on the keeper's fine.
+test "thirst never comes by chance" {
+  var hardships = Set<Hardship>()
+  for seed in 0..150 {
+    for luck in deal(seed).nights.flat_map(night => night.lucks) {
+      if luck.hardship is some(hardship) { hardships.add(hardship) }
+    }
+  }
+
+  expect Hardship.all.filter(hardship => not hardships.has(hardship)) == [:thirst]
+}

@@ -1,5 +1,7 @@
 // A dry season, from the first jar to the rains. Until it's over, this file gives out only what the
 // keeper could know.
+part promises
+
 import json { Json }
 import ./case { Jar }
 import ./delivery
@@ -91,6 +93,9 @@ pub fn Season.play(edit self, move: Move) -> Bool {
   claim result == old @allows(move)
   claim if not result { identical(self, old self) }
   claim identical(@deal, old @deal)
+
+  // Whoever is asked answers, and if they hid nothing that night, then truthfully.
+  claim if result and move is :ask(family) { is_answered(old self, self, family) }
 
   // An inspection reports on the very household and subject that the keeper chose.
   claim if result and move is :inspect(family, subject) {
