@@ -7,4 +7,50 @@ spec fn is_answered(before: Season, after: Season, family: Family) -> Bool {
   truth = before.home(family).today.truth
   after.jar(family).account is some(account)
     and (truth.delivery.books.hidden > 0 or inquiry.is_honest(account, truth))
+    and after.jar(family) == Jar { ..before.jar(family), account }
+    and after.hours == before.hours - hours_to_ask
+    and touches_one_jar(before, after, family, poured: 0)
+}
+
+spec fn finds_one_thing(before: Season, after: Season, family: Family, subject: Subject) -> Bool {
+  home = before.home(family)
+  cups = match subject {
+    :gauge => home.today.truth.delivery.lost_to_gap
+    :net => home.today.truth.delivery.lost_to_tear
+    :path => home.today.truth.delivery.books.spilled
+    :cellar => home.books.hidden
+  }
+
+  findings = after.jar(family).findings
+  findings == before.jar(family).findings + [Finding { subject, cups }]
+    and after.jar(family) == Jar { ..before.jar(family), findings }
+    and after.hours == before.hours - hours_to_inspect
+    and touches_one_jar(before, after, family, poured: 0)
+}
+
+// What's paid goes by the jar alone, so the keeper can't tell the guilty from the innocent by it.
+spec fn is_judged(before: Season, after: Season, family: Family, verdict: Verdict) -> Bool {
+  paid = if verdict == :accuse { before.jar(family).demand() } else { 0 }
+  after.jar(family) == Jar { ..before.jar(family), verdict, paid }
+    and after.hours == before.hours
+    and touches_one_jar(before, after, family, poured: paid)
+}
+
+// The other jars, the past and the truth all stay as they were, and so does any field that's added
+// to Season later.
+spec fn touches_one_jar(before: Season, after: Season, family: Family, poured: Cups) -> Bool {
+  identical(after, Season {
+    ..before,
+    households: after.households,
+    tank: after.tank,
+    hours: after.hours,
+  })
+    and after.tank.received == before.tank.received + poured
+    and after.tank.drawn == before.tank.drawn
+    and after.tank.missed == before.tank.missed
+    and every other: Family {
+      (other == family or after.jar(other) == before.jar(other))
+        and after.home(other).today.truth == before.home(other).today.truth
+        and after.home(other).past == before.home(other).past
+    }
 }

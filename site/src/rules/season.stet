@@ -6,7 +6,7 @@ import json { Json }
 import ./case { Jar }
 import ./delivery
 import ./household { Household }
-import ./inquiry { Subject }
+import ./inquiry { Finding, Subject }
 import ./judgment { Verdict }
 import ./luck { Deal }
 import ./tank { Tank }
@@ -97,11 +97,18 @@ pub fn Season.play(edit self, move: Move) -> Bool {
   // Whoever is asked answers, and if they hid nothing that night, then truthfully.
   claim if result and move is :ask(family) { is_answered(old self, self, family) }
 
-  // An inspection reports on the very household and subject that the keeper chose.
+  // An inspection adds one true finding, on the very household and subject that the keeper chose.
+  claim if result and move is :inspect(family, subject) {
+    finds_one_thing(old self, self, family, subject)
+  }
+
   claim if result and move is :inspect(family, subject) {
     @jar(family).found(subject)
       == inquiry.inspect(@households[Int(family)].today.truth, subject).cups
   }
+
+  // A verdict is marked on the jar that it was given on, and brings in what was demanded.
+  claim if result and move is :judge(family, verdict) { is_judged(old self, self, family, verdict) }
 
   if not @allows(move) { return false }
   match move {
