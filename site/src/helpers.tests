@@ -3,6 +3,7 @@ import test_tabs { BrowserTab, css, open_blank_tab }
 import ./rules/diary { Diary }
 import ./rules/season { Move }
 import ./rules/village { Family }
+import ./rules/weather { season_length }
 
 // The first morning in village 7, after a gale, as worked out from its deal:
 //
@@ -45,11 +46,21 @@ pub fn judge_all(tab: BrowserTab, verdict: Str) {
 pub fn open_chronicle(opening: [Move]) -> BrowserTab {
   var diary = Diary { village: 7 }
   for move in opening { diary.record(move) }
-  while not diary.replay().is_over {
+  open_diary(excusing_until(season_length + 1, diary))
+}
+
+// Excuses everyone until the morning of `day`, or until the season is over.
+pub fn excusing_until(day: Int, take start: Diary) -> Diary {
+  var diary = start
+  while diary.replay().day < day and not diary.replay().is_over {
     for family in Family.all { diary.record(:judge(family, :excuse)) }
     diary.record(:end_day)
   }
 
+  diary
+}
+
+pub fn open_diary(diary: Diary) -> BrowserTab {
   tab = open_page()
   tab.store(:local, "season", json.encode(diary))
   tab

@@ -58,6 +58,51 @@ test "what an inspection finds is drawn into the jar" {
   expect read_jar(tab, :rojas) == "wwwwwttttttssss"
 }
 
+// Which of a dry gap, a tear, a puddle and a cellar have been drawn at a homestead by `steps`.
+fn marks_drawn(tab: BrowserTab, family: Family, steps: fn()) -> List<Text> {
+  (x, y) = (F64(family.x), F64(family.y))
+  spots = [("gap", x, y - 36.0), ("puddle", x + 40.0, 524.0), ("cellar", x, y + 112.0)]
+  wait(1s)
+  before = spots.map(spot => color_at(tab, spot.1, spot.2))
+  expect not has_tear(tab, family)
+  steps()
+  wait(1s)
+
+  var marks = List<Text>()
+  for index, spot in spots {
+    if color_at(tab, spot.1, spot.2) != before[index] { marks.push(spot.0) }
+  }
+
+  if has_tear(tab, family) { marks.push("tear") }
+  marks
+}
+
+// A gap's glow tints the whole net, so a tear is told by how pale it is against the dark mesh.
+fn has_tear(tab: BrowserTab, family: Family) -> Bool {
+  pixel_at(tab, F64(family.x) + 11.0, F64(family.y) + 2.0).r > 220
+}
+
+test "an inspection draws what it found on the hillside, and nothing else" {
+  set_time_limit(120s)
+  tab = open_village_seven()
+  inspections: List<(Family, Text, Text, List<Text>)> = [
+    (:quispe, "3 short", "gauge", []),
+    (:quispe, "3 short", "net", []),
+    (:choque, "8 short", "path", []),
+    (:rojas, "10 short", "cellar", []),
+    (:choque, "8 short", "gauge", ["gap"]),
+    (:choque, "8 short", "net", ["tear"]),
+    (:rojas, "10 short", "path", ["puddle"]),
+    (:choque, "8 short", "cellar", ["cellar"]),
+  ]
+
+  for (family, caption, subject, marks) in inspections {
+    tab.store(:local, "season", `{"village":7,"moves":[]}`)
+    tab.click("{family.surname}: {caption}")
+    expect marks_drawn(tab, family, () => tab.click("Inspect the {subject}")) == marks
+  }
+}
+
 test "a cellar is drawn only between the search and the seizure" {
   tab = open_village_seven()
   first_flask = (242.0, 498.0)

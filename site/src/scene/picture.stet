@@ -93,6 +93,10 @@ fn true_plot_of(case: Case) -> Plot {
 }
 
 fn plot_of(jar: Jar) -> Plot {
+  // The canvas is told of each loss that an inspection found, and of no other.
+  claim every loss: Loss { result.losses.has(loss) == was_found(jar, loss) }
+  claim result.cellar == 0 or jar.found(:cellar) == result.cellar
+
   inspected = [
     Loss { cause: :dry, cups: jar.found(:gauge) else 0 },
     Loss { cause: :torn, cups: jar.found(:net) else 0 },
@@ -110,5 +114,14 @@ fn plot_of(jar: Jar) -> Plot {
     losses: inspected.filter(loss => loss.cups > 0),
     // An accusation empties a cellar that has been searched.
     cellar: if jar.verdict == :accuse { 0 } else { jar.found(:cellar) else 0 },
+  }
+}
+
+spec fn was_found(jar: Jar, loss: Loss) -> Bool {
+  loss.cups > 0 and match loss.cause {
+    :dry => jar.found(:gauge) == loss.cups
+    :torn => jar.found(:net) == loss.cups
+    :spilled => jar.found(:path) == loss.cups
+    :need | :hidden => false
   }
 }

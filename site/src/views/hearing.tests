@@ -1,0 +1,43 @@
+import test_tabs { BrowserTab, css }
+import ../helpers { excusing_until, open_diary, open_village_seven, text_of }
+import ../rules/diary { Diary }
+
+with test_tabs
+
+fn findings(tab: BrowserTab) -> Text { text_of(tab, ".finding b, .finding small") }
+
+// Between them, the three short jars have each thing both there and not there.
+test "each inspection of the first morning reads as what happened, under its own heading" {
+  set_time_limit(120s)
+  tab = open_village_seven()
+  inspections = [
+    ("Quispe: 3 short", "gauge", "Fog gauge | The fog came in full.", false),
+    ("Quispe: 3 short", "net", "Net | The net is whole.", false),
+    ("Quispe: 3 short", "path", "Path | The path is dry.", false),
+    ("Quispe: 3 short", "cellar", "Cellar | 3 cups hidden.", true),
+    ("Rojas: 10 short", "net", "Net | Tear mended: 6 cups lost.", true),
+    ("Rojas: 10 short", "path", "Path | 4 cups spilled.", true),
+    ("Rojas: 10 short", "cellar", "Cellar | Nothing is hidden.", false),
+    ("Choque: 8 short", "gauge", "Fog gauge | A dry gap cost 4 cups.", true),
+  ]
+
+  for (plot, subject, words, is_telling) in inspections {
+    tab.store(:local, "season", `{"village":7,"moves":[]}`)
+    tab.click(plot)
+    tab.click("Inspect the {subject}")
+    expect findings(tab) == words
+    expect (tab.count(css(".finding.telling")) == 1) == is_telling
+  }
+}
+
+// The Quispes hid 3, 3, 5, 2 and 3 cups on the first five nights, and none since. Last night a tear
+// cost them 2, and the story that they had ready in case they'd hidden any was a spill.
+test "late in the season, an answer and two inspections still tell the truth" {
+  tab = open_diary(excusing_until(11, Diary { village: 7 }))
+  tab.click("Quispe: 2 short")
+  tab.click("Ask what happened")
+  tab.click("Inspect the cellar")
+  tab.click("Inspect the net")
+  expect text_of(tab, ".account") == "“Our net is torn. The fog blows straight through the hole.”"
+  expect findings(tab) == "Net | Tear mended: 2 cups lost. | Cellar | 16 cups hidden."
+}
