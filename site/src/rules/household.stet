@@ -12,10 +12,10 @@ import ./weather { Day, Sky }
 // A household gets round to its own tear after this many nights, unless the keeper mends it first.
 pub const nights_to_mend = 4
 
-const trust_from_being_heard = 2
+pub const trust_from_being_heard = 2
 
 // What it costs to search a cellar that turns out to be empty.
-const trust_lost_to_a_search = 8
+pub const trust_lost_to_a_search = 8
 
 // What a household carries from one night to the next.
 data Condition { trust: Trust, first_trust: Trust, torn_nights: Int = 0, is_thirsty: Bool = false }
@@ -36,8 +36,12 @@ pub type Household {
   claim if @today.jar.awaits_verdict() {
     @today.truth.cellar == @books.hidden and @books.used >= drinking_share
   }
+  claim every method {
+    @family == old @family and @first_trust() == old @first_trust()
+  }
 
 pub fn Household.new(family: Family, trust: Trust, sky: Sky, luck: Luck) -> Household {
+  claim result.family == family and result.trust() == trust and result.first_trust() == trust
   claim result.today.truth.trust == trust and result.today.truth.hardship == luck.hardship
 
   var condition = Condition { trust, first_trust: trust }
@@ -47,7 +51,12 @@ pub fn Household.new(family: Family, trust: Trust, sky: Sky, luck: Luck) -> Hous
 
 pub fn Household.trust(self) -> Trust { @condition.trust }
 
+pub spec fn Household.first_trust(self) -> Trust { @condition.first_trust }
+
 pub fn Household.wake(edit self, day: Day, sky: Sky, luck: Luck) {
+  // No night's weather or luck is held against the keeper.
+  claim @trust() == old @trust()
+
   // The need and the trust that the night goes by are this household's own.
   claim @today.truth.trust == old @trust()
   claim @today.truth.hardship == luck.hardship

@@ -15,7 +15,12 @@ pub table Outcome | own: Int | neighbors: Int {
 }
 
 pub fn outcome_of(verdict: Verdict, truth: Truth) -> Outcome {
+  spec has_hidden = truth.delivery.books.hidden > 0
+  claim (result == :believed) == (verdict == :excuse and not has_hidden)
+  claim (result is :merciful | :fooled) == (verdict == :excuse and has_hidden)
   claim (result == :wronged) == (verdict == :accuse and truth.cellar == 0)
+  claim if result is :merciful | :harsh { truth.hardship is not none }
+  claim if result is :fooled | :caught { truth.hardship is none }
 
   // Accusing the innocent never wins anyone's trust, and believing them never loses it.
   claim if verdict == :accuse and truth.cellar == 0 { result.own < 0 and result.neighbors < 0 }

@@ -54,3 +54,45 @@ spec fn touches_one_jar(before: Season, after: Season, family: Family, poured: C
         and after.home(other).past == before.home(other).past
     }
 }
+
+// Nothing here reads the sky or the luck of the night to come.
+spec fn trust_after(before: Season, move: Move, family: Family) -> Int {
+  home = before.home(family)
+  change = match move {
+    :ask(asked) if asked == family => household.trust_from_being_heard
+    :inspect(searched, :cellar) if searched == family and home.books.hidden == 0 =>
+      -household.trust_lost_to_a_search
+    :ask(_) | :inspect(_, _) => 0
+    :judge(judged, verdict) => {
+      outcome = judgment.outcome_of(verdict, before.home(judged).today.truth)
+      match (Int(family) - Int(judged)).abs() {
+        0 => outcome.own
+        1 => outcome.neighbors
+        else => 0
+      }
+    }
+    :end_day => (before.deal.trusts[Int(family)] - home.trust()) / 10
+  }
+
+  (home.trust() + change).clamp(0, 100)
+}
+
+// What would make trust no measure of fairness, whatever the amounts above are tuned to.
+spec fn rewards_fairness(before: Season, after: Season, move: Move, family: Family) -> Bool {
+  (was, now) = (before.home(family).trust(), after.home(family).trust())
+  first = before.deal.trusts[Int(family)]
+  match move {
+    :ask(_) => now >= was
+    :inspect(_, subject) => now == was or (subject == :cellar and now < was)
+    :judge(judged, :excuse) if before.home(judged).today.truth.delivery.books.hidden == 0 =>
+      now > was or (now == was and (judged != family or was == 100))
+    :judge(judged, :accuse) if before.home(judged).books.hidden == 0 =>
+      now < was or (now == was and (judged != family or was == 0))
+    :judge(_, _) => true
+    :end_day => min(was, first) <= now <= max(was, first)
+  }
+}
+
+spec fn has_reflected(before: Household, after: Household) -> Bool {
+  after.trust() == before.trust() + (before.first_trust() - before.trust()) / 10
+}

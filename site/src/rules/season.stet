@@ -40,11 +40,17 @@ pub type Season {
   pub readonly is_over: Bool = false,
 }
   claim @households.size == family_count
+  claim every index, home in @households {
+    Int(home.family) == index and home.first_trust() == @deal.trusts[index]
+  }
   claim 0 <= @hours <= hours_in_a_morning
   // The tank has received every cup that a household delivered, and no other.
   claim @tank.received == @households.sum(home => home.books.delivered)
 
 pub fn Season.new(take deal: Deal) -> Season {
+  claim every index, home in result.households { home.trust() == result.deal.trusts[index] }
+  claim result.deal == old deal
+
   first = deal.nights[0]
   households = Family.all.map(family => {
     Household(family, deal.trusts[Int(family)], first.sky, first.lucks[Int(family)])
@@ -110,6 +116,16 @@ pub fn Season.play(edit self, move: Move) -> Bool {
   // A verdict is marked on the jar that it was given on, and brings in what was demanded.
   claim if result and move is :judge(family, verdict) { is_judged(old self, self, family, verdict) }
 
+  // Trust moves only with how the keeper treats a household and its neighbors, and fades at dusk.
+  claim if result {
+    every family: Family { @home(family).trust() == trust_after(old self, move, family) }
+  }
+
+  // Believing the innocent never costs the keeper, and wronging them always does.
+  claim if result {
+    every family: Family { rewards_fairness(old self, self, move, family) }
+  }
+
   if not @allows(move) { return false }
   match move {
     :ask(family) => {
@@ -132,6 +148,10 @@ pub fn Season.play(edit self, move: Move) -> Bool {
 
 fn Season.judge(edit self, family: Family, verdict: Verdict) {
   proved require @jar(family).awaits_verdict()
+  claim is_judged(old self, self, family, verdict)
+  claim every other: Family {
+    @home(other).trust() == trust_after(old self, :judge(family, verdict), other)
+  }
 
   outcome = @households[Int(family)].receive(verdict)
   @tank.pour(@households[Int(family)].today.jar.paid)
@@ -142,6 +162,7 @@ fn Season.judge(edit self, family: Family, verdict: Verdict) {
 
 fn Season.close_evening(edit self) {
   proved require @allows(:end_day)
+  claim every index, home in old @households { has_reflected(home, @households[index]) }
 
   @earlier_tanks.push(@tank)
   var returned = 0
@@ -156,6 +177,7 @@ fn Season.close_evening(edit self) {
 
 fn Season.open_morning(edit self) {
   proved require @day < season_length
+  claim every index, home in old @households { @households[index].trust() == home.trust() }
 
   night = @deal.nights[@day]
   @day += 1
