@@ -58,6 +58,7 @@ pub type Case { pub readonly jar: Jar, pub readonly truth: Truth }
     is_honest(account, @truth)
   }
   claim follows_from_motive(@truth)
+  claim @jar.paid == 0 or @jar.verdict == :accuse
   // Nothing that the keeper does alters what happened.
   claim every method { identical(@truth, old @truth) }
 

@@ -36,6 +36,12 @@ pub type Household {
   claim if @today.jar.awaits_verdict() {
     @today.truth.cellar == @books.hidden and @books.used >= drinking_share
   }
+  // Thirst comes only of a fine that the cellar couldn't cover.
+  claim @condition.is_thirsty == (@today.jar.paid > @today.truth.cellar)
+  // A net that was whole this morning, or that the keeper has been up to, has no tear left.
+  claim if @today.truth.delivery.lost_to_tear == 0 or @today.jar.found(:net) is not none {
+    @condition.torn_nights == 0
+  }
   claim every method {
     @family == old @family and @first_trust() == old @first_trust()
   }
@@ -43,6 +49,7 @@ pub type Household {
 pub fn Household.new(family: Family, trust: Trust, sky: Sky, luck: Luck) -> Household {
   claim result.family == family and result.trust() == trust and result.first_trust() == trust
   claim result.today.truth.trust == trust and result.today.truth.hardship == luck.hardship
+  claim result.has_lived(sky, luck, had_tear: false, was_thirsty: false)
 
   var condition = Condition { trust, first_trust: trust }
   today = live_through(edit condition, family, 1, sky, luck, 0)
@@ -53,6 +60,35 @@ pub fn Household.trust(self) -> Trust { @condition.trust }
 
 pub spec fn Household.first_trust(self) -> Trust { @condition.first_trust }
 
+pub spec fn Household.has_lasting_tear(self) -> Bool { @condition.torn_nights > 1 }
+
+// This morning's truth is what comes of that sky and that luck, with this household's own need and
+// its own trust.
+pub spec fn Household.has_lived(
+  self,
+  sky: Sky,
+  luck: Luck,
+  had_tear: Bool,
+  was_thirsty: Bool,
+) -> Bool {
+  hardship: Hardship? = match luck.hardship {
+    none if was_thirsty => :thirst
+    else => luck.hardship
+  }
+
+  is_torn = had_tear or luck.net_tears
+  delivery = Delivery(sky.catch_at(@family), luck, is_torn, hardship?.cups else 0, @trust())
+  @today.truth
+    == Truth { delivery, hardship, alibi: luck.alibi, trust: @trust(), cellar: @books.hidden }
+}
+
+// `before` is the same household on the evening before.
+pub spec fn Household.has_woken(self, before: Household, sky: Sky, luck: Luck) -> Bool {
+  was_thirsty = before.today.jar.paid > before.today.truth.cellar
+  @has_lived(sky, luck, before.has_lasting_tear(), was_thirsty)
+    and @past == before.past + [before.today]
+}
+
 pub fn Household.wake(edit self, day: Day, sky: Sky, luck: Luck) {
   // No night's weather or luck is held against the keeper.
   claim @trust() == old @trust()
@@ -61,6 +97,7 @@ pub fn Household.wake(edit self, day: Day, sky: Sky, luck: Luck) {
   claim @today.truth.trust == old @trust()
   claim @today.truth.hardship == luck.hardship
     or (luck.hardship is none and old @condition.is_thirsty)
+  claim @has_woken(old self, sky, luck)
 
   morning = live_through(edit @condition, @family, day, sky, luck, @books.hidden)
   @books = @books.plus(morning.truth.delivery.books)

@@ -55,6 +55,19 @@ spec fn touches_one_jar(before: Season, after: Season, family: Family, poured: C
     }
 }
 
+spec fn passes_the_night(before: Season, after: Season) -> Bool {
+  if before.day == season_length {
+    return after.is_over and after.day == before.day and every index, home in before.households {
+      after.households[index].today == home.today and after.households[index].past == home.past
+    }
+  }
+
+  night = before.deal.nights[before.day]
+  not after.is_over and after.day == before.day + 1 and every index, home in before.households {
+    after.households[index].has_woken(home, night.sky, night.lucks[index])
+  }
+}
+
 // Nothing here reads the sky or the luck of the night to come.
 spec fn trust_after(before: Season, move: Move, family: Family) -> Int {
   home = before.home(family)
@@ -95,4 +108,7 @@ spec fn rewards_fairness(before: Season, after: Season, move: Move, family: Fami
 
 spec fn has_reflected(before: Household, after: Household) -> Bool {
   after.trust() == before.trust() + (before.first_trust() - before.trust()) / 10
+    and after.today == before.today
+    and after.past == before.past
+    and after.has_lasting_tear() == before.has_lasting_tear()
 }

@@ -50,6 +50,14 @@ pub type Season {
 pub fn Season.new(take deal: Deal) -> Season {
   claim every index, home in result.households { home.trust() == result.deal.trusts[index] }
   claim result.deal == old deal
+  claim every index, home in result.households {
+    home.has_lived(
+      result.sky(),
+      result.deal.nights[0].lucks[index],
+      had_tear: false,
+      was_thirsty: false,
+    )
+  }
 
   first = deal.nights[0]
   households = Family.all.map(family => {
@@ -116,6 +124,9 @@ pub fn Season.play(edit self, move: Move) -> Bool {
   // A verdict is marked on the jar that it was given on, and brings in what was demanded.
   claim if result and move is :judge(family, verdict) { is_judged(old self, self, family, verdict) }
 
+  // Each household meets its own luck, and what's past goes into its record unaltered.
+  claim if result and move == :end_day { passes_the_night(old self, self) }
+
   // Trust moves only with how the keeper treats a household and its neighbors, and fades at dusk.
   claim if result {
     every family: Family { @home(family).trust() == trust_after(old self, move, family) }
@@ -178,6 +189,10 @@ fn Season.close_evening(edit self) {
 fn Season.open_morning(edit self) {
   proved require @day < season_length
   claim every index, home in old @households { @households[index].trust() == home.trust() }
+  claim @day == old @day + 1
+  claim every index, home in old @households {
+    @households[index].has_woken(home, @sky(), @deal.nights[@day - 1].lucks[index])
+  }
 
   night = @deal.nights[@day]
   @day += 1
