@@ -1,5 +1,5 @@
 // One household through the season: its water, its net and its view of the keeper.
-import ./case { Case }
+import ./case { Case, Jar }
 import ./delivery { Delivery, drinking_share }
 import ./inquiry { Subject, Truth }
 import ./judgment { Outcome, Verdict }
@@ -28,6 +28,7 @@ pub type Household {
   pub readonly today: Case,
   pub readonly past: List<Case> = [],
 }
+  claim @today.jar.family == @family
   // The season's books have every cup of every night.
   claim @books.collected
     == @past.sum(case => case.truth.delivery.books.collected)
@@ -50,6 +51,7 @@ pub fn Household.new(family: Family, trust: Trust, sky: Sky, luck: Luck) -> Hous
   claim result.family == family and result.trust() == trust and result.first_trust() == trust
   claim result.today.truth.trust == trust and result.today.truth.hardship == luck.hardship
   claim result.has_lived(sky, luck, had_tear: false, was_thirsty: false)
+  claim result.today.jar == result.jar_at_dawn(1, sky, luck)
 
   var condition = Condition { trust, first_trust: trust }
   today = live_through(edit condition, family, 1, sky, luck, 0)
@@ -82,10 +84,25 @@ pub spec fn Household.has_lived(
     == Truth { delivery, hardship, alibi: luck.alibi, trust: @trust(), cellar: @books.hidden }
 }
 
+// All that a night shows the keeper. Of the truth, that's the cups in the jar, a manner that goes
+// by trust alone, and a hardship if it's talked of.
+pub spec fn Household.jar_at_dawn(self, day: Day, sky: Sky, luck: Luck) -> Jar {
+  Jar {
+    family: @family,
+    day,
+    mark: sky.catch_at(@family) - drinking_share,
+    delivered: @today.truth.delivery.books.delivered,
+    cover: sky.cover_at(@family),
+    manner: inquiry.manner_of(@family, @trust()),
+    rumor: if luck.is_talked_of { @today.truth.hardship } else { none },
+  }
+}
+
 // `before` is the same household on the evening before.
-pub spec fn Household.has_woken(self, before: Household, sky: Sky, luck: Luck) -> Bool {
+pub spec fn Household.has_woken(self, before: Household, day: Day, sky: Sky, luck: Luck) -> Bool {
   was_thirsty = before.today.jar.paid > before.today.truth.cellar
   @has_lived(sky, luck, before.has_lasting_tear(), was_thirsty)
+    and @today.jar == @jar_at_dawn(day, sky, luck)
     and @past == before.past + [before.today]
 }
 
@@ -97,7 +114,7 @@ pub fn Household.wake(edit self, day: Day, sky: Sky, luck: Luck) {
   claim @today.truth.trust == old @trust()
   claim @today.truth.hardship == luck.hardship
     or (luck.hardship is none and old @condition.is_thirsty)
-  claim @has_woken(old self, sky, luck)
+  claim @has_woken(old self, day, sky, luck)
 
   morning = live_through(edit @condition, @family, day, sky, luck, @books.hidden)
   @books = @books.plus(morning.truth.delivery.books)

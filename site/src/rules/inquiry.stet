@@ -56,6 +56,11 @@ pub fn account_of(family: Family, truth: Truth) -> Account {
   if has_hidden { :blames(truth.alibi) } else { :refuses }
 }
 
+// An answer is about last night, and gives away nothing that was hidden before.
+pub proof fn an_answer_keeps_the_cellar_secret(family: Family, truth: Truth, cellar: Cups) {
+  claim account_of(family, Truth { ..truth, cellar }) == account_of(family, truth)
+}
+
 pub table cause_of(alibi: Alibi) -> Cause {
   :dry     => :dry
   :torn    => :torn

@@ -6,6 +6,7 @@ spec fn Season.home(self, family: Family) -> Household { @households[Int(family)
 spec fn is_answered(before: Season, after: Season, family: Family) -> Bool {
   truth = before.home(family).today.truth
   after.jar(family).account is some(account)
+    and account == inquiry.account_of(family, truth)
     and (truth.delivery.books.hidden > 0 or inquiry.is_honest(account, truth))
     and after.jar(family) == Jar { ..before.jar(family), account }
     and after.hours == before.hours - hours_to_ask
@@ -64,7 +65,7 @@ spec fn passes_the_night(before: Season, after: Season) -> Bool {
 
   night = before.deal.nights[before.day]
   not after.is_over and after.day == before.day + 1 and every index, home in before.households {
-    after.households[index].has_woken(home, night.sky, night.lucks[index])
+    after.households[index].has_woken(home, after.day, night.sky, night.lucks[index])
   }
 }
 

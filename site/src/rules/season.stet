@@ -59,6 +59,10 @@ pub fn Season.new(take deal: Deal) -> Season {
     )
   }
 
+  claim every index, home in result.households {
+    home.today.jar == home.jar_at_dawn(1, result.sky(), result.deal.nights[0].lucks[index])
+  }
+
   first = deal.nights[0]
   households = Family.all.map(family => {
     Household(family, deal.trusts[Int(family)], first.sky, first.lucks[Int(family)])
@@ -191,7 +195,7 @@ fn Season.open_morning(edit self) {
   claim every index, home in old @households { @households[index].trust() == home.trust() }
   claim @day == old @day + 1
   claim every index, home in old @households {
-    @households[index].has_woken(home, @sky(), @deal.nights[@day - 1].lucks[index])
+    @households[index].has_woken(home, @day, @sky(), @deal.nights[@day - 1].lucks[index])
   }
 
   night = @deal.nights[@day]
