@@ -33,6 +33,8 @@ pub type Household {
   claim @books.collected
     == @past.sum(case => case.truth.delivery.books.collected)
       + @today.truth.delivery.books.collected
+  claim @books.spilled
+    == @past.sum(case => case.truth.delivery.books.spilled) + @today.truth.delivery.books.spilled
   // Until the verdict, the cellar that a search looks into is the real one.
   claim if @today.jar.awaits_verdict() {
     @today.truth.cellar == @books.hidden and @books.used >= drinking_share
@@ -51,6 +53,7 @@ pub fn Household.new(family: Family, trust: Trust, sky: Sky, luck: Luck) -> Hous
   claim result.family == family and result.trust() == trust and result.first_trust() == trust
   claim result.today.truth.trust == trust and result.today.truth.hardship == luck.hardship
   claim result.has_lived(sky, luck, had_tear: false, was_thirsty: false)
+  claim result.books == result.today.truth.delivery.books and result.past.is_empty()
   claim result.today.jar == result.jar_at_dawn(1, sky, luck)
 
   var condition = Condition { trust, first_trust: trust }
@@ -115,6 +118,7 @@ pub fn Household.wake(edit self, day: Day, sky: Sky, luck: Luck) {
   claim @today.truth.hardship == luck.hardship
     or (luck.hardship is none and old @condition.is_thirsty)
   claim @has_woken(old self, day, sky, luck)
+  claim @books == (old @books).plus(@today.truth.delivery.books)
 
   morning = live_through(edit @condition, @family, day, sky, luck, @books.hidden)
   @books = @books.plus(morning.truth.delivery.books)

@@ -53,7 +53,20 @@ spec fn touches_one_jar(before: Season, after: Season, family: Family, poured: C
       (other == family or after.jar(other) == before.jar(other))
         and after.home(other).today.truth == before.home(other).today.truth
         and after.home(other).past == before.home(other).past
+        and hands_over(
+          before.home(other),
+          after.home(other),
+          if other == family { poured } else { 0 },
+        )
     }
+}
+
+// The cups come out of the cellar first, and the rest out of the kitchen.
+spec fn hands_over(before: Household, after: Household, cups: Int) -> Bool {
+  after.books.delivered == before.books.delivered + cups
+    and after.books.hidden == max(0, before.books.hidden - cups)
+    and after.books.collected == before.books.collected
+    and after.books.spilled == before.books.spilled
 }
 
 spec fn passes_the_night(before: Season, after: Season) -> Bool {
@@ -67,6 +80,35 @@ spec fn passes_the_night(before: Season, after: Season) -> Bool {
   not after.is_over and after.day == before.day + 1 and every index, home in before.households {
     after.households[index].has_woken(home, after.day, night.sky, night.lucks[index])
   }
+}
+
+spec fn settles_the_water(before: Season, after: Season) -> Bool {
+  returned = before.households.sum(home => amends_of(home))
+  brought = if after.is_over { 0 } else { after.jars().sum(jar => jar.delivered) }
+  after.last_evening.returned == returned
+    and after.tank.received == before.tank.received + returned + brought
+    and waters_the_beans(before, after)
+    and every index, home in before.households {
+      later = after.households[index]
+      night = if after.is_over { water.empty_ledger } else { later.today.truth.delivery.books }
+      later.books.delivered == home.books.delivered + amends_of(home) + night.delivered
+        and later.books.hidden == home.books.hidden - amends_of(home) + night.hidden
+        and later.books.used == home.books.used + night.used
+    }
+}
+
+// Whether a household goes on holding back its cellar depends on its own trust alone.
+spec fn amends_of(home: Household) -> Int {
+  if home.trust() >= motive.full_trust { home.books.hidden } else { 0 }
+}
+
+spec fn waters_the_beans(before: Season, after: Season) -> Bool {
+  missed = max(0, before.daily_draw - before.tank.level - after.last_evening.returned)
+  after.last_evening.missed == missed
+    and after.tank.missed == before.tank.missed + missed
+    and after.tank.drawn == before.tank.drawn + before.daily_draw - missed
+    and after.daily_draw == before.daily_draw
+    and after.earlier_tanks == before.earlier_tanks + [before.tank]
 }
 
 // Nothing here reads the sky or the luck of the night to come.
@@ -109,6 +151,7 @@ spec fn rewards_fairness(before: Season, after: Season, move: Move, family: Fami
 
 spec fn has_reflected(before: Household, after: Household) -> Bool {
   after.trust() == before.trust() + (before.first_trust() - before.trust()) / 10
+    and hands_over(before, after, amends_of(before))
     and after.today == before.today
     and after.past == before.past
     and after.has_lasting_tear() == before.has_lasting_tear()

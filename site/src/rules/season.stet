@@ -9,6 +9,7 @@ import ./household { Household }
 import ./inquiry { Finding, Subject }
 import ./judgment { Verdict }
 import ./luck { Deal }
+import ./motive
 import ./tank { Tank }
 import ./village { Family, family_count }
 import ./water { Cups }
@@ -46,10 +47,13 @@ pub type Season {
   claim 0 <= @hours <= hours_in_a_morning
   // The tank has received every cup that a household delivered, and no other.
   claim @tank.received == @households.sum(home => home.books.delivered)
+  // Nothing leaves the tank but what the beans ask for each evening.
+  claim @tank.drawn + @tank.missed == @daily_draw * @earlier_tanks.size
 
 pub fn Season.new(take deal: Deal) -> Season {
   claim every index, home in result.households { home.trust() == result.deal.trusts[index] }
   claim result.deal == old deal
+  claim every home in result.households { home.books == home.today.truth.delivery.books }
   claim every index, home in result.households {
     home.has_lived(
       result.sky(),
@@ -131,6 +135,9 @@ pub fn Season.play(edit self, move: Move) -> Bool {
   // Each household meets its own luck, and what's past goes into its record unaltered.
   claim if result and move == :end_day { passes_the_night(old self, self) }
 
+  // Water changes hands at dusk only as amends, from those who trust the keeper, and to the beans.
+  claim if result and move == :end_day { settles_the_water(old self, self) }
+
   // Trust moves only with how the keeper treats a household and its neighbors, and fades at dusk.
   claim if result {
     every family: Family { @home(family).trust() == trust_after(old self, move, family) }
@@ -178,6 +185,9 @@ fn Season.judge(edit self, family: Family, verdict: Verdict) {
 fn Season.close_evening(edit self) {
   proved require @allows(:end_day)
   claim every index, home in old @households { has_reflected(home, @households[index]) }
+  claim @last_evening.returned == old @households.sum(home => amends_of(home))
+  claim @tank.received == old @tank.received + @last_evening.returned
+  claim waters_the_beans(old self, self)
 
   @earlier_tanks.push(@tank)
   var returned = 0
@@ -194,6 +204,12 @@ fn Season.open_morning(edit self) {
   proved require @day < season_length
   claim every index, home in old @households { @households[index].trust() == home.trust() }
   claim @day == old @day + 1
+  claim @tank.received == old @tank.received + @jars().sum(jar => jar.delivered)
+  claim @tank.drawn == old @tank.drawn and @tank.missed == old @tank.missed
+  claim every index, home in old @households {
+    @households[index].books == home.books.plus(@households[index].today.truth.delivery.books)
+  }
+
   claim every index, home in old @households {
     @households[index].has_woken(home, @day, @sky(), @deal.nights[@day - 1].lucks[index])
   }
@@ -202,6 +218,9 @@ fn Season.open_morning(edit self) {
   @day += 1
   @hours = hours_in_a_morning
   for index in 0..family_count {
+    invariant @tank.received
+      == old @tank.received + @households[..index].sum(home => home.today.jar.delivered)
+
     @households[index].wake(@day, night.sky, night.lucks[index])
     @tank.pour(@households[index].today.jar.delivered)
   }

@@ -28,6 +28,9 @@ pub fn Ledger.new(
 }
 
 pub fn Ledger.plus(self, other: Ledger) -> Ledger {
+  claim result.delivered == @delivered + other.delivered and result.used == @used + other.used
+  claim result.spilled == @spilled + other.spilled and result.hidden == @hidden + other.hidden
+
   Ledger {
     collected: @collected + other.collected,
     delivered: @delivered + other.delivered,
