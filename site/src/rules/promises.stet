@@ -1,7 +1,22 @@
-// What Season.play promises of a move, given the season before it and after it. None of this runs.
+// What a season promises of its first morning, and of each move, given the season before that move
+// and after it. None of this runs.
 part of season
 
 spec fn Season.home(self, family: Family) -> Household { @households[Int(family)] }
+
+spec fn begins(deal: Deal, season: Season) -> Bool {
+  night = deal.nights[0]
+  daily_draw = daily_draw_for(deal.nights.map(each => each.sky))
+  identical(season, Season { deal, households: season.households, tank: season.tank, daily_draw })
+    and season.tank.received == season.jars().sum(jar => jar.delivered)
+    and every index, home in season.households {
+      home.trust() == deal.trusts[index]
+        and home.has_lived(night.sky, night.lucks[index], had_tear: false, was_thirsty: false)
+        and home.today.jar == home.jar_at_dawn(1, night.sky, night.lucks[index])
+        and home.books == home.today.truth.delivery.books
+        and home.past.is_empty()
+    }
+}
 
 spec fn is_answered(before: Season, after: Season, family: Family) -> Bool {
   truth = before.home(family).today.truth
@@ -70,16 +85,26 @@ spec fn hands_over(before: Household, after: Household, cups: Int) -> Bool {
 }
 
 spec fn passes_the_night(before: Season, after: Season) -> Bool {
-  if before.day == season_length {
-    return after.is_over and after.day == before.day and every index, home in before.households {
-      after.households[index].today == home.today and after.households[index].past == home.past
+  is_last = before.day == season_length
+  night = after.deal.nights[after.day - 1]
+  identical(after, Season {
+    ..before,
+    households: after.households,
+    tank: after.tank,
+    earlier_tanks: after.earlier_tanks,
+    last_evening: after.last_evening,
+    day: if is_last { before.day } else { before.day + 1 },
+    hours: if is_last { before.hours } else { hours_in_a_morning },
+    is_over: is_last,
+  })
+    and every index, home in before.households {
+      later = after.households[index]
+      if is_last {
+        later.today == home.today and later.past == home.past
+      } else {
+        later.has_woken(home, after.day, night.sky, night.lucks[index])
+      }
     }
-  }
-
-  night = before.deal.nights[before.day]
-  not after.is_over and after.day == before.day + 1 and every index, home in before.households {
-    after.households[index].has_woken(home, after.day, night.sky, night.lucks[index])
-  }
 }
 
 spec fn settles_the_water(before: Season, after: Season) -> Bool {

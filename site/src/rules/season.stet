@@ -1,14 +1,14 @@
 // A dry season, from the first jar to the rains. Until it's over, this file gives out only what the
 // keeper could know.
-part promises
+part promises, secrecy
 
 import json { Json }
 import ./case { Jar }
 import ./delivery
 import ./household { Household }
-import ./inquiry { Finding, Subject }
+import ./inquiry { Finding, Manner, Subject }
 import ./judgment { Verdict }
-import ./luck { Deal }
+import ./luck { Deal, Hardship }
 import ./motive
 import ./tank { Tank }
 import ./village { Family, family_count }
@@ -51,21 +51,7 @@ pub type Season {
   claim @tank.drawn + @tank.missed == @daily_draw * @earlier_tanks.size
 
 pub fn Season.new(take deal: Deal) -> Season {
-  claim every index, home in result.households { home.trust() == result.deal.trusts[index] }
-  claim result.deal == old deal
-  claim every home in result.households { home.books == home.today.truth.delivery.books }
-  claim every index, home in result.households {
-    home.has_lived(
-      result.sky(),
-      result.deal.nights[0].lucks[index],
-      had_tear: false,
-      was_thirsty: false,
-    )
-  }
-
-  claim every index, home in result.households {
-    home.today.jar == home.jar_at_dawn(1, result.sky(), result.deal.nights[0].lucks[index])
-  }
+  claim begins(old deal, result)
 
   first = deal.nights[0]
   households = Family.all.map(family => {
@@ -74,13 +60,13 @@ pub fn Season.new(take deal: Deal) -> Season {
 
   var tank = Tank()
   tank.pour(households.sum(home => home.books.delivered))
-  Season { daily_draw: daily_draw_for(deal), deal, households, tank }
+  Season { daily_draw: daily_draw_for(deal.nights.map(night => night.sky)), deal, households, tank }
 }
 
 // A village with little fog plants less, so that one season is about as hard as another.
-fn daily_draw_for(deal: Deal) -> Cups {
-  promised = deal.nights.sum(night => {
-    Family.all.sum(family => night.sky.catch_at(family) - delivery.drinking_share)
+fn daily_draw_for(skies: [Sky]) -> Cups {
+  promised = skies.sum(sky => {
+    Family.all.sum(family => sky.catch_at(family) - delivery.drinking_share)
   })
 
   promised * planted_percent / 100 / season_length

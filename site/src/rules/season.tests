@@ -84,3 +84,25 @@ test "whatever the keeper does, the season ends and its water adds up" (
   expect season.tank.drawn + season.tank.missed == season.daily_draw * season_length
   expect season.tank.received >= jars.sum(jar => jar.delivered + jar.paid)
 }
+
+// In one the Mamanis hide 2 cups and have a spill ready as their story, and in the other they
+// spill 2.
+pub fn thief_and_double() -> (Season, Season) {
+  lucks = List.filled(family_count, Luck { alibi: :spilled })
+  var clumsy = copy lucks
+  clumsy[Int(Family.mamani)].spill = 2
+  (staged([60, 60, 44, 60, 60, 60], lucks), staged([60, 60, 50, 60, 60, 60], clumsy))
+}
+
+// The proofs in secrecy.stet would say nothing if only equal seasons looked alike.
+test "a thief and an honest double look alike until the right thing is inspected" {
+  for subject in Subject.all {
+    var (thief, double) = thief_and_double()
+    expect thief != double
+    claim look_alike(thief, double)
+    expect thief.play(:ask(:mamani)) and double.play(:ask(:mamani))
+    claim look_alike(thief, double)
+    expect thief.play(:inspect(:mamani, subject)) and double.play(:inspect(:mamani, subject))
+    claim look_alike(thief, double) == (subject is :gauge | :net)
+  }
+}
