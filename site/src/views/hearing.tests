@@ -1,6 +1,7 @@
 import test_tabs { BrowserTab, css }
 import ../helpers { excusing_until, open_diary, open_village_seven, text_of }
-import ../rules/diary { Diary }
+import ../rules/diary { Diary, VillageNumber }
+import ../scene/painter { read_jar }
 
 with test_tabs
 
@@ -40,4 +41,37 @@ test "late in the season, an answer and two inspections still tell the truth" {
   tab.click("Inspect the net")
   expect text_of(tab, ".account") == "“Our net is torn. The fog blows straight through the hole.”"
   expect findings(tab) == "Net | Tear mended: 2 cups lost. | Cellar | 16 cups hidden."
+}
+
+// All that the desk, the Mamanis' nameplate and their jar show, at first and after each click.
+fn mamanis_as_seen(village: VillageNumber, clicks: [Str]) -> List<Text> {
+  tab = open_diary(Diary { village })
+  var seen = List<Text>()
+  for click in clicks {
+    tab.click(click)
+    seen.push(text_of(tab, ".hearing, .plot[aria-pressed=true]") + read_jar(tab, :mamani))
+  }
+
+  tab.close()
+  seen
+}
+
+// On the first morning the Mamanis are 2 cups short in both. In village 141 they hid them, and in
+// village 9 a dry gap took them.
+test "nothing on the screen tells a thief from an honest double, until the cellar is searched" {
+  set_time_limit(120s)
+  for verdict in ["Excuse", "Accuse"] {
+    clicks = [
+      "Mamani: 2 short",
+      "Ask what happened",
+      "Inspect the net",
+      "Inspect the path",
+      verdict,
+    ]
+    expect mamanis_as_seen(141, clicks) == mamanis_as_seen(9, clicks)
+  }
+
+  search = ["Mamani: 2 short", "Inspect the cellar"]
+  expect mamanis_as_seen(141, search)[1].contains("2 cups hidden.")
+  expect mamanis_as_seen(9, search)[1].contains("Nothing is hidden.")
 }
