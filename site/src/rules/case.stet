@@ -45,6 +45,9 @@ pub fn Jar.has_proof(self) -> Bool { @found(:cellar) is some(cups) and cups > 0 
 
 // The cups that an accusation would bring in: all that a search has turned up, or else a fine.
 pub fn Jar.demand(self) -> Cups {
+  // Without proof, nobody pays more than they were short, or more than a day's drinking water.
+  claim @found(:cellar) == result or result <= min(drinking_share, max(0, @mark - @delivered))
+
   if @found(:cellar) is some(cups) and cups > 0 { return cups }
   @shortfall().clamp(0, largest_fine)
 }

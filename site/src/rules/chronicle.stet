@@ -7,7 +7,7 @@ import ./season { Season }
 import ./tank { Tank }
 import ./village { Family, family_count }
 import ./water { Ledger }
-import ./weather { Day }
+import ./weather { Day, season_length }
 
 pub type Chronicle {
   pub readonly deal: Deal,
@@ -18,9 +18,18 @@ pub type Chronicle {
 }
   // The village's books agree with the tank's.
   claim @books.delivered == @tank.received
+  claim @books == water.total(@households.map(home => home.books))
+  claim @households.size == family_count
+  claim every index, home in @households {
+    Int(home.family) == index
+      and home.today.jar.day == season_length
+      and not home.today.jar.awaits_verdict()
+      and every case in home.past { not case.jar.awaits_verdict() }
+  }
 
 pub fn Chronicle.of(season: Season) -> Chronicle? {
   claim (result is none) == not season.is_over
+  claim result?.households == season.unseal()?.households
 
   truth = try season.unseal()
   books = water.total(truth.households.map(home => home.books))
@@ -34,16 +43,29 @@ pub fn Chronicle.of(season: Season) -> Chronicle? {
 }
 
 pub fn Chronicle.cases_of(self, family: Family) -> List<Case> {
+  claim result.size == season_length
+  claim every index, case in result {
+    case.jar.family == family and case.jar.day == index + 1 and not case.jar.awaits_verdict()
+  }
+
   home = @households[Int(family)]
   home.past + [home.today]
 }
 
 pub fn Chronicle.morning(self, day: Day) -> List<Case> {
+  claim result.size == family_count
+  claim every index, case in result { Int(case.jar.family) == index and case.jar.day == day }
+
   Family.all.map(family => @cases_of(family)[day - 1])
 }
 
 // Every short jar of the season, morning by morning.
 pub fn Chronicle.shortfalls(self) -> List<Case> {
+  claim every case in result { case.jar.is_short() and case.outcome() is not none }
+  claim every family: Family {
+    every case in @cases_of(family) { result.has(case) == case.jar.is_short() }
+  }
+
   Family.all
     .flat_map(family => @cases_of(family))
     .filter(case => case.jar.is_short())

@@ -66,5 +66,10 @@ pub fn Delivery.lost_to(self, cause: Cause) -> Cups {
 
 // Everything that cost the jar a cup, with the costliest first.
 pub fn Delivery.causes(self) -> List<Cause> {
-  Cause.all.filter(cause => @lost_to(cause) > 0).sorted_by(cause => -@lost_to(cause))
+  claim every cause: Cause { result.has(cause) == (@lost_to(cause) > 0) }
+  claim result.sum(cause => @lost_to(cause)) == @mark - @books.delivered
+
+  costly = Cause.all.filter(cause => @lost_to(cause) > 0)
+  prove costly.sum(cause => @lost_to(cause)) == Cause.all.sum(cause => @lost_to(cause))
+  costly.sorted_by(cause => -@lost_to(cause))
 }

@@ -28,7 +28,9 @@ pub type Household {
   pub readonly today: Case,
   pub readonly past: List<Case> = [],
 }
-  claim @today.jar.family == @family
+  // The record has this household's jar of each morning so far.
+  claim @today.jar.family == @family and @today.jar.day == @past.size + 1
+  claim every index, case in @past { case.jar.family == @family and case.jar.day == index + 1 }
   // The season's books have every cup of every night.
   claim @books.collected
     == @past.sum(case => case.truth.delivery.books.collected)
@@ -110,6 +112,8 @@ pub spec fn Household.has_woken(self, before: Household, day: Day, sky: Sky, luc
 }
 
 pub fn Household.wake(edit self, day: Day, sky: Sky, luck: Luck) {
+  proved require day == @today.jar.day + 1
+
   // No night's weather or luck is held against the keeper.
   claim @trust() == old @trust()
 

@@ -4,6 +4,10 @@ part of season
 
 spec fn Season.home(self, family: Family) -> Household { @households[Int(family)] }
 
+spec fn Season.is_all_judged(self) -> Bool {
+  every home in @households { not home.today.jar.awaits_verdict() }
+}
+
 spec fn begins(deal: Deal, season: Season) -> Bool {
   night = deal.nights[0]
   daily_draw = daily_draw_for(deal.nights.map(each => each.sky))
@@ -84,9 +88,8 @@ spec fn hands_over(before: Household, after: Household, cups: Int) -> Bool {
     and after.books.spilled == before.books.spilled
 }
 
-spec fn passes_the_night(before: Season, after: Season) -> Bool {
+spec fn turns_the_day(before: Season, after: Season) -> Bool {
   is_last = before.day == season_length
-  night = after.deal.nights[after.day - 1]
   identical(after, Season {
     ..before,
     households: after.households,
@@ -97,14 +100,18 @@ spec fn passes_the_night(before: Season, after: Season) -> Bool {
     hours: if is_last { before.hours } else { hours_in_a_morning },
     is_over: is_last,
   })
-    and every index, home in before.households {
-      later = after.households[index]
-      if is_last {
-        later.today == home.today and later.past == home.past
-      } else {
-        later.has_woken(home, after.day, night.sky, night.lucks[index])
-      }
+}
+
+spec fn passes_the_night(before: Season, after: Season) -> Bool {
+  night = after.deal.nights[after.day - 1]
+  every index, home in before.households {
+    later = after.households[index]
+    if after.is_over {
+      later.today == home.today and later.past == home.past
+    } else {
+      later.has_woken(home, after.day, night.sky, night.lucks[index])
     }
+  }
 }
 
 spec fn settles_the_water(before: Season, after: Season) -> Bool {

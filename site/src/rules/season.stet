@@ -44,6 +44,12 @@ pub type Season {
   claim every index, home in @households {
     Int(home.family) == index and home.first_trust() == @deal.trusts[index]
   }
+  claim every home in @households { home.today.jar.day == @day }
+  // No short jar goes unjudged.
+  claim every home in @households {
+    every case in home.past { not case.jar.awaits_verdict() }
+  }
+  claim if @is_over { @day == season_length and @is_all_judged() }
   claim 0 <= @hours <= hours_in_a_morning
   // The tank has received every cup that a household delivered, and no other.
   claim @tank.received == @households.sum(home => home.books.delivered)
@@ -118,6 +124,8 @@ pub fn Season.play(edit self, move: Move) -> Bool {
   // A verdict is marked on the jar that it was given on, and brings in what was demanded.
   claim if result and move is :judge(family, verdict) { is_judged(old self, self, family, verdict) }
 
+  claim if result and move == :end_day { turns_the_day(old self, self) }
+
   // Each household meets its own luck, and what's past goes into its record unaltered.
   claim if result and move == :end_day { passes_the_night(old self, self) }
 
@@ -187,7 +195,7 @@ fn Season.close_evening(edit self) {
 }
 
 fn Season.open_morning(edit self) {
-  proved require @day < season_length
+  proved require @day < season_length and @is_all_judged()
   claim every index, home in old @households { @households[index].trust() == home.trust() }
   claim @day == old @day + 1
   claim @tank.received == old @tank.received + @jars().sum(jar => jar.delivered)

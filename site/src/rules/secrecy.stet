@@ -148,6 +148,7 @@ proof fn judging(
 
 proof fn sleeping(one: Season, one_after: Season, other: Season, other_after: Season) {
   require look_alike(one, other)
+  require turns_the_day(one, one_after) and turns_the_day(other, other_after)
   require passes_the_night(one, one_after) and passes_the_night(other, other_after)
   require settles_the_water(one, one_after) and settles_the_water(other, other_after)
   claim look_alike(one_after, other_after) or may_tell_apart(one_after, other_after, :end_day)

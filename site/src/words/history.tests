@@ -21,3 +21,16 @@ test "it says so when an accusation was true only of an earlier night" {
 }
 
 expect loss(asked(Luck { hardship: :fever }, 80), :need) == "3 for a fever"
+
+test "the chronicle names each hardship, and what each verdict made of a shortfall" {
+  expect Hardship.all.map(hardship => loss(asked(Luck { hardship }, 80), :need))
+    == ["3 for a fever", "2 for guests", "3 for a newborn", "2 for a sick goat", "2 for thirst"]
+  expect Outcome.all.map(outcome => consequence(asked(Luck {}, 40), outcome)) == [
+    "They were glad to be believed.",
+    "They were grateful, though the neighbors muttered.",
+    "The neighbors knew, and thought less of you.",
+    "Even they admitted that it was fair.",
+    "They were in need, and it rankled.",
+    "They paid with their drinking water, and the neighbors saw.",
+  ]
+}
