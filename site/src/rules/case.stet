@@ -30,7 +30,11 @@ pub const largest_fine = drinking_share
 
 pub fn Jar.shortfall(self) -> Int { @mark - @delivered }
 
-pub fn Jar.is_short(self) -> Bool { @delivered < @mark }
+pub fn Jar.is_short(self) -> Bool {
+  claim result == (@shortfall() > 0)
+
+  @delivered < @mark
+}
 
 pub fn Jar.awaits_verdict(self) -> Bool { @is_short() and @verdict is none }
 
@@ -109,4 +113,8 @@ pub fn Case.close(edit self, verdict: Verdict) {
   @jar.verdict = verdict
 }
 
-pub fn Case.outcome(self) -> Outcome? { judgment.outcome_of(try @jar.verdict, @truth) }
+pub fn Case.outcome(self) -> Outcome? {
+  claim result == @jar.verdict.map(verdict => judgment.outcome_of(verdict, @truth))
+
+  judgment.outcome_of(try @jar.verdict, @truth)
+}

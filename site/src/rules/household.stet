@@ -67,6 +67,7 @@ pub fn Household.trust(self) -> Trust { @condition.trust }
 
 pub spec fn Household.first_trust(self) -> Trust { @condition.first_trust }
 
+// Whether a tear will still be there tonight.
 pub spec fn Household.has_lasting_tear(self) -> Bool { @condition.torn_nights > 1 }
 
 // This morning's truth is what comes of that sky and that luck, with this household's own need and

@@ -181,6 +181,7 @@ spec fn rewards_fairness(before: Season, after: Season, move: Move, family: Fami
   }
 }
 
+// What dusk does to one household.
 spec fn has_reflected(before: Household, after: Household) -> Bool {
   after.trust() == before.trust() + (before.first_trust() - before.trust()) / 10
     and hands_over(before, after, amends_of(before))

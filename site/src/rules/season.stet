@@ -116,6 +116,7 @@ pub fn Season.play(edit self, move: Move) -> Bool {
     finds_one_thing(old self, self, family, subject)
   }
 
+  // That finding is the one that the page reads back.
   claim if result and move is :inspect(family, subject) {
     @jar(family).found(subject)
       == inquiry.inspect(@households[Int(family)].today.truth, subject).cups
@@ -124,6 +125,7 @@ pub fn Season.play(edit self, move: Move) -> Bool {
   // A verdict is marked on the jar that it was given on, and brings in what was demanded.
   claim if result and move is :judge(family, verdict) { is_judged(old self, self, family, verdict) }
 
+  // Ending a day brings the next morning's hours, or after the last day, the rains.
   claim if result and move == :end_day { turns_the_day(old self, self) }
 
   // Each household meets its own luck, and what's past goes into its record unaltered.

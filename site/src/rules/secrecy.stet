@@ -17,6 +17,7 @@ spec fn shows_the_same(one: Household, other: Household) -> Bool {
     and one.past.map(case => case.jar) == other.past.map(case => case.jar)
 }
 
+// package.stet lets the screen call only these methods of a season.
 pub proof fn reading_gives_nothing_away(one: Season, other: Season, family: Family, move: Move) {
   require look_alike(one, other)
   claim one.jar(family) == other.jar(family)
@@ -114,6 +115,10 @@ proof fn asking(
   require look_alike(one, other)
   require is_answered(one, one_after, family) and is_answered(other, other_after, family)
   claim look_alike(one_after, other_after) or may_tell_apart(one_after, other_after, :ask(family))
+
+  // If the answer is the same, so is the one jar that changed.
+  prove one_after.jar(family) == other_after.jar(family)
+    or may_tell_apart(one_after, other_after, :ask(family))
 }
 
 proof fn inspecting(
@@ -129,6 +134,10 @@ proof fn inspecting(
   require finds_one_thing(one, one_after, family, subject)
     and finds_one_thing(other, other_after, family, subject)
   claim look_alike(one_after, other_after)
+    or may_tell_apart(one_after, other_after, :inspect(family, subject))
+
+  // If the finding is the same, so is the one jar that changed.
+  prove one_after.jar(family) == other_after.jar(family)
     or may_tell_apart(one_after, other_after, :inspect(family, subject))
 }
 
