@@ -25,36 +25,82 @@ The season is saved in the browser as you go. A village's number always deals th
 
 ## The rules that it keeps
 
+What's proved holds for any village and any moves. It's proved of `Season.new` and `Season.play`,
+through which every move on the page goes, and of the chronicle that's made from them.
+
 **Every cup collected is delivered, used, spilled or hidden.** It's proved that this balances for
-each night, each household's season and the whole village, through every fine and every cup brought
-back. It's also proved that the tank receives just what households deliver, that no cup leaves it
-but those the beans draw, and that a shortfall's five causes add up to exactly what's missing.
+each night, each household's season and the whole village. Apart from the night's catch, a cup changes
+hands only as what an accusation demands, or as a cellar that's brought back at dusk. The tank
+receives just what households deliver, and no cup leaves it but the beans' draw, once an evening.
+Without proof from a search, nobody pays more than they were short, or more than 3 cups. How much a
+gap, a tear or a spill takes is only tested.
 
 **A household holds water back only because of its own need and its view of your fairness.** It's
 proved that what a household drinks extra and hides each night is one function of its spare water,
-its own need and its own trust. Of that function, it's proved that a household whose trust is 70 or more
-hides nothing, that one with no need and no grievance holds nothing back, and that more trust or less need
-never makes it hold back more. How trust rises and falls with your verdicts, and who counts as a
-neighbor, are only tested.
+its own need and its own trust. The need is the hardship that was dealt to that household, or else
+thirst from a fine that its cellar couldn't cover. Of that function, it's proved that a household
+whose trust is 70 or more hides nothing, that one with no need and no grievance holds nothing back,
+and that more trust or less need never makes it hold back more. Whether it brings its cellar back goes
+by its trust alone.
 
-**An inspection always tells the truth about the one thing inspected.** It's proved that an
-inspection adds one finding, about the household and the thing that you chose, and that every finding
-matches what happened. A search finds exactly what's in the cellar.
+**Trust is a household's view of your fairness.** It's proved that only four things move it: being
+asked, having an empty cellar searched, a verdict on that household or one next door, and fading at
+dusk toward where it began. No night's weather or luck moves it. Excusing a household that hid nothing
+that night raises its trust and lowers nobody's. Accusing one whose cellar is empty lowers its trust
+and raises nobody's. Trust stops at 0 and 100. The size of each change, and which way the other
+verdicts move it, are only tested.
 
-It's proved too that a household which hid nothing that night never lies when asked, that a move which
-isn't allowed changes nothing, that no move changes the weather or the luck to come, and that there's
-no chronicle until the season is over.
+**An inspection always tells the truth about the one thing inspected.** It's proved that the move adds
+exactly one finding, about the household and the thing that you chose, that the finding matches what
+happened, and that no other jar changes. A search finds exactly what's in the cellar, and a net
+that's been inspected is whole until it tears again. The words and pictures for a finding are only
+tested: each of the four things, both found and not found.
 
-Everything on the screen is only tested: the words, the figures, the canvas (by reading its pixels),
-saving, two tabs at once, the keyboard and a phone's layout. So are the odds behind the hints about
-fog and wind, and the game's balance: a keeper who pays attention does better, on average, than one
-who always excuses or always accuses.
+**A household that hid nothing that night never lies when asked.** That's proved of the answer that
+the move puts on its jar. It may still refuse to say. Which answer it picks, and the words, are only
+tested.
+
+**The truth stays sealed until the rains.** Besides the hours, the tank and your own verdicts, you
+may learn only these:
+
+- each dawn, the sky, and each household's jar, its manner and any hardship that's talked of
+- the answer when you ask, and the one finding when you inspect
+- the total that was brought back at dusk, but not by whom
+- what the beans need, which goes by the whole season's fog
+
+It's proved that two seasons which agree in those look the same to you, whatever differs underneath.
+So a verdict and its payment tell you nothing that morning. A manner goes by the family and its trust
+alone, and an answer doesn't depend on what was hidden on earlier nights. Trust does follow the truth
+of a verdict, so the next day's manners and jars are a fair clue. There's no chronicle until the
+season is over.
+
+That proof stops at what a season gives out. Its deal and households are private, and package.stet
+has the compiler refuse a view that calls any other method of it, or deals the village again. Four
+files are let through, and are trusted not to play ahead: game.stet, and diary.stet, rivals.stet and
+chronicle.stet in rules/. That the screen shows a thief and an honest double alike is tested on one
+pair of villages. None of this stops a player who plays the same village twice.
+
+**The chronicle tells what really happened.** It's proved that no move alters a morning's truth or an
+earlier morning's record, and that the chronicle lists every short jar and no full one. Each has its
+verdict, the outcome that fits that verdict and the truth, and causes that add up to exactly what's
+missing. The tallies, the charts, the keeper's legacy and the two other keepers are only tested.
+
+It's proved too that a move which isn't allowed changes nothing, and that no move changes the weather
+or the luck to come. Which moves are allowed is only tested.
+
+Everything on the screen is only tested: that a button plays its own move, the words, the figures, the
+canvas (by reading its pixels), saving and replaying the diary, two tabs at once, the keyboard and a
+phone's layout. So are the odds behind the hints about fog and wind, and the game's balance: a keeper
+who pays attention does better, on average, than one who always excuses or always accuses.
+
+No proof says that a call returns. Arithmetic, indexes and ranges, such as a trust from 0 to 100, are
+checked at run time wherever the compiler can't prove them.
 
 ## Where things are
 
 | In site/src | |
 |-|-|
-| rules/ | The game and its claims, with no vars or views. Start at season.stet |
+| rules/ | The game and its claims, with no vars or views. Start at season.stet. promises.stet says what each move does, and secrecy.stet proves what stays sealed |
 | game.stet | The page's state: the saved diary of moves, and who is being heard |
 | scene/ | The canvas. picture.stet says what's to be shown, and painter.stet draws it |
 | views/ | The desk, the dialogs and the chronicle |
