@@ -53,10 +53,17 @@ pub fn open_chronicle(opening: [Move]) -> BrowserTab {
 pub fn excusing_until(day: Int, take start: Diary) -> Diary {
   var diary = start
   while diary.replay().day < day and not diary.replay().is_over {
-    for family in Family.all { diary.record(:judge(family, :excuse)) }
+    diary = excusing_all(diary)
     diary.record(:end_day)
   }
 
+  diary
+}
+
+// Excuses each jar that's waiting, and leaves the day to be ended.
+pub fn excusing_all(take start: Diary) -> Diary {
+  var diary = start
+  for family in Family.all { diary.record(:judge(family, :excuse)) }
   diary
 }
 
