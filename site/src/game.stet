@@ -22,26 +22,39 @@ pub live attended: Family? = if @picked is none { @waiting.first() } else { @pic
 
 pub fn any_village() -> VillageNumber { 1 + Random.below(village_count) }
 
+// Every save goes through here. A tab that was frozen may have missed what another one saved, and
+// then the keeper chose without seeing it. So the screen catches up instead, and this gives false.
+fn save(next: Diary) -> Bool {
+  shown = copy @saved.value
+  @saved.read_again()
+  if @saved.value != shown { return false }
+  @saved.set(next)
+  true
+}
+
 pub fn begin(village: VillageNumber) {
-  @saved.set(Diary { village })
+  if not save(Diary { village }) { return }
   @picked = none
   pass_night()
 }
 
 pub fn attend(family: Family) { @picked = family }
 
-pub fn play(move: Move) {
+pub fn play(move: Move) -> ignorable Bool {
+  if not @has_begun { return false }
+  var next = copy @diary
+  next.record(move)
+
   // The keeper stays with a household after its verdict, to hear the reply.
   @picked = if move == :end_day { none } else { @attended }
-  @saved.change(it => if edit it is some(kept) { kept.record(move) })
+  save(next)
 }
 
 // Skips the rest of the night, or goes to the next jar that's waiting, or else ends the day.
 pub fn go_on() {
   if pass_night.running { return pass_night.stop() }
   if @waiting.first() is some(family) { return attend(family) }
-  play(:end_day)
-  if not @season.is_over { pass_night() }
+  if play(:end_day) and not @season.is_over { pass_night() }
 }
 
 // The next morning is already settled by the time that night falls, so this is only a wait.

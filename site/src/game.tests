@@ -11,6 +11,10 @@ test "a verdict from a tab that's behind doesn't fall on a later morning's jar" 
   tab.click("Accuse")
   expect tab.stored(:local, "season") == third_morning
   expect tab.is_visible("3 of 12")
+
+  // Now that the jar has been seen, it can be judged.
+  tab.click("Accuse")
+  expect text_of(tab, ".reply b") == "You accused them, and took 3 cups."
 }
 
 test "a welcome that was left open doesn't erase a season begun in another tab" {
@@ -48,7 +52,7 @@ fn expect_no_unseen_change(shown: Diary?, part: Str, steps: fn(BrowserTab)) {
       steps(tab)
       tab.store(:local, "season", newest, is_heard: false)
       tab.click(css(buttons, text: label))
-      expect tab.stored(:local, "season") == newest
+      expect tab.stored(:local, "season") == newest and not tab.is_visible("Night falls")
     }
   }
 }

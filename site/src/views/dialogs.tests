@@ -41,6 +41,14 @@ test "a damaged save leads to the welcome, and an impossible move in one is pass
   expect text_of(tab, ".standing") == fresh_jars
 }
 
+test "a season can be begun over a damaged save, which is set aside" {
+  tab = open_page()
+  tab.store(:local, "season", `{"village":0}`)
+  tab.reload()
+  tab.click("Begin the season")
+  expect tab.is_visible("Night falls") and tab.stored(:local, "season.unread") == `{"village":0}`
+}
+
 test "two tabs keep the one season, and can't both judge a jar" {
   first = open_village_seven()
   second = open_page()
@@ -65,6 +73,19 @@ test "the season can be played when nothing can be saved" {
   tab.click("Next short jar")
   tab.click("Excuse")
   expect text_of(tab, ".standing") == "accused | excused | full | full | 8 short | full"
+}
+
+test "moves that couldn't be saved are kept, and saved once there's room" {
+  tab = open_village_seven()
+  tab.click("Accuse")
+  tab.set_storage_full(true)
+  tab.click("Next short jar")
+  tab.click("Excuse")
+  tab.click("Next short jar")
+  tab.set_storage_full(false)
+  tab.click("Accuse")
+  tab.reload()
+  expect text_of(tab, ".standing") == "accused | excused | full | full | accused | full"
 }
 
 test "a new season can be canceled, and otherwise starts afresh" {
