@@ -1,4 +1,4 @@
-import test_tabs { BrowserTab, css }
+import test_tabs { BrowserTab, css, role, wait }
 import ../helpers { excusing_until, open_diary, open_village_seven, text_of }
 import ../rules/diary { Diary, VillageNumber }
 import ../scene/painter { read_jar }
@@ -41,6 +41,19 @@ test "late in the season, an answer and two inspections still tell the truth" {
   tab.click("Inspect the net")
   expect text_of(tab, ".account") == "“Our net is torn. The fog blows straight through the hole.”"
   expect findings(tab) == "Net | Tear mended: 2 cups lost. | Cellar | 16 cups hidden."
+}
+
+test "the figures of a household's earlier jars can be read from the keyboard" {
+  tab = open_diary(excusing_until(3, Diary { village: 7 }))
+  tab.hover(css(".record li:nth-child(2)"))
+  wait(1s)
+  expect tab.texts(role(:tooltip)) == ["Day 2: 12 of 15, excused"]
+
+  tab.hover(css("h1"))
+  tab.focus("Ask what happened")
+  tab.press("shift+tab")
+  wait(1s)
+  expect tab.texts(role(:tooltip)) == ["Day 1: 3 of 6, excused Day 2: 12 of 15, excused"]
 }
 
 // All that the desk, the Mamanis' nameplate and their jar show, at first and after each click.
