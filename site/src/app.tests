@@ -1,5 +1,8 @@
 import test_tabs { css, wait }
-import ./helpers { judge_all, open_chronicle, open_village_seven, text_of }
+import ./helpers {
+  excusing_until, judge_all, open_chronicle, open_diary, open_village_seven, text_of,
+}
+import ./rules/diary { Diary }
 
 with test_tabs
 
@@ -115,6 +118,18 @@ test "a morning can be judged from the keyboard" {
   // Looking at another household doesn't take the focus away from the hillside.
   tab.press_in("Mamani: full", "enter")
   expect tab.is_focused("Mamani: full")
+}
+
+// A dot on a trust chart is let off, since the register has the same day, household and judgment.
+test "on every screen, each tooltip is on or inside one that Tab can reach" {
+  set_time_limit(120s)
+  stop = ":is(button, [tabindex='0'])[data-tip]"
+  for day in [1, 12, 13] {
+    tab = open_diary(excusing_until(day, Diary { village: 7 }))
+    expect (tab.count(css("[data-tip]")) > 0) == (day > 1)
+    expect tab.count(css(":is([data-tip], [title]):not({stop}, {stop} *, figure circle)")) == 0
+    tab.close()
+  }
 }
 
 test "on a phone nothing is too wide, and the night is brought into view" {
