@@ -103,6 +103,8 @@ dialog.letter::backdrop { background: rgb(20 16 24 / 0.45); backdrop-filter: non
 
 .revisit [role="tab"][aria-selected="true"] { background: #f2b950; color: #2c1e12 }
 
+[role="tooltip"] { white-space: pre-line }
+
 .outcome { padding: 2px 10px; border-radius: 1em; font-size: 0.8rem; font-weight: 600; white-space: nowrap }
 
 .legend { display: flex; flex-wrap: wrap; gap: 2px 18px; margin: 0; padding: 0; list-style: none }

@@ -33,7 +33,8 @@ header p { grid-column: 1 / -1; font-size: 0.85rem; color: var(--faded-ink) }
 
 .clues dt { color: var(--faded-ink); font: inherit }
 
-.record { display: flex; gap: 5px; margin: 0; padding: 0; list-style: none }
+/* The pointer meets only the jars, so the long tooltip never opens between two of them. */
+.record { display: flex; gap: 5px; max-width: fit-content; margin: 0; padding: 0; list-style: none; pointer-events: none }
 
 .record li {
   display: flex;
@@ -44,6 +45,7 @@ header p { grid-column: 1 / -1; font-size: 0.85rem; color: var(--faded-ink) }
   border: 1px solid var(--rule);
   border-radius: 3px;
   background: #fffaf0;
+  pointer-events: auto;
 }
 
 .record i { flex: 1; background: #4db4d6 }

@@ -32,10 +32,16 @@ pub view Hearing(jar: Jar) {
 }
 
 // A small jar for each earlier morning, in which a tear or a habit of hiding shows as a pattern.
+// The keyboard reads them all at one stop, so that they don't lengthen the way to the verdict.
 view Record(jars: List<Jar>) {
-  <ol class="record">
+  <ol
+    class="record"
+    tabindex="0"
+    aria-label="Earlier jars"
+    data-tip={jars.map(jar => summary_of(jar)).join("\n")}
+  >
     for jar in jars key jar.day {
-      summary = "Day {jar.day}: {jar.delivered} of {jar.mark}, {evidence.standing(jar)}"
+      summary = summary_of(jar)
       <li
         class.excused={jar.verdict == :excuse}
         class.accused={jar.verdict == :accuse}
@@ -47,6 +53,10 @@ view Record(jars: List<Jar>) {
       </li>
     }
   </ol>
+}
+
+fn summary_of(jar: Jar) -> Text {
+  "Day {jar.day}: {jar.delivered} of {jar.mark}, {evidence.standing(jar)}"
 }
 
 view Clues(jar: Jar) {
