@@ -1,6 +1,6 @@
 import test_tabs { css, wait }
 import ./helpers {
-  excusing_until, judge_all, open_chronicle, open_diary, open_village_seven, text_of,
+  excusing_all, excusing_until, judge_all, open_chronicle, open_diary, open_village_seven, text_of,
 }
 import ./rules/diary { Diary }
 
@@ -105,6 +105,14 @@ test "a double click on End the day skips the night, and no more" {
   judge_all(tab, "Excuse")
   tab.double_click("End the day")
   expect tab.is_visible("2 of 12") and tab.is_disabled("4 jars to judge")
+}
+
+// In village 44, every jar is full on day 10.
+test "a double click on Skip to dawn doesn't also end a morning that has nothing to judge" {
+  tab = open_diary(excusing_all(excusing_until(9, Diary { village: 44 })))
+  tab.click("End the day")
+  tab.double_click("Skip to dawn")
+  expect tab.is_visible("10 of 12") and tab.is_visible("Every jar is full")
 }
 
 test "a morning can be judged from the keyboard" {
