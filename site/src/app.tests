@@ -115,6 +115,30 @@ test "a double click on Skip to dawn doesn't also end a morning that has nothing
   expect tab.is_visible("10 of 12") and tab.is_visible("Every jar is full")
 }
 
+// The night may be skipped or may end by itself, and either way a press can come just after it.
+test "a press that's meant for the night plays no move at dawn, but a later one does" {
+  set_time_limit(120s)
+  for (village, day) in [(44, 10), (275, 12)] {
+    evening = excusing_all(excusing_until(day - 1, Diary { village }))
+    for is_skipped in [true, false] {
+      for is_key in [true, false] {
+        tab = open_diary(evening)
+        tab.click("End the day")
+        at_dawn = tab.stored(:local, "season")
+        if is_skipped { tab.click("Skip to dawn") } else { wait(4s) }
+        wait(200ms)
+        if is_key { tab.press_in(css(".onward"), "enter") } else { tab.click(css(".onward")) }
+        expect tab.stored(:local, "season") == at_dawn and tab.is_visible("Every jar is full")
+
+        wait(1s)
+        tab.click(css(".onward"))
+        expect tab.is_visible(if day < 12 { "Night falls" } else { "Every short jar" })
+        tab.close()
+      }
+    }
+  }
+}
+
 test "a morning can be judged from the keyboard" {
   tab = open_village_seven()
   tab.press_in("Accuse", "enter")
