@@ -52,8 +52,15 @@ pub fn play(move: Move) -> ignorable Bool {
 
 // Skips the rest of the night, or goes to the next jar that's waiting, or else ends the day.
 pub fn go_on() {
-  if pass_night.running { return pass_night.stop() }
+  if pass_night.running {
+    pass_night.stop()
+    return break_day()
+  }
+
   if @waiting.first() is some(family) { return attend(family) }
+
+  // With every jar full, this press could be one that was meant to skip the night.
+  if break_day.running and not @season.jars().any(jar => jar.is_short()) { return }
   if play(:end_day) and not @season.is_over { pass_night() }
 }
 
@@ -62,4 +69,12 @@ action pass_night() {
   restart if running
 
   await sleep(4s)
+  break_day()
+}
+
+// The first moment of a morning, before the keeper can have taken it in.
+action break_day() {
+  restart if running
+
+  await sleep(500ms)
 }
