@@ -178,6 +178,12 @@ test "on a phone nothing is too wide, and the night is brought into view" {
     and not chronicle.overflows_horizontally(css("html"))
 }
 
+test "the last morning's eleven earlier jars fit the narrowest phone" {
+  tab = open_diary(excusing_until(12, Diary { village: 7 }))
+  tab.resize(320, 640)
+  expect tab.count(css(".record li")) == 11 and not tab.overflows_horizontally(css("html"))
+}
+
 test "clicking at random breaks nothing" {
   set_time_limit(120s)
   open_village_seven().run_random_steps(60)
