@@ -1,6 +1,8 @@
+import json
 import test_tabs { css, wait }
 import ./helpers {
-  excusing_all, excusing_until, judge_all, open_chronicle, open_diary, open_village_seven, text_of,
+  excusing_all, excusing_until, judge_all, open_chronicle, open_diary, open_page,
+  open_village_seven, text_of,
 }
 import ./rules/diary { Diary }
 
@@ -182,6 +184,17 @@ test "the last morning's eleven earlier jars fit the narrowest phone" {
   tab = open_diary(excusing_until(12, Diary { village: 7 }))
   tab.resize(320, 640)
   expect tab.count(css(".record li")) == 11 and not tab.overflows_horizontally(css("html"))
+}
+
+test "every morning and the chronicle fit the narrowest phone, and their paper" {
+  set_time_limit(120s)
+  tab = open_page()
+  tab.resize(320, 640)
+  for day in 1..=13 {
+    tab.store(:local, "season", json.encode(excusing_until(day, Diary { village: 7 })))
+    expect tab.is_visible("{min(day, 12)} of 12")
+    expect not tab.overflows_horizontally(css("html, .desk, .hearing, .clues"))
+  }
 }
 
 test "clicking at random breaks nothing" {
