@@ -24,7 +24,7 @@ header p { grid-column: 1 / -1; font-size: 0.85rem; color: var(--faded-ink) }
 
 .clues {
   display: grid;
-  grid-template-columns: 3.2rem 1fr;
+  grid-template-columns: 3.2rem minmax(0, 1fr);
   gap: 2px 8px;
   padding: 10px 0;
   border-block: 1px solid var(--rule);
