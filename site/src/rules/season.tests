@@ -106,3 +106,12 @@ test "a thief and an honest double look alike until the right thing is inspected
     claim look_alike(thief, double) == (subject is :gauge | :net)
   }
 }
+
+test "two villages can look alike at first though the nights to come differ" {
+  season = two_short_jars()
+  var deal = copy season.deal
+  deal.nights[11].sky.wind = :gale
+  other = Season(deal)
+  expect other != season
+  claim look_alike(season, other)
+}

@@ -89,20 +89,22 @@ spec fn signs_of(season: Season, index: Int) -> (Int, Manner, Hardship?) {
 // The beans are planted by the whole season's fog, which is all that's given away of the nights to
 // come.
 pub fn beginning_gives_nothing_away(one_deal: Deal, other_deal: Deal) -> ProofOnly<Bool> {
-  proved require one_deal.nights.map(night => night.sky)
-    == other_deal.nights.map(night => night.sky)
   claim result
 
   (one, other) = (Season(one_deal), Season(other_deal))
   proof beginning(one, other)
-  proof_only(look_alike(one, other) or dawns_differ(one, other))
+  proof_only(look_alike(one, other) or beginnings_differ(one, other))
+}
+
+spec fn beginnings_differ(one: Season, other: Season) -> Bool {
+  one.daily_draw != other.daily_draw or dawns_differ(one, other)
 }
 
 // The rest are the steps of those proofs.
 
 proof fn beginning(one: Season, other: Season) {
-  require begins(one.deal, one) and begins(other.deal, other) and one.daily_draw == other.daily_draw
-  claim look_alike(one, other) or dawns_differ(one, other)
+  require begins(one.deal, one) and begins(other.deal, other)
+  claim look_alike(one, other) or beginnings_differ(one, other)
 }
 
 proof fn asking(
