@@ -50,7 +50,11 @@ pub fn Jar.has_proof(self) -> Bool { @found(:cellar) is some(cups) and cups > 0 
 // The cups that an accusation would bring in: all that a search has turned up, or else a fine.
 pub fn Jar.demand(self) -> Cups {
   // Without proof, nobody pays more than they were short, or more than a day's drinking water.
-  claim @found(:cellar) == result or result <= min(drinking_share, max(0, @mark - @delivered))
+  claim @found(:cellar) == result or result <= min(3, max(0, @mark - @delivered))
+
+  // Nothing that a search has turned up is left behind, and no accusation is free.
+  claim if @found(:cellar) is some(cups) { result >= cups }
+  claim if @delivered < @mark { result > 0 }
 
   if @found(:cellar) is some(cups) and cups > 0 { return cups }
   @shortfall().clamp(0, largest_fine)

@@ -20,7 +20,7 @@ pub data HeldBack { drunk: Cups, hidden: Cups }
 pub fn hold_back(spare: Cups, need: Need, trust: Trust) -> HeldBack {
   claim result.drunk + result.hidden <= spare
   claim result.drunk == min(need, spare)
-  claim if trust >= full_trust { result.hidden == 0 }
+  claim if trust >= 70 { result.hidden == 0 }  // The README's figure, whatever full_trust is.
   claim if need == 0 and trust >= broken_trust { result.drunk + result.hidden == 0 }
   claim if spare > need and trust < broken_trust { result.hidden > 0 }
   claim if spare > need > 0 and trust < full_trust { result.hidden > 0 }
