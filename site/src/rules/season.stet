@@ -102,6 +102,24 @@ pub fn Season.allows(self, move: Move) -> Bool {
   }
 }
 
+// The claims on `play` would all hold if it refused every move.
+pub proof fn the_keeper_is_never_turned_away(
+  season: Season,
+  family: Family,
+  subject: Subject,
+  verdict: Verdict,
+) {
+  require not season.is_over
+
+  spec jar = season.jar(family)
+  spec is_open = jar.delivered < jar.mark and jar.verdict is none
+  spec is_new = every finding in jar.findings { finding.subject != subject }
+  claim if is_open { season.allows(:judge(family, verdict)) }
+  claim if is_open and season.hours >= 1 and jar.account is none { season.allows(:ask(family)) }
+  claim if is_open and season.hours >= 2 and is_new { season.allows(:inspect(family, subject)) }
+  claim season.allows(:end_day) or any other: Family { season.allows(:judge(other, verdict)) }
+}
+
 // Returns false, and changes nothing, if the move isn't allowed.
 pub fn Season.play(edit self, move: Move) -> Bool {
   claim result == old @allows(move)
