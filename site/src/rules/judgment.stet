@@ -14,6 +14,11 @@ pub table Outcome | own: Int | neighbors: Int {
   wronged         | -24      | -8
 }
 
+// No verdict costs more trust than wronging the innocent.
+claim every outcome: Outcome {
+  outcome.own >= Outcome.wronged.own and outcome.neighbors >= Outcome.wronged.neighbors
+}
+
 pub fn outcome_of(verdict: Verdict, truth: Truth) -> Outcome {
   spec has_hidden = truth.delivery.books.hidden > 0
   claim (result == :believed) == (verdict == :excuse and not has_hidden)
@@ -26,6 +31,15 @@ pub fn outcome_of(verdict: Verdict, truth: Truth) -> Outcome {
   claim if verdict == :accuse and truth.cellar == 0 { result.own < 0 and result.neighbors < 0 }
   claim if verdict == :excuse and truth.delivery.books.hidden == 0 {
     result.own > 0 and result.neighbors > 0
+  }
+
+  // The handbook's word on the guilty: spare the needy, and catch the rest.
+  claim if verdict == :excuse and has_hidden {
+    if truth.hardship is none { result.own < 0 } else { result.own > 0 }
+  }
+
+  claim if verdict == :accuse and truth.cellar > 0 {
+    if truth.hardship is none { result.own > 0 } else { result.own < 0 }
   }
 
   // An excuse is only for this morning's jar, but an accusation is true if anything lies hidden.
