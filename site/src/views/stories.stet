@@ -18,7 +18,7 @@ pub view Stories(day: Day, cases: List<Case>) {
 }
 
 view Story(case: Case) {
-  outcome = case.outcome() else return
+  outcome = case.outcome() else panic("a season ends with every short jar judged")
 
   <section class="story" style.border-color={colors.of_family(case.jar.family)}>
     <h3>"The {people.plural_of(case.jar.family)}, {case.jar.shortfall()} short"</h3>

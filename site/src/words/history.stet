@@ -39,7 +39,10 @@ pub fn loss(case: Case, cause: Cause) -> Text {
   match cause {
     :dry | :torn => "{count} to a {label_of(cause)}"
     :spilled | :hidden => "{count} {label_of(cause)}"
-    :need => "{count} for {case.truth.hardship.map(hardship => object_of(hardship)) else "need"}"
+    :need => {
+      hardship = case.truth.hardship else panic("only a hardship makes a household drink more")
+      "{count} for {object_of(hardship)}"
+    }
   }
 }
 
