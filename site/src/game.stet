@@ -24,7 +24,7 @@ pub fn any_village() -> VillageNumber { 1 + Random.below(village_count) }
 
 // Every save goes through here. A tab that was frozen may have missed what another one saved, and
 // then the keeper chose without seeing it. So the screen catches up instead, and this gives false.
-fn save(next: Diary) -> Bool {
+fn save(take next: Diary) -> Bool {
   shown = copy @saved.value
   @saved.read_again()
   if @saved.value != shown { return false }
