@@ -10,6 +10,23 @@ spill, a sick child, or a thief? You find out when the rains come.
 
 It's written in Stet, whose pages are experimental. It has only been tried in Chromium.
 
+## Questions for the owner
+
+The spec is silent on these, so they're as they were first built.
+
+1. **Is an accusation right when the jar was honest, but the cellar has older water?** Today it is:
+   the family's trust rises, unless it's in need, though the fine may take its drinking water. The
+   alternative is to judge that morning's jar alone, as an excuse does.
+2. **Should excusing a thief whose cellar you've searched be called "Fooled you"?** It is today. The
+   alternative is an outcome of its own, for a knowing pardon.
+3. **May "Beans need" go by the nights to come?** It gives the season's total fog to within 14 cups,
+   and nothing about any household. The alternative is a fixed need, which makes dry villages harder.
+4. **Should a saved season outlast a change to the rules?** Only the moves are saved, so new odds or
+   amounts would replay it differently, and pass over moves that no longer fit, with no warning. The
+   alternative is to save a version with it.
+5. **Is it enough to draw 40 flasks of a fuller cellar?** A search's words give the true number, but a
+   morning in the chronicle has only the picture. Cellars of over 60 cups do occur.
+
 ## How to play
 
 - Compare each jar with its chalk mark, the fog over its net, the wind and the village's talk.
@@ -21,7 +38,8 @@ It's written in Stet, whose pages are experimental. It has only been tried in Ch
 - Keep the beans watered and the village on your side. Then read the chronicle, which draws any
   morning again as it really was, and shows how two other keepers would have fared.
 
-The season is saved in the browser as you go. A village's number always deals the same nights.
+The season is saved in the browser as you go. If a tab has missed what another one saved, your next
+move there only brings it up to date. A village's number always deals the same nights.
 
 ## The rules that it keeps
 
@@ -32,8 +50,9 @@ through which every move on the page goes, and of the chronicle that's made from
 each night, each household's season and the whole village. Apart from the night's catch, a cup changes
 hands only as what an accusation demands, or as a cellar that's brought back at dusk. The tank
 receives just what households deliver, and no cup leaves it but the beans' draw, once an evening.
-Without proof from a search, nobody pays more than they were short, or more than 3 cups. How much a
-gap, a tear or a spill takes is only tested.
+An accusation takes at least a cup, and all that a search found. Without proof from a search, nobody
+pays more than they were short, or more than 3 cups. How much a gap, a tear or a spill takes, and how
+long a tear lasts, are only tested.
 
 **A household holds water back only because of its own need and its view of your fairness.** It's
 proved that what a household drinks extra and hides each night is one function of its spare water,
@@ -47,8 +66,9 @@ by its trust alone.
 asked, having an empty cellar searched, a verdict on that household or one next door, and fading at
 dusk toward where it began. No night's weather or luck moves it. Excusing a household that hid nothing
 that night raises its trust and lowers nobody's. Accusing one whose cellar is empty lowers its trust
-and raises nobody's. Trust stops at 0 and 100. The size of each change, and which way the other
-verdicts move it, are only tested.
+and raises nobody's. A guilty household's trust rises if it's spared in need or accused without need,
+and otherwise falls. Trust stops at 0 and 100. The size of each change, and what the neighbors make
+of a verdict on the guilty, are only tested.
 
 **An inspection always tells the truth about the one thing inspected.** It's proved that the move adds
 exactly one finding, about the household and the thing that you chose, that the finding matches what
@@ -86,7 +106,9 @@ verdict, the outcome that fits that verdict and the truth, and causes that add u
 missing. The tallies, the charts, the keeper's legacy and the two other keepers are only tested.
 
 It's proved too that a move which isn't allowed changes nothing, and that no move changes the weather
-or the luck to come. Which moves are allowed is only tested.
+or the luck to come. A short jar that's waiting can always be judged either way, and asked about or
+inspected while there are hours for it. When none is waiting, the day can end. That nothing can be
+asked or inspected twice is only tested.
 
 Everything on the screen is only tested: that a button plays its own move, the words, the figures, the
 canvas (by reading its pixels), saving and replaying the diary, two tabs at once, the keyboard and a
