@@ -14,6 +14,13 @@ test "a tear costs a third of the catch for four nights" {
   expect home.today.jar.delivered == 15
 }
 
+test "a second tear starts the four nights afresh, and costs no more a night" {
+  var home = mamanis(60, Luck { net_tears: true })
+  for day in 2..=7 { home.wake(day, solid, Luck { net_tears: day == 3 }) }
+  expect home.past.map(case => case.jar.delivered) == [9, 9, 9, 9, 9, 9]
+  expect home.today.jar.delivered == 15
+}
+
 test "inspecting a torn net mends it, and inspecting anything else doesn't" (subject: Subject) {
   var home = mamanis(60, Luck { net_tears: true })
   home.show(subject)
