@@ -10,23 +10,6 @@ spill, a sick child, or a thief? You find out when the rains come.
 
 It's written in Stet, whose pages are experimental. It has only been tried in Chromium.
 
-## Questions for the owner
-
-The spec is silent on these, so they're as they were first built.
-
-1. **Is an accusation right when the jar was honest, but the cellar has older water?** Today it is:
-   the family's trust rises, unless it's in need, though the fine may take its drinking water. The
-   alternative is to judge that morning's jar alone, as an excuse does.
-2. **Should excusing a thief whose cellar you've searched be called "Fooled you"?** It is today. The
-   alternative is an outcome of its own, for a knowing pardon.
-3. **May "Beans need" go by the nights to come?** It gives the season's total fog to within 14 cups,
-   and nothing about any household. The alternative is a fixed need, which makes dry villages harder.
-4. **Should a saved season outlast a change to the rules?** Only the moves are saved, so new odds or
-   amounts would replay it differently, and pass over moves that no longer fit, with no warning. The
-   alternative is to save a version with it.
-5. **Is it enough to draw 40 flasks of a fuller cellar?** A search's words give the true number, but a
-   morning in the chronicle has only the picture. Cellars of over 60 cups do occur.
-
 ## How to play
 
 - Compare each jar with its chalk mark, the fog over its net, the wind and the village's talk.
@@ -40,6 +23,23 @@ The spec is silent on these, so they're as they were first built.
 
 The season is saved in the browser as you go. If a tab has missed what another one saved, your next
 move there only brings it up to date. A village's number always deals the same nights.
+
+## What the owner has settled
+
+1. **An accusation is right whenever the cellar holds water, old or new.** Where it was true only of
+   older water, the register adds the cellar as it stood at dawn, as in "4 to a torn net; 3 in the
+   cellar from before".
+2. **A keeper who saw the water wasn't fooled.** Excusing a household that hid water that night with
+   no need is "Knowingly pardoned" if you searched its cellar that same morning, and otherwise "Fooled
+   you". The two move trust alike. The trust charts have a key to their dots, and number the days.
+3. **"Beans need" goes by the whole season's fog,** the nights to come included. It gives that total
+   to within 14 cups, and nothing about any household.
+4. **A saved season always replays as it was played.** Only the village and the moves are saved, with
+   no version. So no change may alter what a village deals, which moves are allowed, or the cups, trust
+   and harvest that come of them.
+5. **A cellar is drawn with at most 40 flasks.** Each morning's page in the chronicle says in words
+   whose cellars held water at dawn and how many cups, even where the jar was full, or else that all
+   were empty.
 
 ## The rules that it keeps
 
