@@ -1,4 +1,9 @@
-import ./village { Family }
+import random
+import ./chronicle { Chronicle }
+import ./delivery { Cause }
+import ./inquiry { Subject }
+import ./village { Family, family_count }
+import ./weather { season_length }
 
 test "a saved diary gives back the season that was played" (
   village: VillageNumber,
@@ -27,4 +32,69 @@ test "a diary keeps every move of a whole season" (village: VillageNumber, morni
 
     expect json.decode<Diary>(json.encode(diary)).replay() == season
   }
+}
+
+// A save of a whole season, whose keeper tries things at random. Some of them aren't allowed.
+fn erratic_diary(village: VillageNumber) -> Diary {
+  var dice = random.new(village), moves = List<Move>()
+  for _ in 0..season_length {
+    for _ in 0..dice.below(12) {
+      family = Family.all[dice.below(family_count)]
+      subject = Subject.all[dice.below(4)]
+      moves.push(if dice.below(3) == 0 { :ask(family) } else { :inspect(family, subject) })
+    }
+
+    // Keepers range from those who never accuse to those who always do.
+    for family in Family.all {
+      moves.push(:judge(family, if dice.below(4) < village % 5 { :accuse } else { :excuse }))
+    }
+
+    moves.push(:end_day)
+  }
+
+  Diary { village, moves }
+}
+
+// The cups, trust and harvest of a finished season, and what its keeper saw and did each morning.
+fn figures_of(diary: Diary) -> List<Int> {
+  season = diary.replay()
+  chronicle = Chronicle.of(season) else panic("the season should be over")
+  var figures: List<Int> = [season.daily_draw, season.tank.level, season.tank.harvest_percent()]
+  for family in Family.all {
+    figures.append(chronicle.trust_history(family))
+    figures.push(chronicle.households[Int(family)].books.hidden)
+    for case in chronicle.cases_of(family) {
+      (jar, truth) = (case.jar, case.truth)
+      figures.extend([jar.mark, jar.delivered, jar.paid, truth.cellar])
+      figures.extend([Int(jar.cover), Int(jar.manner), jar.rumor.map(it => Int(it)) else -1])
+      figures.push(match jar.account {
+        none => 0
+        some(:refuses) => 1
+        some(:confesses) => 2
+        some(:blames(alibi)) => 10 + Int(alibi)
+        some(:pleads(hardship)) => 20 + Int(hardship)
+      })
+
+      for cause in Cause.all { figures.push(truth.delivery.lost_to(cause)) }
+      for subject in Subject.all { figures.push(jar.found(subject) else -1) }
+    }
+  }
+
+  figures
+}
+
+fn checksum_of(first_village: VillageNumber, last_village: VillageNumber) -> Int {
+  var sum = 0
+  for village in first_village..=last_village {
+    for figure in figures_of(erratic_diary(village)) { sum = (sum * 131 + figure) % 1_000_000_007 }
+  }
+
+  sum
+}
+
+// A save has no version, so a change that fails this would rewrite people's seasons. Mend the
+// change, and never the checksum.
+test "in every village, a saved season replays as it always has" {
+  set_time_limit(120s)
+  expect checksum_of(1, 9999) == 133_199_388
 }
