@@ -1,5 +1,5 @@
-import test_tabs { css, wait }
-import ../helpers { excusing_all, open_diary, text_of }
+import test_tabs { BrowserTab, css, wait }
+import ../helpers { excusing_all, excusing_until, open_chronicle, open_diary, open_page, text_of }
 import ../rules/diary { Diary }
 
 with test_tabs
@@ -21,4 +21,49 @@ test "a handbook that's opened in the night is still open at dawn, and has the f
   expect tab.count(css(".hearing")) == 1 and tab.is_focused(css("dialog h2"))
   tab.press("escape")
   expect tab.is_focused("Handbook")
+}
+
+type Nightfall = after_a_day | before_full_jars | from_the_welcome | from_the_chronicle
+
+fn open_night(nightfall: Nightfall) -> BrowserTab {
+  tab = match nightfall {
+    :after_a_day => open_diary(excusing_all(excusing_until(11, Diary { village: 7 })))
+    :before_full_jars => open_diary(excusing_all(excusing_until(9, Diary { village: 44 })))
+    :from_the_welcome => open_page()
+    :from_the_chronicle => open_chronicle([])
+  }
+
+  if nightfall == :from_the_chronicle { tab.press_in("Keep another season", "enter") }
+  tab.press_in(if tab.count(css(".onward")) > 0 { "End the day" } else { "Village" }, "enter")
+  expect tab.is_visible("Night falls")
+  tab
+}
+
+test "however a night begins and ends, the desk has the focus at dawn" {
+  set_time_limit(120s)
+  tab = open_night(each(Nightfall.all))
+  if each(true, false) { tab.press_in("Skip to dawn", "enter") } else { wait(4s) }
+  expect not tab.is_visible("Night falls") and tab.is_focused(css("#desk"))
+}
+
+test "dawn leaves the focus wherever the keeper has put it" {
+  set_time_limit(120s)
+  tab = open_night(each(Nightfall.after_a_day, :before_full_jars))
+  (opener, place) =
+    each(("", "Handbook"), ("", "New season"), ("Handbook", "Close"), ("New season", "Village"))
+
+  if opener != "" { tab.press_in(opener, "enter") }
+  tab.focus(place)
+  wait(4s)
+  expect tab.count(css(".night")) == 0 and tab.is_focused(place)
+}
+
+test "on a small screen, the hillside stays in view when the night ends by itself" {
+  tab = open_diary(excusing_all(Diary { village: 7 }))
+  (width, height) = each((360, 640), (640, 360))
+  tab.resize(width, height)
+  tab.click("End the day")
+  at_night = tab.bounding_box(css("canvas"))
+  wait(4s)
+  expect tab.count(css(".hearing")) == 1 and tab.bounding_box(css("canvas")) == at_night
 }
