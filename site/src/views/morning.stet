@@ -1,4 +1,5 @@
 // The screen on which the season is played.
+import browser
 import ../game
 import ../rules/weather { season_length }
 import ../scene/picture
@@ -12,6 +13,17 @@ pub view Morning() {
     picture.of_night(game.season)
   } else {
     picture.of_morning(game.season)
+  }
+
+  // A night may end with no press. Unless the keeper has taken the focus somewhere else, it goes to
+  // the desk then too, and the hillside stays in view.
+  task meet_the_dawn {
+    loop {
+      await until game.is_night
+      await until not game.is_night
+      if document.active_element is some(it) and not it.matches("body, .onward") { continue }
+      document.element("aside#desk").focus(prevent_scroll: true)
+    }
   }
 
   <div class="spread">
