@@ -51,6 +51,16 @@ test "the chronicle's water adds up, and the cellars are laid open" {
     == "30 hidden | 30 hidden | 43 hidden | 45 hidden | 54 hidden | 5 hidden"
 }
 
+// What a screen reader passes over.
+const skipped = ":is([inert], [inert] *, [aria-hidden=true], [aria-hidden=true] *)"
+
+test "at the rains, a screen reader can read what each household still hides" {
+  tab = open_chronicle([])
+  expect tab.texts(css("p:not({skipped})")).has(
+    "The Quispes still hide 16 cups, the Rojases 0, the Mamanis 2, the Varelas 6, the Choques 41 and the Arayas 5."
+  )
+}
+
 test "a morning can be seen again, with what each shortfall really was" {
   tab = open_chronicle([
     :ask(:rojas), :ask(:choque), :judge(:quispe, :accuse), :judge(:rojas, :accuse),
