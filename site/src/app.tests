@@ -1,8 +1,8 @@
 import json
-import test_tabs { css, wait }
+import test_tabs { BrowserTab, css, role, wait }
 import ./helpers {
   excusing_all, excusing_until, judge_all, open_chronicle, open_diary, open_page,
-  open_village_seven, text_of,
+  open_village_seven, skipped, text_of,
 }
 import ./rules/diary { Diary }
 
@@ -163,6 +163,29 @@ test "on every screen, each tooltip is on or inside one that Tab can reach" {
     expect (tab.count(css("[data-tip]")) > 0) == (day > 1)
     expect tab.count(css(":is([data-tip], [title]):not({stop}, {stop} *, figure circle)")) == 0
     tab.close()
+  }
+}
+
+fn skipped_words(tab: BrowserTab) -> List<Text> {
+  tab.texts(css(skipped)).filter(text => not text.is_blank())
+}
+
+// The welcome is let off, since its picture is only a backdrop, of a village that isn't yet chosen.
+test "a screen reader is kept from no word of a morning, a night or the chronicle" {
+  set_time_limit(120s)
+  expect not skipped_words(open_page()).is_empty()
+
+  tab = open_diary(excusing_until(2, Diary { village: 7 }))
+  expect skipped_words(tab) == []
+  judge_all(tab, "Excuse")
+  tab.click("End the day")
+  expect skipped_words(tab) == []
+
+  chronicle = open_chronicle([])
+  expect skipped_words(chronicle) == []
+  for day in 1..=12 {
+    chronicle.click(role(:tab, "{day}"))
+    expect skipped_words(chronicle) == []
   }
 }
 

@@ -33,6 +33,9 @@ pub fn open_page() -> BrowserTab {
 
 pub fn text_of(tab: BrowserTab, selector: Str) -> Text { tab.texts(css(selector)).join(" | ") }
 
+// A selector for all that a screen reader passes over.
+pub const skipped = ":is([inert], [inert] *, [aria-hidden=true], [aria-hidden=true] *)"
+
 // Gives every jar that's waiting the same verdict.
 pub fn judge_all(tab: BrowserTab, verdict: Str) {
   while tab.count(css(".plot.waiting")) > 0 {

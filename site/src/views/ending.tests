@@ -1,6 +1,6 @@
 // The figures here were worked out from village 7's deal by a separate model of the rules.
 import test_tabs { BrowserTab, css, role }
-import ../helpers { judge_all, open_chronicle, open_village_seven, text_of }
+import ../helpers { judge_all, open_chronicle, open_village_seven, skipped, text_of }
 import ../scene/painter { read_jar }
 
 with test_tabs
@@ -50,9 +50,6 @@ test "the chronicle's water adds up, and the cellars are laid open" {
   expect text_of(tab, ".standing")
     == "30 hidden | 30 hidden | 43 hidden | 45 hidden | 54 hidden | 5 hidden"
 }
-
-// What a screen reader passes over.
-const skipped = ":is([inert], [inert] *, [aria-hidden=true], [aria-hidden=true] *)"
 
 test "at the rains, a screen reader can read what each household still hides" {
   tab = open_chronicle([])
