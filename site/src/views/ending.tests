@@ -56,6 +56,9 @@ test "at the rains, a screen reader can read what each household still hides" {
   expect tab.texts(css("p:not({skipped})")).has(
     "The Quispes still hide 16 cups, the Rojases 0, the Mamanis 2, the Varelas 6, the Choques 41 and the Arayas 5."
   )
+  expect text_of(tab, ".plot:not({skipped})")
+    == "Quispe 16 hidden | Rojas 0 hidden | Mamani 2 hidden | Varela 6 hidden | Choque 41 hidden | Araya 5 hidden"
+  expect tab.count(css(".stage button")) == 0
 }
 
 test "a morning can be seen again, with what each shortfall really was" {

@@ -30,6 +30,7 @@ pub view Morning() {
     <div id="hillside" inert={not game.has_begun}>
       <Stage
         picture={@scene}
+        can_pick
         attended={if game.has_begun { game.attended } else { none }}
         on.pick={game.attend(value)}
       />

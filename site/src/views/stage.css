@@ -17,6 +17,7 @@
   width: 13cqw;
   height: auto;
   min-height: 0;
+  margin: 0;
   padding: 0;
   translate: -50% 0;
   display: flex;
@@ -25,13 +26,13 @@
   border: 0;
   border-radius: 1.2cqw 1.2cqw 0 0;
   color: inherit;
-  cursor: pointer;
   outline-offset: -2px;
   animation: appear 0.8s;
   transition: background-color 0.2s, box-shadow 0.2s;
 }
 
-.plot:hover { background: rgb(255 240 200 / 0.09) }
+button.plot { cursor: pointer }
+button.plot:hover { background: rgb(255 240 200 / 0.09) }
 
 .plot[aria-pressed="true"] {
   background: linear-gradient(rgb(255 240 200 / 0.04), rgb(255 225 160 / 0.16));
@@ -39,6 +40,7 @@
 }
 
 .cover {
+  order: -1;
   margin-top: 0.7cqw;
   padding: 0.15cqw 0.8cqw;
   border-radius: 2cqw;

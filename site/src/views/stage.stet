@@ -1,43 +1,59 @@
-// The canvas, with a button laid over each household from its net down to its jar.
+// The canvas, with labels laid over each household from its net down to its jar. Where households
+// can be picked, those are buttons.
 import ../rules/village { Family }
 import ../scene/brush { scene_height, scene_width }
 import ../scene/canvas { Hillside }
 import ../scene/picture { Picture, Plot }
 import ../words/evidence
 
-pub view Stage(picture: Picture, attended: Family?, on.pick: Family) {
+pub view Stage(picture: Picture, can_pick: Bool, attended: Family?, on.pick: Family) {
   <div class="stage">
     <Hillside picture={picture} label="The hillside"/>
     <p class="tank-label"><b>"Tank"</b> <span>{evidence.cups(picture.tank_level)}</span></p>
     if picture.light != :night {
       for plot in picture.plots key plot.family {
-        <PlotButton
-          plot={plot}
-          is_attended={attended == plot.family}
-          on.pick={on.pick(plot.family)}
-        />
+        if can_pick {
+          <PlotButton
+            plot={plot}
+            is_attended={attended == plot.family}
+            on.pick={on.pick(plot.family)}
+          />
+        } else {
+          <p class="plot" style.left="{left_of(plot)}%" style.top="{top_of(plot)}%">
+            <Labels plot={plot}/>
+          </p>
+        }
       }
     }
   </div>
 }
 
-// How far above the middle of its net a household's button begins.
+// How far above the middle of its net a household's plot begins.
 const headroom = 62
+
+fn left_of(plot: Plot) -> F64 { F64(plot.family.x) * 100.0 / scene_width }
+
+fn top_of(plot: Plot) -> F64 { F64(plot.family.y - headroom) * 100.0 / scene_height }
 
 view PlotButton(plot: Plot, is_attended: Bool, on.pick) {
   <button
     class="plot plain"
     class.waiting={plot.is_waiting}
-    style.left="{F64(plot.family.x) * 100.0 / scene_width}%"
-    style.top="{F64(plot.family.y - headroom) * 100.0 / scene_height}%"
+    style.left="{left_of(plot)}%"
+    style.top="{top_of(plot)}%"
     aria-label="{plot.family.surname}: {plot.caption}"
     aria-pressed={is_attended}
     on.click={on.pick()}
   >
-    if plot.cover is some(cover) { <span class="cover">"{cover.name} fog"</span> }
-    <span class="nameplate">
-      <b>{plot.family.surname}</b>
-      <span class="standing">{plot.caption}</span>
-    </span>
+    <Labels plot={plot}/>
   </button>
+}
+
+// The fog is shown on top, but a screen reader should hear the name first.
+view Labels(plot: Plot) {
+  <span class="nameplate">
+    <b>{plot.family.surname}</b>
+    <span class="standing">{plot.caption}</span>
+  </span>
+  if plot.cover is some(cover) { <span class="cover">"{cover.name} fog"</span> }
 }

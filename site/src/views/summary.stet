@@ -76,6 +76,7 @@ pub view WaterBooks(chronicle: Chronicle) {
         <li><i style.background-color={color}></i>"{count} {name}"</li>
       }
     </ul>
+    <p>{history.still_hidden(chronicle)}</p>
     <p class="tank-books">
       "The tank began with {opening_level} and received {tank.received}. The beans drank {tank.drawn}, which left {tank.level}."
       if tank.missed > 0 { " They went without {tank.missed}." }

@@ -1,10 +1,12 @@
 // The chronicler's words.
 import ../rules/case { Case }
-import ../rules/chronicle { Legacy }
+import ../rules/chronicle { Chronicle, Legacy }
 import ../rules/delivery { Cause }
 import ../rules/inquiry
 import ../rules/judgment { Outcome }
 import ../rules/luck { Hardship }
+import ./evidence { cups }
+import ./people { plural_of }
 
 pub data Epitaph { title: Literal, text: Literal }
 
@@ -52,6 +54,19 @@ table object_of(hardship: Hardship) -> Str {
   :newborn => "a newborn"
   :goat    => "a sick goat"
   :thirst  => "thirst"
+}
+
+// What lay in each cellar when the rains came.
+pub fn still_hidden(chronicle: Chronicle) -> Text {
+  (first, others) = (chronicle.households[0], chronicle.households[1..])
+  opening = "The {plural_of(first.family)} still hide {cups(first.books.hidden)}"
+  "{listed([opening] + others.map(home => "the {plural_of(home.family)} {home.books.hidden}"))}."
+}
+
+// "a", "a and b", or "a, b and c".
+fn listed(items: [Text]) -> Text {
+  if items.size < 2 { return items.join("") }
+  "{items[..items.size - 1].join(", ")} and {items[items.size - 1]}"
 }
 
 // How what the household said compares with what happened.
