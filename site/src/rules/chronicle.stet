@@ -59,6 +59,14 @@ pub fn Chronicle.morning(self, day: Day) -> List<Case> {
   Family.all.map(family => @cases_of(family)[day - 1])
 }
 
+// The households whose cellars held water at that dawn, whether or not their jars were short.
+pub fn Chronicle.hoarders(self, day: Day) -> List<Case> {
+  claim every case in result { @morning(day).has(case) }
+  claim every case in @morning(day) { result.has(case) == (case.truth.cellar > 0) }
+
+  @morning(day).filter(case => case.truth.cellar > 0)
+}
+
 // Every short jar of the season, morning by morning.
 pub fn Chronicle.shortfalls(self) -> List<Case> {
   claim every case in result { case.jar.is_short() and case.outcome() is not none }

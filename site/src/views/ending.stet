@@ -52,7 +52,11 @@ pub view Ending(chronicle: Chronicle, on.again) {
     <tabs.Panel id="leaves" class="desk paper light">
       match @leaf {
         :rains => <Summary chronicle={chronicle}/>
-        :morning(day) => <Stories day={day} cases={chronicle.morning(day)}/>
+        :morning(day) => <Stories
+          day={day}
+          cases={chronicle.morning(day)}
+          hoarders={chronicle.hoarders(day)}
+        />
       }
     </tabs.Panel>
   </div>

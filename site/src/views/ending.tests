@@ -81,6 +81,24 @@ test "a morning can be seen again, with what each shortfall really was" {
   expect read_jar(tab, :quispe) == "wwwhhh........." and read_jar(tab, :choque) == "ddddtthh......."
 }
 
+test "a morning's page gives every cellar that held water, even where the jar was full" {
+  tab = open_chronicle([])
+  tab.click(role(:tab, "12"))
+  expect text_of(tab, ".cellars")
+    == "In the cellars at dawn: the Quispes' 16 cups, the Mamanis' 2 cups, the Varelas' 6 cups, the Choques' 41 cups and the Arayas' 5 cups."
+  expect text_of(tab, ".standing") == "excused | full | full | excused | excused | full"
+  tab.click(role(:tab, "1"))
+  expect text_of(tab, ".cellars")
+    == "In the cellars at dawn: the Quispes' 3 cups and the Choques' 2 cups."
+}
+
+test "a cellar is given as it stood at dawn, before it was seized" {
+  tab = open_chronicle([:inspect(:quispe, :cellar), :judge(:quispe, :accuse)])
+  tab.click(role(:tab, "1"))
+  expect text_of(tab, ".cellars")
+    == "In the cellars at dawn: the Quispes' 3 cups and the Choques' 2 cups."
+}
+
 test "the arrow keys leaf through the mornings and back to the rains" {
   tab = open_sorry_chronicle()
   tab.click(role(:tab, "11"))

@@ -17,3 +17,5 @@ h2 { font-size: 1.5rem }
 .story p, .legend { grid-column: 1 / -1 }
 .story p { color: var(--faded-ink) }
 .legend { column-gap: 12px }
+
+.cellars { padding-top: 10px; border-top: 1px solid var(--rule); font-size: 0.86rem; line-height: 1.35 }

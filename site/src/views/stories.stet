@@ -5,7 +5,7 @@ import ../scene/colors
 import ../words/history
 import ../words/people
 
-pub view Stories(day: Day, cases: List<Case>) {
+pub view Stories(day: Day, cases: List<Case>, hoarders: List<Case>) {
   short = cases.filter(case => case.jar.is_short())
 
   <article class="stories">
@@ -14,6 +14,7 @@ pub view Stories(day: Day, cases: List<Case>) {
       <p>"Every jar was full, and nobody hid a drop that night."</p>
     }
     for case in short key case.jar.family { <Story case={case}/> }
+    <p class="cellars">{history.cellars_at_dawn(hoarders)}</p>
   </article>
 }
 

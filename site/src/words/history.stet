@@ -56,6 +56,12 @@ table object_of(hardship: Hardship) -> Str {
   :thirst  => "thirst"
 }
 
+pub fn cellars_at_dawn(hoarders: [Case]) -> Text {
+  if hoarders.is_empty() { return "Every cellar was empty at dawn." }
+  hoards = hoarders.map(case => "the {plural_of(case.jar.family)}' {cups(case.truth.cellar)}")
+  "In the cellars at dawn: {listed(hoards)}."
+}
+
 // What lay in each cellar when the rains came.
 pub fn still_hidden(chronicle: Chronicle) -> Text {
   (first, others) = (chronicle.households[0], chronicle.households[1..])

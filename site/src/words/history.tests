@@ -34,3 +34,9 @@ test "the chronicle names each hardship, and what each verdict made of a shortfa
     "They paid with their drinking water, and the neighbors saw.",
   ]
 }
+
+test "a morning's page says so when one cellar held water, or none did" {
+  expect cellars_at_dawn([asked(Luck {}, 60, old_cellar: 1)])
+    == "In the cellars at dawn: the Mamanis' 1 cup."
+  expect cellars_at_dawn([]) == "Every cellar was empty at dawn."
+}
