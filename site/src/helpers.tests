@@ -44,11 +44,11 @@ pub fn judge_all(tab: BrowserTab, verdict: Str) {
   }
 }
 
-// Opens the chronicle of a season in village 7, in which the keeper made `opening` and after that
-// excused everyone.
-pub fn open_chronicle(opening: [Move]) -> BrowserTab {
-  var diary = Diary { village: 7 }
-  for move in opening { diary.record(move) }
+// Opens the chronicle of a season in village 7, in which the keeper made `moves` on the morning
+// of `day`, and otherwise excused everyone.
+pub fn open_chronicle(moves: [Move], day: Int = 1) -> BrowserTab {
+  var diary = excusing_until(day, Diary { village: 7 })
+  for move in moves { diary.record(move) }
   open_diary(excusing_until(season_length + 1, diary))
 }
 

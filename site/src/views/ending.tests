@@ -126,6 +126,18 @@ test "the register lists each short jar, and leads back to its morning" {
   expect tab.is_visible("Day 2, as it really was") and tab.bounding_box(css("canvas")).y >= 0.0
 }
 
+// What the register says that a jar really was, and of its judgment.
+fn entry_for(tab: BrowserTab, surname: Str, day: Int) -> Text {
+  row = ".register tr:has([aria-label='See the {surname} jar of day {day}'])"
+  text_of(tab, "{row} td:is(:nth-child(4), :nth-child(6))")
+}
+
+test "the register shows the older water that made an accusation true" {
+  expect entry_for(open_chronicle([:judge(:araya, :accuse)], day: 5), "Araya", 5)
+    == "4 to a torn net; 3 in the cellar from before | Rightly accused"
+  expect entry_for(open_chronicle([]), "Araya", 5) == "4 to a torn net | Rightly excused"
+}
+
 test "another season can be begun from the chronicle" {
   tab = open_sorry_chronicle()
   tab.click("Keep another season")

@@ -9,15 +9,14 @@ data Entry { day: Day, household: Text, short: Int, truth: Text, answer: Text, j
 Entry is fields.Fields
 
 fn entry_of(case: Case) -> Entry {
+  outcome = case.outcome() else panic("a season ends with every short jar judged")
   Entry {
     day: case.jar.day,
     household: case.jar.family.surname,
     short: case.jar.shortfall(),
-    truth: case.truth.delivery.causes().map(cause => history.loss(case, cause)).join(", "),
+    truth: history.what_it_was(case, outcome),
     answer: history.candor(case),
-    judgment: history.title_of(
-      case.outcome() else panic("a season ends with every short jar judged")
-    ),
+    judgment: history.title_of(outcome),
   }
 }
 

@@ -48,6 +48,17 @@ pub fn loss(case: Case, cause: Cause) -> Text {
   }
 }
 
+// The register's line on a jar. Without the older water, a true accusation would look like a slip.
+pub fn what_it_was(case: Case, outcome: Outcome) -> Text {
+  losses = case.truth.delivery.causes().map(cause => loss(case, cause)).join(", ")
+  if not is_for_old_water(case, outcome) { return losses }
+  "{losses}; {case.truth.cellar} in the cellar from before"
+}
+
+fn is_for_old_water(case: Case, outcome: Outcome) -> Bool {
+  outcome is :caught | :harsh and case.truth.delivery.books.hidden == 0
+}
+
 table object_of(hardship: Hardship) -> Str {
   :fever   => "a fever"
   :guests  => "guests"
@@ -98,8 +109,7 @@ pub fn consequence(case: Case, outcome: Outcome) -> Text {
     :wronged => "They paid with their drinking water, and the neighbors saw."
   }
 
-  is_for_old_water = outcome is :caught | :harsh and case.truth.delivery.books.hidden == 0
-  if is_for_old_water {
+  if is_for_old_water(case, outcome) {
     "What they'd hidden was from an earlier night. {aftermath}"
   } else {
     aftermath

@@ -1,4 +1,5 @@
 import ../rules/inquiry { truth_of }
+import ../rules/judgment { Verdict }
 import ../rules/luck { Luck }
 
 fn asked(luck: Luck, trust: Int, old_cellar: Int = 0) -> Case {
@@ -18,6 +19,24 @@ test "the chronicle says how honest each answer was" {
 test "it says so when an accusation was true only of an earlier night" {
   expect consequence(asked(Luck { gap: 2 }, 60, old_cellar: 3), :caught).contains("earlier night")
   expect not consequence(asked(Luck {}, 40, old_cellar: 3), :caught).contains("earlier night")
+}
+
+fn line_of(take start: Case, verdict: Verdict) -> (Text, Outcome) {
+  var case = start
+  case.close(verdict)
+  outcome = case.outcome() else panic("the jar has been judged")
+  (what_it_was(case, outcome), outcome)
+}
+
+test "the register adds the cellar only where an accusation was true of older water alone" {
+  expect line_of(asked(Luck { gap: 3, spill: 2 }, 60, old_cellar: 9), :accuse)
+    == ("3 to a dry gap, 2 spilled; 9 in the cellar from before", :caught)
+  expect line_of(asked(Luck { hardship: :goat }, 80, old_cellar: 1), :accuse)
+    == ("2 for a sick goat; 1 in the cellar from before", :harsh)
+  expect line_of(asked(Luck { gap: 3 }, 60, old_cellar: 9), :excuse)
+    == ("3 to a dry gap", :believed)
+  expect line_of(asked(Luck { gap: 3 }, 60), :accuse) == ("3 to a dry gap", :wronged)
+  expect line_of(asked(Luck {}, 40, old_cellar: 9), :accuse) == ("2 hidden", :caught)
 }
 
 expect loss(asked(Luck { hardship: :fever }, 80), :need) == "3 for a fever"
