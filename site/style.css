@@ -114,7 +114,7 @@ dialog.letter::backdrop { background: rgb(20 16 24 / 0.45); backdrop-filter: non
 /* The outcomes of a judgment. */
 .believed, .caught { background: #cfe6c3; color: #24511c }
 .merciful { background: #d3e4ea; color: #234a55 }
-.fooled, .harsh { background: #f3dca4; color: #654409 }
+.fooled, .pardoned, .harsh { background: #f3dca4; color: #654409 }
 .wronged { background: #f0c3b6; color: #7c2416 }
 
 @keyframes appear { from { opacity: 0 } }

@@ -118,7 +118,12 @@ pub fn Case.close(edit self, verdict: Verdict) {
 }
 
 pub fn Case.outcome(self) -> Outcome? {
-  claim result == @jar.verdict.map(verdict => judgment.outcome_of(verdict, @truth))
+  claim result == @jar.verdict.map(verdict => judgment.outcome_of(verdict, @truth, @jar.has_proof()))
 
-  judgment.outcome_of(try @jar.verdict, @truth)
+  // A keeper who searched the cellar that morning wasn't fooled, and no other pardoned knowingly.
+  spec was_searched = any finding in @jar.findings { finding.subject == :cellar }
+  claim if result == :fooled { not was_searched }
+  claim if result == :pardoned { was_searched }
+
+  judgment.outcome_of(try @jar.verdict, @truth, @jar.has_proof())
 }

@@ -20,7 +20,7 @@ test "the chronicle has each shortfall, its outcome and the season's totals" {
 
   expect chronicle.shortfalls().map(case => (case.jar.family, case.truth.delivery.causes()))
     == [(:quispe, [:dry]), (:mamani, [:need, :hidden]), (:araya, [:spilled])]
-  expect Outcome.all.map(outcome => chronicle.count(outcome)) == [2, 1, 0, 0, 0, 0]
+  expect Outcome.all.map(outcome => chronicle.count(outcome)) == [2, 1, 0, 0, 0, 0, 0]
 
   // 72 nets' worth of 18 cups, less the gap. Each household drank 3 a night, and the fever 3 more.
   expect chronicle.books == Ledger(1293, 1067, 219, 4, 3)

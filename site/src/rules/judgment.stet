@@ -9,6 +9,7 @@ pub table Outcome | own: Int | neighbors: Int {
   believed        | 5        | 1
   merciful        | 10       | -2
   fooled          | -4       | -6
+  pardoned        | -4       | -6
   caught          | 6        | 4
   harsh           | -10      | -1
   wronged         | -24      | -8
@@ -19,13 +20,19 @@ claim every outcome: Outcome {
   outcome.own >= Outcome.wronged.own and outcome.neighbors >= Outcome.wronged.neighbors
 }
 
-pub fn outcome_of(verdict: Verdict, truth: Truth) -> Outcome {
+// A knowing pardon moves trust exactly as being fooled does.
+claim Outcome.pardoned.own == Outcome.fooled.own
+  and Outcome.pardoned.neighbors == Outcome.fooled.neighbors
+
+// `has_proof` is whether a search found water in that cellar on that same morning.
+pub fn outcome_of(verdict: Verdict, truth: Truth, has_proof: Bool) -> Outcome {
   spec has_hidden = truth.delivery.books.hidden > 0
   claim (result == :believed) == (verdict == :excuse and not has_hidden)
-  claim (result is :merciful | :fooled) == (verdict == :excuse and has_hidden)
+  claim (result is :merciful | :fooled | :pardoned) == (verdict == :excuse and has_hidden)
   claim (result == :wronged) == (verdict == :accuse and truth.cellar == 0)
   claim if result is :merciful | :harsh { truth.hardship is not none }
-  claim if result is :fooled | :caught { truth.hardship is none }
+  claim if result is :fooled | :pardoned | :caught { truth.hardship is none }
+  claim if result is :fooled | :pardoned { (result == :pardoned) == has_proof }
 
   // Accusing the innocent never wins anyone's trust, and believing them never loses it.
   claim if verdict == :accuse and truth.cellar == 0 { result.own < 0 and result.neighbors < 0 }
@@ -44,14 +51,15 @@ pub fn outcome_of(verdict: Verdict, truth: Truth) -> Outcome {
 
   // An excuse is only for this morning's jar, but an accusation is true if anything lies hidden.
   is_guilty = if verdict == :excuse { truth.delivery.books.hidden > 0 } else { truth.cellar > 0 }
-  weigh(verdict, is_guilty, truth.hardship is not none)
+  weigh(verdict, is_guilty, truth.hardship is not none, has_proof)
 }
 
-table weigh(verdict: Verdict, is_guilty: Bool, is_in_need: Bool) -> Outcome {
-  :excuse | false | _     => :believed
-  :excuse | true  | true  => :merciful
-  :excuse | true  | false => :fooled
-  :accuse | false | _     => :wronged
-  :accuse | true  | true  => :harsh
-  :accuse | true  | false => :caught
+table weigh(verdict: Verdict, is_guilty: Bool, is_in_need: Bool, has_proof: Bool) -> Outcome {
+  :excuse | false | _     | _     => :believed
+  :excuse | true  | true  | _     => :merciful
+  :excuse | true  | false | false => :fooled
+  :excuse | true  | false | true  => :pardoned
+  :accuse | false | _     | _     => :wronged
+  :accuse | true  | true  | _     => :harsh
+  :accuse | true  | false | _     => :caught
 }

@@ -152,7 +152,8 @@ spec fn trust_after(before: Season, move: Move, family: Family) -> Int {
       -household.trust_lost_to_a_search
     :ask(_) | :inspect(_, _) => 0
     :judge(judged, verdict) => {
-      outcome = judgment.outcome_of(verdict, before.home(judged).today.truth)
+      // Whatever a search has found, a verdict counts as it would have without one.
+      outcome = judgment.outcome_of(verdict, before.home(judged).today.truth, has_proof: false)
       match (Int(family) - Int(judged)).abs() {
         0 => outcome.own
         1 => outcome.neighbors

@@ -81,7 +81,7 @@ pub view Handbook(on.close) {
       "An accusation brings in a fine of up to 3 cups, or all that you've found in the cellar. The innocent pay with their drinking water, so you won't know from that."
     </p>
     <p>
-      "Households trust you more when you believe the honest, spare the needy and catch the rest. They trust you less when you're fooled or harsh, and far less when you wrong them. Those next door take note too. Win a household over, and it will bring back what it hid."
+      "Households trust you more when you believe the honest, spare the needy and catch the rest. They trust you less when you're fooled, pardon a thief or are harsh, and far less when you wrong them. Those next door take note too. Win a household over, and it will bring back what it hid."
     </p>
     <h3>"The harvest"</h3>
     <p>

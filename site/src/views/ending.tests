@@ -1,6 +1,9 @@
 // The figures here were worked out from village 7's deal by a separate model of the rules.
 import test_tabs { BrowserTab, css, role }
-import ../helpers { judge_all, open_chronicle, open_village_seven, skipped, text_of }
+import ../rules/diary { Diary }
+import ../helpers {
+  excusing_until, judge_all, open_chronicle, open_diary, open_village_seven, skipped, text_of,
+}
 import ../scene/painter { read_jar }
 
 with test_tabs
@@ -23,7 +26,7 @@ test "a season played through by its buttons ends in the chronicle" {
   expect tab.count(css(".summary")) == 0
   tab.click("End the season")
   expect tab.is_focused(css(".summary h2")) and text_of(tab, ".summary h2") == "The Doubted Keeper"
-  expect text_of(tab, ".tally dd") == "0 | 0 | 0 | 28 | 26 | 4"
+  expect text_of(tab, ".tally dd") == "0 | 0 | 0 | 0 | 28 | 26 | 4"
   expect text_of(tab, ".figures dd") == "12 of 12 | 48 cups a day | 62%"
 }
 
@@ -32,7 +35,7 @@ test "the chronicle counts the judgments, and compares the keeper with two other
   expect text_of(tab, ".summary h2") == "The Keeper of the Dry Year"
   expect tab.is_visible("Your 62 judgments")
   expect text_of(tab, ".tally dt, .tally dd")
-    == "Rightly excused | 8 | Spared in need | 9 | Fooled you | 43 | Rightly accused | 1 | Punished in need | 0 | Wrongly accused | 1"
+    == "Rightly excused | 8 | Spared in need | 9 | Fooled you | 43 | Knowingly pardoned | 0 | Rightly accused | 1 | Punished in need | 0 | Wrongly accused | 1"
   expect text_of(tab, ".rival > *")
     == "You | Harvest 0% | Trust 11 | Always excusing | Harvest 0% | Trust 48 | Always accusing | Harvest 62% | Trust 44"
   expect tab.attribute(css(".gauge", text: "Harvest 62%"), "style") == "--share: 62%;"
@@ -136,6 +139,53 @@ test "the register shows the older water that made an accusation true" {
   expect entry_for(open_chronicle([:judge(:araya, :accuse)], day: 5), "Araya", 5)
     == "4 to a torn net; 3 in the cellar from before | Rightly accused"
   expect entry_for(open_chronicle([]), "Araya", 5) == "4 to a torn net | Rightly excused"
+}
+
+// The keeper finds the Quispes' 3 cups on the first morning, and excuses them all the same.
+fn open_pardoning_chronicle() -> BrowserTab { open_chronicle([:inspect(:quispe, :cellar)]) }
+
+test "excusing a thief is a knowing pardon on the morning of the search, and on no later one" {
+  tab = open_pardoning_chronicle()
+  expect entry_for(tab, "Quispe", 1) == "3 hidden | Knowingly pardoned"
+  expect entry_for(tab, "Quispe", 2) == "3 hidden | Fooled you"
+  expect text_of(tab, ".tally dt, .tally dd")
+    == "Rightly excused | 23 | Spared in need | 7 | Fooled you | 15 | Knowingly pardoned | 1 | Rightly accused | 0 | Punished in need | 0 | Wrongly accused | 0"
+  expect tab.texts(css(".rival > *"))[..3] == ["You", "Harvest 0%", "Trust 48"]
+  expect tab.name_of(css("figure:nth-of-type(1) svg")).starts_with("Trust by day: 34, 31, ")
+  expect tab.name_of(css("figure:nth-of-type(2) svg")).starts_with("Trust by day: 72, 71, ")
+
+  tab.click(role(:tab, "1"))
+  expect text_of(tab, ".story:first-of-type :is(.outcome, p)")
+    == "Knowingly pardoned | You didn't ask. You saw the water and let them keep it, and the neighbors resented that."
+}
+
+test "the register can be filtered to the knowing pardons" {
+  tab = open_pardoning_chronicle()
+  tab.click("Filter by Your judgment")
+  tab.click(css(".register label", showing: "Knowingly pardoned"))
+  expect text_of(tab, ".register tbody td")
+    == "Day 1 | Quispe | 3 | 3 hidden | You didn't ask. | Knowingly pardoned"
+}
+
+test "a search makes no pardon of sparing the needy, or of excusing an honest jar" {
+  var diary = excusing_until(3, Diary { village: 7 })
+  diary.record(:inspect(:quispe, :cellar))
+  expect diary.replay().jar(:quispe).found(:cellar) == 11
+  diary = excusing_until(5, diary)
+  diary.record(:inspect(:araya, :cellar))
+  expect diary.replay().jar(:araya).found(:cellar) == 3
+
+  tab = open_diary(excusing_until(13, diary))
+  expect entry_for(tab, "Quispe", 3) == "5 hidden, 3 for a fever | Spared in need"
+  expect entry_for(tab, "Araya", 5) == "4 to a torn net | Rightly excused"
+}
+
+test "the seven outcomes, and a pardon's story, fit the narrowest phone" {
+  tab = open_pardoning_chronicle()
+  tab.resize(320, 640)
+  expect not tab.overflows_horizontally(css("html, .desk, .tally, .tally div, .tally dt"))
+  tab.click(role(:tab, "1"))
+  expect not tab.overflows_horizontally(css("html, .desk, .story"))
 }
 
 test "another season can be begun from the chronicle" {

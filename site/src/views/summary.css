@@ -7,9 +7,11 @@ header h2 { font-size: 1.9rem; outline: none }
 header p:first-child, small { color: var(--faded-ink); font-size: 0.85rem }
 .epitaph { font: italic 1.05rem / 1.35 var(--font-heading) }
 
-.tally { display: grid; grid-template-columns: repeat(3, 1fr); gap: 6px }
-.tally div { display: flex; flex-direction: column-reverse; padding: 8px 2px; border-radius: 8px; text-align: center }
-.tally dt { color: inherit; font-size: 0.78rem; font-weight: 400 }
+/* The four outcomes of an excuse are in one row, and the three of an accusation in the next. */
+.tally { display: grid; grid-template-columns: repeat(12, minmax(0, 1fr)); gap: 6px }
+.tally div { grid-column: span 4; display: flex; flex-direction: column-reverse; justify-content: flex-end; padding: 8px 2px; border-radius: 8px; text-align: center }
+.tally div:nth-child(-n + 4) { grid-column: span 3 }
+.tally dt { color: inherit; font-size: 0.78rem; font-weight: 400; line-height: 1.2 }
 .tally dd { font: 700 1.6rem / 1.1 var(--font-heading) }
 
 .rival { display: grid; grid-template-columns: 1.25fr 1fr 1fr; align-items: center; gap: 6px; margin-bottom: 6px; font-size: 0.85rem }

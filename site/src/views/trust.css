@@ -11,7 +11,7 @@ polyline { fill: none; stroke-width: 2; stroke-linejoin: round }
 circle { stroke: #fffaf0; stroke-width: 1 }
 circle.believed, circle.caught { fill: var(--excuse) }
 circle.merciful { fill: #3d86a0 }
-circle.fooled, circle.harsh { fill: #d1901a }
+circle.fooled, circle.pardoned, circle.harsh { fill: #d1901a }
 circle.wronged { fill: var(--accuse) }
 
 @media (max-width: 1000px) { .charts { grid-template-columns: repeat(3, 1fr) } }

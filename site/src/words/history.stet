@@ -23,6 +23,7 @@ pub table title_of(outcome: Outcome) -> Str {
   :believed => "Rightly excused"
   :merciful => "Spared in need"
   :fooled   => "Fooled you"
+  :pardoned => "Knowingly pardoned"
   :caught   => "Rightly accused"
   :harsh    => "Punished in need"
   :wronged  => "Wrongly accused"
@@ -104,6 +105,7 @@ pub fn consequence(case: Case, outcome: Outcome) -> Text {
     :believed => "They were glad to be believed."
     :merciful => "They were grateful, though the neighbors muttered."
     :fooled => "The neighbors knew, and thought less of you."
+    :pardoned => "You saw the water and let them keep it, and the neighbors resented that."
     :caught => "Even they admitted that it was fair."
     :harsh => "They were in need, and it rankled."
     :wronged => "They paid with their drinking water, and the neighbors saw."

@@ -48,6 +48,7 @@ test "the chronicle names each hardship, and what each verdict made of a shortfa
     "They were glad to be believed.",
     "They were grateful, though the neighbors muttered.",
     "The neighbors knew, and thought less of you.",
+    "You saw the water and let them keep it, and the neighbors resented that.",
     "Even they admitted that it was fair.",
     "They were in need, and it rankled.",
     "They paid with their drinking water, and the neighbors saw.",
