@@ -121,6 +121,38 @@ test "each household's trust is charted from its first morning to the rains" {
   expect tab.attribute(css("figure:nth-of-type(2) circle.wronged"), "cy") == "28"
 }
 
+test "the charts' key names the outcomes for each color, and every dot is of its outcome's color" {
+  tab = open_chronicle([
+    :inspect(:quispe, :cellar), :judge(:quispe, :excuse), :judge(:rojas, :accuse),
+    :judge(:choque, :accuse), :end_day, :judge(:rojas, :accuse),
+  ])
+  key = [
+    ("#33704f", ["Rightly excused", "Rightly accused"]),
+    ("#3d86a0", ["Spared in need"]),
+    ("#d1901a", ["Fooled you", "Knowingly pardoned", "Punished in need"]),
+    ("#a8402f", ["Wrongly accused"]),
+  ]
+
+  expect tab.texts(css(".dots li")) == key.map(row => row.1.join(", "))
+  for index, (color, titles) in key {
+    expect tab.attribute(css(".dots li:nth-child({index + 1}) circle"), "fill") == color
+    for title in titles {
+      dots = "figure circle[data-tip$='{title}']"
+      expect tab.count(css(dots)) > 0 and tab.count(css("{dots}:not([fill='{color}'])")) == 0
+    }
+  }
+}
+
+test "each chart numbers the days, under their own dots" {
+  tab = open_sorry_chronicle()
+  expect tab.count(css("figure text")) == 72
+  for day in 1..=12 {
+    label = css("figure:nth-of-type(1) text", text: "{day}")
+    dot = css("figure:nth-of-type(1) circle[data-tip^='Day {day}:']")
+    expect tab.attribute(label, "x") == tab.attribute(dot, "cx")
+  }
+}
+
 test "the register lists each short jar, and leads back to its morning" {
   tab = open_sorry_chronicle()
   expect tab.texts(css(".register tbody td"))[6..12]
