@@ -31,7 +31,7 @@ pub view Ending(chronicle: Chronicle, on.again) {
   }
 
   <div class="spread" id="chronicle">
-    <Stage picture={@scene} can_pick={false} attended={none} on.pick={}/>
+    <div><Stage picture={@scene} can_pick={false} attended={none} on.pick={}/></div>
     <div class="revisit">
       <span>"See the truth of day"</span>
       <tabs.Tabs

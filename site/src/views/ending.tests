@@ -220,6 +220,13 @@ test "the seven outcomes, and a pardon's story, fit the narrowest phone" {
   expect not tab.overflows_horizontally(css("html, .desk, .story"))
 }
 
+test "the charts begin just under the picture and the desk" {
+  tab = open_chronicle([])
+  tab.resize(1280, 800)
+  bottoms = tab.bounding_boxes(css(".revisit, .desk")).map(box => box.y + box.height)
+  expect tab.bounding_box(css(".appendix")).y < max(bottoms[0], bottoms[1]) + 20.0
+}
+
 test "another season can be begun from the chronicle" {
   tab = open_sorry_chronicle()
   tab.click("Keep another season")
