@@ -220,6 +220,12 @@ test "every morning and the chronicle fit the narrowest phone, and their paper" 
   }
 }
 
+test "no label of a button or a tab is cut off on the narrowest phone" {
+  tab = open_diary(excusing_until(each(12, 13), Diary { village: 7 }))
+  tab.resize(320, 640)
+  expect not tab.overflows_horizontally(css(":is(.desk, .masthead) button, [role=tab]"))
+}
+
 test "clicking at random breaks nothing" {
   set_time_limit(120s)
   open_village_seven().run_random_steps(60)
