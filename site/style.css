@@ -135,5 +135,5 @@ dialog.letter::backdrop { background: rgb(20 16 24 / 0.45); backdrop-filter: non
   .desk:has(.hearing) { min-height: 600px }
   .welcome { gap: 10px; padding: 0 }
   .welcome p { font-size: 1rem; line-height: 1.35 }
-  .revisit [role="tab"] { flex-basis: 12% }
+  .revisit [role="tab"] { flex-basis: 12%; min-width: fit-content }
 }
