@@ -45,6 +45,8 @@ pub fn Jar.found(self, subject: Subject) -> Cups? {
   @findings.first_where(finding => finding.subject == subject)?.cups
 }
 
+pub fn Jar.was_searched(self) -> Bool { @found(:cellar) is not none }
+
 pub fn Jar.has_proof(self) -> Bool { @found(:cellar) is some(cups) and cups > 0 }
 
 // The cups that an accusation would bring in: all that a search has turned up, or else a fine.
@@ -118,12 +120,12 @@ pub fn Case.close(edit self, verdict: Verdict) {
 }
 
 pub fn Case.outcome(self) -> Outcome? {
-  claim result == @jar.verdict.map(verdict => judgment.outcome_of(verdict, @truth, @jar.has_proof()))
+  claim result == @jar.verdict.map(verdict => judgment.outcome_of(verdict, @truth, @jar.was_searched()))
 
   // A keeper who searched the cellar that morning wasn't fooled, and no other pardoned knowingly.
-  spec was_searched = any finding in @jar.findings { finding.subject == :cellar }
-  claim if result == :fooled { not was_searched }
-  claim if result == :pardoned { was_searched }
+  spec has_search = any finding in @jar.findings { finding.subject == :cellar }
+  claim if result == :fooled { not has_search }
+  claim if result == :pardoned { has_search }
 
-  judgment.outcome_of(try @jar.verdict, @truth, @jar.has_proof())
+  judgment.outcome_of(try @jar.verdict, @truth, @jar.was_searched())
 }

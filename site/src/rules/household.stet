@@ -194,7 +194,7 @@ pub fn Household.receive(edit self, verdict: Verdict) -> Outcome {
   proved require @today.jar.awaits_verdict()
   claim @books.delivered == old @books.delivered + @today.jar.paid
 
-  outcome = judgment.outcome_of(verdict, @today.truth, @today.jar.has_proof())
+  outcome = judgment.outcome_of(verdict, @today.truth, @today.jar.was_searched())
   @today.close(verdict)
   from_cellar = min(@today.jar.paid, @books.hidden)
   from_kitchen = @today.jar.paid - from_cellar

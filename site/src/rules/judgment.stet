@@ -24,15 +24,15 @@ claim every outcome: Outcome {
 claim Outcome.pardoned.own == Outcome.fooled.own
   and Outcome.pardoned.neighbors == Outcome.fooled.neighbors
 
-// `has_proof` is whether a search found water in that cellar on that same morning.
-pub fn outcome_of(verdict: Verdict, truth: Truth, has_proof: Bool) -> Outcome {
+// `was_searched` is whether the keeper searched that cellar on that same morning.
+pub fn outcome_of(verdict: Verdict, truth: Truth, was_searched: Bool) -> Outcome {
   spec has_hidden = truth.delivery.books.hidden > 0
   claim (result == :believed) == (verdict == :excuse and not has_hidden)
   claim (result is :merciful | :fooled | :pardoned) == (verdict == :excuse and has_hidden)
   claim (result == :wronged) == (verdict == :accuse and truth.cellar == 0)
   claim if result is :merciful | :harsh { truth.hardship is not none }
   claim if result is :fooled | :pardoned | :caught { truth.hardship is none }
-  claim if result is :fooled | :pardoned { (result == :pardoned) == has_proof }
+  claim if result is :fooled | :pardoned { (result == :pardoned) == was_searched }
 
   // Accusing the innocent never wins anyone's trust, and believing them never loses it.
   claim if verdict == :accuse and truth.cellar == 0 { result.own < 0 and result.neighbors < 0 }
@@ -51,10 +51,10 @@ pub fn outcome_of(verdict: Verdict, truth: Truth, has_proof: Bool) -> Outcome {
 
   // An excuse is only for this morning's jar, but an accusation is true if anything lies hidden.
   is_guilty = if verdict == :excuse { truth.delivery.books.hidden > 0 } else { truth.cellar > 0 }
-  weigh(verdict, is_guilty, truth.hardship is not none, has_proof)
+  weigh(verdict, is_guilty, truth.hardship is not none, was_searched)
 }
 
-table weigh(verdict: Verdict, is_guilty: Bool, is_in_need: Bool, has_proof: Bool) -> Outcome {
+table weigh(verdict: Verdict, is_guilty: Bool, is_in_need: Bool, was_searched: Bool) -> Outcome {
   :excuse | false | _     | _     => :believed
   :excuse | true  | true  | _     => :merciful
   :excuse | true  | false | false => :fooled

@@ -153,7 +153,7 @@ spec fn trust_after(before: Season, move: Move, family: Family) -> Int {
     :ask(_) | :inspect(_, _) => 0
     :judge(judged, verdict) => {
       // Whatever a search has found, a verdict counts as it would have without one.
-      outcome = judgment.outcome_of(verdict, before.home(judged).today.truth, has_proof: false)
+      outcome = judgment.outcome_of(verdict, before.home(judged).today.truth, was_searched: false)
       match (Int(family) - Int(judged)).abs() {
         0 => outcome.own
         1 => outcome.neighbors
