@@ -120,11 +120,35 @@ pub proof fn the_keeper_is_never_turned_away(
   claim season.allows(:end_day) or any other: Family { season.allows(:judge(other, verdict)) }
 }
 
+// Nor would they notice if it allowed more than the rules do.
+pub proof fn the_keeper_gets_no_more_than_is_due(
+  season: Season,
+  family: Family,
+  subject: Subject,
+  verdict: Verdict,
+) {
+  spec jar = season.jar(family)
+  spec is_open = not season.is_over and jar.delivered < jar.mark and jar.verdict is none
+  spec is_new = every finding in jar.findings { finding.subject != subject }
+  claim if season.allows(:judge(family, verdict)) { is_open }
+  claim if season.allows(:ask(family)) { is_open and season.hours >= 1 and jar.account is none }
+  claim if season.allows(:inspect(family, subject)) { is_open and season.hours >= 2 and is_new }
+  claim if season.allows(:end_day) { not season.is_over and not is_open }
+}
+
 // Returns false, and changes nothing, if the move isn't allowed.
 pub fn Season.play(edit self, move: Move) -> Bool {
   claim result == old @allows(move)
   claim if not result { identical(self, old self) }
   claim identical(@deal, old @deal)
+
+  // Nothing is asked, inspected or judged twice. No move opens it up again until the next morning.
+  claim if result and move != :end_day { not @allows(move) }
+  claim if move != :end_day {
+    every other: Move {
+      other == :end_day or old @allows(other) or not @allows(other)
+    }
+  }
 
   // Whoever is asked answers, and if they hid nothing that night, then truthfully.
   claim if result and move is :ask(family) { is_answered(old self, self, family) }

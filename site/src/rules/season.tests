@@ -52,6 +52,27 @@ test "the morning has five hours, and nothing can be asked or inspected twice" {
   expect not season.play(:inspect(:varela, :path))
 }
 
+test "on no day can anything be asked, inspected or judged twice" (seed: u16, subject: Subject) {
+  var season = Season(luck.deal(seed))
+  while not season.is_over {
+    for jar in season.jars().filter(jar => jar.is_short()) {
+      moves: List<Move> = [
+        :ask(jar.family),
+        :inspect(jar.family, subject),
+        :judge(jar.family, :excuse),
+      ]
+      for move in moves {
+        var trial = copy season
+        expect trial.play(move) and not trial.play(move)
+      }
+
+      expect season.play(:judge(jar.family, :excuse))
+    }
+
+    expect season.play(:end_day)
+  }
+}
+
 test "the terraces go without when the tank runs dry" {
   var season = staged([0, 0, 0, 0, 0, 0], List.filled(family_count, Luck {}))
   for _ in 0..2 {

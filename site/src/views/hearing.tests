@@ -43,6 +43,17 @@ test "late in the season, an answer and two inspections still tell the truth" {
   expect findings(tab) == "Net | Tear mended: 2 cups lost. | Cellar | 16 cups hidden."
 }
 
+test "a save that asks and inspects twice has the second of each passed over" {
+  var diary = excusing_until(12, Diary { village: 7 })
+  diary.moves.append([
+    :ask(:quispe), :ask(:quispe), :inspect(:quispe, :gauge), :inspect(:quispe, :gauge),
+  ])
+  expect diary.replay().jar(:quispe).findings.size == 1
+
+  tab = open_diary(diary)
+  expect findings(tab) == "Fog gauge | A dry gap cost 4 cups." and tab.is_visible("2 hours left")
+}
+
 test "the figures of a household's earlier jars can be read from the keyboard" {
   tab = open_diary(excusing_until(3, Diary { village: 7 }))
   tab.hover(css(".record li:nth-child(2)"))
