@@ -7,7 +7,8 @@ limits site
   // The screen may only read a season, by the methods that rules/secrecy.stet proves to give
   // nothing away. Nor can it deal the village again, or play a copy through to the chronicle.
   only site/src/rules/diary, site/src/rules/rivals, site/src/rules/chronicle may use site/src/rules/season.stet except site/src/rules/season.Season.jar, site/src/rules/season.Season.jars, site/src/rules/season.Season.earlier_jars, site/src/rules/season.Season.sky, site/src/rules/season.Season.allows
-  only site/src/rules/diary may use site/src/rules/luck.stet
+  only site/src/rules/dealer may use site/src/rules/luck.stet
+  only site/src/rules/diary may use site/src/rules/dealer.Dealer.deal
   only site/src/game may use site/src/rules/diary.stet
 
 ui site/

@@ -1,10 +1,13 @@
 import icons { Icon }
 import widgets/tooltips
 import ./game
+import ./rules/dealer { Dealer, Dice }
 import ./rules/weather { season_length }
 import ./views/dialogs { Handbook, NewSeason }
 import ./views/ending { Ending }
 import ./views/morning { Morning }
+
+with Dealer = Dice {}
 
 type Popup = handbook | new_season
 

@@ -1,7 +1,8 @@
 import json
 import test_tabs { BrowserTab, css, open_blank_tab }
+import ./rules/dealer { Dealer, Dice }
 import ./rules/diary { Diary }
-import ./rules/season { Move }
+import ./rules/season { Move, Season }
 import ./rules/village { Family }
 import ./rules/weather { season_length }
 
@@ -47,17 +48,29 @@ pub fn judge_all(tab: BrowserTab, verdict: Str) {
 // Opens the chronicle of a season in village 7, in which the keeper made `moves` on the morning
 // of `day`, and otherwise excused everyone.
 pub fn open_chronicle(moves: [Move], day: Int = 1) -> BrowserTab {
-  var diary = excusing_until(day, Diary { village: 7 })
-  for move in moves { diary.record(move) }
+  diary = playing(moves, excusing_until(day, Diary { village: 7 }))
   open_diary(excusing_until(season_length + 1, diary))
+}
+
+// These two provide the Dealer for the test alone, so the page still deals for itself.
+pub fn season_of(diary: Diary) -> Season {
+  with Dealer = Dice {} { diary.replay() }
+}
+
+pub fn playing(moves: [Move], take start: Diary) -> Diary {
+  var diary = start
+  with Dealer = Dice {} {
+    for move in moves { diary.record(move) }
+  }
+
+  diary
 }
 
 // Excuses everyone until the morning of `day`, or until the season is over.
 pub fn excusing_until(day: Int, take start: Diary) -> Diary {
   var diary = start
-  while diary.replay().day < day and not diary.replay().is_over {
-    diary = excusing_all(diary)
-    diary.record(:end_day)
+  while season_of(diary).day < day and not season_of(diary).is_over {
+    diary = playing([:end_day], excusing_all(diary))
   }
 
   diary
@@ -65,9 +78,7 @@ pub fn excusing_until(day: Int, take start: Diary) -> Diary {
 
 // Excuses each jar that's waiting, and leaves the day to be ended.
 pub fn excusing_all(take start: Diary) -> Diary {
-  var diary = start
-  for family in Family.all { diary.record(:judge(family, :excuse)) }
-  diary
+  playing(Family.all.map(family => Move.judge(family, :excuse)), start)
 }
 
 pub fn open_diary(diary: Diary) -> BrowserTab {

@@ -120,7 +120,8 @@ pub fn Case.close(edit self, verdict: Verdict) {
 }
 
 pub fn Case.outcome(self) -> Outcome? {
-  claim result == @jar.verdict.map(verdict => judgment.outcome_of(verdict, @truth, @jar.was_searched()))
+  claim result
+    == @jar.verdict.map(verdict => judgment.outcome_of(verdict, @truth, @jar.was_searched()))
 
   // A keeper who searched the cellar that morning wasn't fooled, and no other pardoned knowingly.
   spec has_search = any finding in @jar.findings { finding.subject == :cellar }

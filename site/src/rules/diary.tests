@@ -1,9 +1,13 @@
 import random
 import ./chronicle { Chronicle }
+import ./dealer { Dice }
 import ./delivery { Cause }
 import ./inquiry { Subject }
 import ./village { Family, family_count }
 import ./weather { season_length }
+import ./luck
+
+with Dealer = Dice {}
 
 test "a saved diary gives back the season that was played" (
   village: VillageNumber,

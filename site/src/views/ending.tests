@@ -2,7 +2,8 @@
 import test_tabs { BrowserTab, css, role }
 import ../rules/diary { Diary }
 import ../helpers {
-  excusing_until, judge_all, open_chronicle, open_diary, open_village_seven, skipped, text_of,
+  excusing_until, judge_all, open_chronicle, open_diary, open_village_seven, playing, season_of,
+  skipped, text_of,
 }
 import ../scene/painter { read_jar }
 
@@ -200,12 +201,10 @@ test "the register can be filtered to the knowing pardons" {
 }
 
 test "a search makes no pardon of sparing the needy, or of excusing an honest jar" {
-  var diary = excusing_until(3, Diary { village: 7 })
-  diary.record(:inspect(:quispe, :cellar))
-  expect diary.replay().jar(:quispe).found(:cellar) == 11
-  diary = excusing_until(5, diary)
-  diary.record(:inspect(:araya, :cellar))
-  expect diary.replay().jar(:araya).found(:cellar) == 3
+  var diary = playing([:inspect(:quispe, :cellar)], excusing_until(3, Diary { village: 7 }))
+  expect season_of(diary).jar(:quispe).found(:cellar) == 11
+  diary = playing([:inspect(:araya, :cellar)], excusing_until(5, diary))
+  expect season_of(diary).jar(:araya).found(:cellar) == 3
 
   tab = open_diary(excusing_until(13, diary))
   expect entry_for(tab, "Quispe", 3) == "5 hidden, 3 for a fever | Spared in need"

@@ -1,5 +1,5 @@
 import test_tabs { BrowserTab, css, role, wait }
-import ../helpers { excusing_until, open_diary, open_village_seven, text_of }
+import ../helpers { excusing_until, open_diary, open_village_seven, season_of, text_of }
 import ../rules/diary { Diary, VillageNumber }
 import ../scene/painter { read_jar }
 
@@ -48,7 +48,7 @@ test "a save that asks and inspects twice has the second of each passed over" {
   diary.moves.append([
     :ask(:quispe), :ask(:quispe), :inspect(:quispe, :gauge), :inspect(:quispe, :gauge),
   ])
-  expect diary.replay().jar(:quispe).findings.size == 1
+  expect season_of(diary).jar(:quispe).findings.size == 1
 
   tab = open_diary(diary)
   expect findings(tab) == "Fog gauge | A dry gap cost 4 cups." and tab.is_visible("2 hours left")
