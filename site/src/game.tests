@@ -1,8 +1,24 @@
 import json
 import test_tabs { BrowserTab, css }
-import ./helpers { excusing_all, excusing_until, open_page, open_village_seven, text_of }
+import ./helpers {
+  excusing_all, excusing_until, open_diary, open_page, open_village_seven, text_of,
+}
 
 with test_tabs
+
+// The Arayas hide 13 cups, and the Rojases none.
+test "a morning goes along the hill, whoever hides the most" {
+  tab = open_diary(excusing_until(3, Diary { village: 9 }))
+  expect text_of(tab, ".hearing h2") == "The Rojases"
+  for next in ["The Choques", "The Arayas"] {
+    tab.click("Excuse")
+    tab.click("Next short jar")
+    expect text_of(tab, ".hearing h2") == next
+  }
+
+  tab.click("Inspect the cellar")
+  expect text_of(tab, ".finding small") == "13 cups hidden."
+}
 
 test "a verdict from a tab that's behind doesn't fall on a later morning's jar" {
   tab = open_village_seven()

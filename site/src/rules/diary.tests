@@ -3,9 +3,9 @@ import ./chronicle { Chronicle }
 import ./dealer { Dice }
 import ./delivery { Cause }
 import ./inquiry { Subject }
+import ./luck
 import ./village { Family, family_count }
 import ./weather { season_length }
-import ./luck
 
 with Dealer = Dice {}
 

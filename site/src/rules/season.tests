@@ -1,3 +1,4 @@
+import ./inquiry { Truth }
 import ./luck { Luck, Night }
 import ./motive { Trust }
 import ./weather { Bank }
@@ -14,6 +15,8 @@ pub fn staged(trusts: List<Trust>, first_night: List<Luck>) -> Season {
 pub fn two_short_jars() -> Season {
   staged([60, 40, 60, 60, 60, 60], [Luck {}, Luck {}, Luck {}, Luck { spill: 4 }, Luck {}, Luck {}])
 }
+
+pub fn truth_of(season: Season, family: Family) -> Truth { season.households[Int(family)].today.truth }
 
 fn trusts(season: Season) -> List<Int> { season.households.map(home => home.trust()) }
 

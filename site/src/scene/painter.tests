@@ -58,10 +58,22 @@ test "what an inspection finds is drawn into the jar" {
   expect read_jar(tab, :rojas) == "wwwwwttttttssss"
 }
 
+fn spots_at(family: Family) -> List<(Text, F64, F64)> {
+  (x, y) = (F64(family.x), F64(family.y))
+  [("gap", x, y - 36.0), ("puddle", x + 40.0, 524.0), ("cellar", x, y + 112.0)]
+}
+
+// Each household's jar, and each place where a gap, a puddle, a cellar or a tear would be drawn.
+pub fn read_hillside(tab: BrowserTab) -> List<Text> {
+  Family.all.flat_map(family => {
+    [read_jar(tab, family), "torn: {has_tear(tab, family)}"]
+      + spots_at(family).map(spot => color_at(tab, spot.1, spot.2))
+  })
+}
+
 // Which of a dry gap, a tear, a puddle and a cellar have been drawn at a homestead by `steps`.
 fn marks_drawn(tab: BrowserTab, family: Family, steps: fn()) -> List<Text> {
-  (x, y) = (F64(family.x), F64(family.y))
-  spots = [("gap", x, y - 36.0), ("puddle", x + 40.0, 524.0), ("cellar", x, y + 112.0)]
+  spots = spots_at(family)
   wait(1s)
   before = spots.map(spot => color_at(tab, spot.1, spot.2))
   expect not has_tear(tab, family)
