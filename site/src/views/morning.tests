@@ -67,3 +67,9 @@ test "on a small screen, the hillside stays in view when the night ends by itsel
   wait(4s)
   expect tab.count(css(".hearing")) == 1 and tab.bounding_box(css("canvas")) == at_night
 }
+
+test "a morning that's reopened after its last verdict doesn't say that its short jars are full" {
+  tab = open_diary(excusing_all(Diary { village: 7 }))
+  tab.reload()
+  expect text_of(tab, ".interlude h2") == "Every short jar is judged"
+}
