@@ -1,5 +1,8 @@
+import json
 import test_tabs { BrowserTab, css, wait }
-import ../helpers { excusing_all, excusing_until, open_chronicle, open_diary, open_page, text_of }
+import ../helpers {
+  excusing_all, excusing_until, open_chronicle, open_diary, open_page, season_of, text_of,
+}
 import ../rules/diary { Diary }
 
 with test_tabs
@@ -72,4 +75,15 @@ test "a morning that's reopened after its last verdict doesn't say that its shor
   tab = open_diary(excusing_all(Diary { village: 7 }))
   tab.reload()
   expect text_of(tab, ".interlude h2") == "Every short jar is judged"
+}
+
+test "the desk says that every jar is full on just the mornings when it is" {
+  set_time_limit(120s)
+  tab = open_page()
+  for day in 1..=12 {
+    diary = excusing_all(excusing_until(day, Diary { village: 44 }))
+    tab.store(:local, "season", json.encode(diary))
+    expect tab.is_visible("Every jar is full")
+      == season_of(diary).jars().all(jar => jar.delivered == jar.mark)
+  }
 }
