@@ -66,6 +66,8 @@ view Desk() {
     <Interlude title="Night falls" text={news.of_night(game.season.sky().wind)}/>
   } else if game.attended is some(family) {
     <Hearing key={family} jar={game.season.jar(family)}/>
+  } else if game.season.jars().any(jar => jar.is_short()) {
+    <Interlude title="Every short jar is judged" text="There's nothing more to do this morning."/>
   } else {
     <Interlude title="Every jar is full" text="There's nothing to judge this morning."/>
   }
