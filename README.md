@@ -98,25 +98,36 @@ of a verdict, so the next day's manners and jars are a fair clue. There's no chr
 season is over.
 
 That proof stops at what a season gives out. Its deal and households are private, and package.stet
-has the compiler refuse a view that calls any other method of it, or deals the village again. Four
-files are let through, and are trusted not to play ahead: game.stet, and diary.stet, rivals.stet and
-chronicle.stet in rules/. That the screen shows a thief and an honest double alike is tested on one
-pair of villages. None of this stops a player who plays the same village twice.
+has the compiler refuse a view that calls any other method of it, or deals the village again. Five
+files are let through, and could play ahead: game.stet, and dealer.stet, diary.stet, rivals.stet and
+chronicle.stet in rules/. That nothing of theirs leaks to the screen is only tested, on each of the
+twelve days. sealed.tests plays that night and morning in one pair of made-up villages, which tell
+the keeper the same but differ in their gaps, tears, spills, needs, thefts, cellars, trust and nights
+to come. It compares the words, the layout, the order of the jars, the focus, the elements' classes,
+and the canvas at each jar and homestead. None of this stops a player who plays the same village twice.
 
 **The chronicle tells what really happened.** It's proved that no move alters a morning's truth or an
 earlier morning's record, and that the chronicle lists every short jar and no full one. Each has its
 verdict, the outcome that fits that verdict and the truth, and causes that add up to exactly what's
-missing. The tallies, the charts, the keeper's legacy and the two other keepers are only tested.
+missing. No jar is "Fooled you" if its cellar was searched that morning, none is "Knowingly pardoned"
+unless it was, and a search never changes what a verdict does to trust. The cellars that are picked
+out for a morning's page are just those that held water at dawn. The words, the register's note of
+older water, the tallies, the charts, the keeper's legacy and the two other keepers are only tested.
 
 It's proved too that a move which isn't allowed changes nothing, and that no move changes the weather
 or the luck to come. A short jar that's waiting can always be judged either way, and asked about or
-inspected while there are hours for it. When none is waiting, the day can end. That nothing can be
-asked or inspected twice is only tested.
+inspected while there are hours for it. When none is waiting, the day can end. Nothing else is ever
+allowed, and no jar is asked about twice, judged twice or inspected twice for the same thing.
+
+That a saved season replays as it always has is only tested, by a checksum of one season's cups,
+trust and harvest in each of the 9,999 villages.
 
 Everything on the screen is only tested: that a button plays its own move, the words, the figures, the
 canvas (by reading its pixels), saving and replaying the diary, two tabs at once, the keyboard and a
-phone's layout. So are the odds behind the hints about fog and wind, and the game's balance: a keeper
-who pays attention does better, on average, than one who always excuses or always accuses.
+phone's layout. No real screen reader has been tried, but it's tested that no word is hidden from one
+once a season has begun. The odds behind the hints about fog and wind are only tested too, and so is
+the game's balance: a keeper who pays attention does better, on average, than one who always excuses
+or always accuses.
 
 No proof says that a call returns. Arithmetic, indexes and ranges, such as a trust from 0 to 100, are
 checked at run time wherever the compiler can't prove them.
@@ -125,7 +136,7 @@ checked at run time wherever the compiler can't prove them.
 
 | In site/src | |
 |-|-|
-| rules/ | The game and its claims, with no vars or views. Start at season.stet. promises.stet says what each move does, and secrecy.stet proves what stays sealed |
+| rules/ | The game and its claims, with no vars or views. Start at season.stet. promises.stet says what each move does, and secrecy.stet proves what stays sealed. twins.tests makes the villages for sealed.tests |
 | game.stet | The page's state: the saved diary of moves, and who is being heard |
 | scene/ | The canvas. picture.stet says what's to be shown, and painter.stet draws it |
 | views/ | The desk, the dialogs and the chronicle |
