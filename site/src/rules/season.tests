@@ -16,7 +16,9 @@ pub fn two_short_jars() -> Season {
   staged([60, 40, 60, 60, 60, 60], [Luck {}, Luck {}, Luck {}, Luck { spill: 4 }, Luck {}, Luck {}])
 }
 
-pub fn truth_of(season: Season, family: Family) -> Truth { season.households[Int(family)].today.truth }
+pub fn truth_of(season: Season, family: Family) -> Truth {
+  season.households[Int(family)].today.truth
+}
 
 fn trusts(season: Season) -> List<Int> { season.households.map(home => home.trust()) }
 
