@@ -14,10 +14,14 @@ It's written in Stet, whose pages are experimental. It has only been tried in Ch
 
 - Compare each jar with its chalk mark, the fog over its net, the wind and the village's talk.
 - You have five hours a morning. **Ask** (1 hour) and you may be lied to. **Inspect** (2 hours) the
-  fog gauge, the net, the path or the cellar, and you learn the truth about that alone. Inspecting a
-  torn net mends it.
+  fog gauge, the net, the path, the cellar or the kitchen, and you learn the truth about that alone.
+  Inspecting a torn net mends it. The kitchen shows that morning's hardship and the extra cups drunk
+  for it, even 0, or else that there's none. It moves no trust, and isn't a search.
 - **Excuse** or **accuse** every short jar. The household and those next door grow more open or more
   secretive, which you can see in their faces, shutters and fences.
+- **Send water** (1 hour) to a household whose jar is short, at the beans' expense. See below.
+- Open **Before** to read what a household said on earlier mornings, what you found and took, and
+  whether you sent water.
 - Keep the beans watered and the village on your side. Then read the chronicle, which draws any
   morning again as it really was, and shows how two other keepers would have fared.
 
@@ -26,6 +30,28 @@ such as the handbook.
 
 The season is saved in the browser as you go. If a tab has missed what another one saved, your next
 move there only brings it up to date. A village's number always deals the same nights.
+
+### Sending water
+
+Once a morning in the whole village, you can send 3 cups to a household whose jar is short, before or
+after its verdict. They leave the tank at once, so it must have 3. When you can't send, the desk says
+why. The jar still needs its verdict, and a pitcher stands at their door that morning.
+
+They get the water at dusk, so it changes none of that morning's answers, findings or verdicts. A
+household is **in need** if it had a hardship that morning, thirst included, or if that day's fine took
+any of its drinking water. Its cellar and trust count as they stand when you end the day.
+
+| The household | The chronicle's name | The 3 cups are | Its trust | Next door |
+|-|-|-|-|-|
+| In need, under 6 cups in the cellar | Eased a need | used | +15 | +4 |
+| In need, 6 or more | Helped a hoarder | used | +5 | −6 |
+| No need, trust 45 or more | Sent back | delivered | 0 | −3 |
+| No need, trust under 45 | Went to the cellar | hidden | 0 | −6 |
+
+A household that uses the water isn't thirsty next morning from that day's fine. Cups sent back join
+the nameless total that's left by the tank in the dark. Then dusk goes on with the new trust: cellars
+are brought back, trust fades, and the beans draw. Only the chronicle says which of the four it was.
+The two other keepers send nothing.
 
 ## What the owner has settled
 
@@ -38,8 +64,9 @@ move there only brings it up to date. A village's number always deals the same n
 3. **"Beans need" goes by the whole season's fog,** the nights to come included. It gives that total
    to within 14 cups, and nothing about any household.
 4. **A saved season always replays as it was played.** Only the village and the moves are saved, with
-   no version. So no change may alter what a village deals, which moves are allowed, or the cups, trust
-   and harvest that come of them.
+   no version. So no change may alter what a village deals, when a move is allowed, or the cups, trust
+   and harvest that come of it. A new kind of move may be added, as the kitchen and sending water were,
+   and a season that's already saved can use it from then on.
 5. **A cellar is drawn with at most 40 flasks.** Each morning's page in the chronicle says in words
    whose cellars held water at dawn and how many cups, even where the jar was full, or else that all
    were empty.
