@@ -38,11 +38,17 @@ pub fn Jar.is_short(self) -> Bool {
 
 pub fn Jar.awaits_verdict(self) -> Bool { @is_short() and @verdict is none }
 
-pub fn Jar.found(self, subject: Subject) -> Cups? {
+pub fn Jar.finding_on(self, subject: Subject) -> Finding? {
   claim (result is none) == (every finding in @findings { finding.subject != subject })
-  claim if result is some(cups) { @findings.has(Finding { subject, cups }) }
+  claim if result is some(finding) { finding.subject == subject and @findings.has(finding) }
 
-  @findings.first_where(finding => finding.subject == subject)?.cups
+  @findings.first_where(finding => finding.subject == subject)
+}
+
+pub fn Jar.found(self, subject: Subject) -> Cups? {
+  claim result == @finding_on(subject)?.cups
+
+  @finding_on(subject)?.cups
 }
 
 pub fn Jar.was_searched(self) -> Bool { @found(:cellar) is not none }

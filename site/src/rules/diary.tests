@@ -38,13 +38,16 @@ test "a diary keeps every move of a whole season" (village: VillageNumber, morni
   }
 }
 
+// All that could be inspected when the checksum was taken.
+const first_subjects: List<Subject> = [:gauge, :net, :path, :cellar]
+
 // A save of a whole season, whose keeper tries things at random. Some of them aren't allowed.
 fn erratic_diary(village: VillageNumber) -> Diary {
   var dice = random.new(village), moves = List<Move>()
   for _ in 0..season_length {
     for _ in 0..dice.below(12) {
       family = Family.all[dice.below(family_count)]
-      subject = Subject.all[dice.below(4)]
+      subject = first_subjects[dice.below(4)]
       moves.push(if dice.below(3) == 0 { :ask(family) } else { :inspect(family, subject) })
     }
 
@@ -80,7 +83,7 @@ fn figures_of(diary: Diary) -> List<Int> {
       })
 
       for cause in Cause.all { figures.push(truth.delivery.lost_to(cause)) }
-      for subject in Subject.all { figures.push(jar.found(subject) else -1) }
+      for subject in first_subjects { figures.push(jar.found(subject) else -1) }
     }
   }
 

@@ -66,6 +66,14 @@ test "being asked earns a little trust, and a search for nothing loses more" {
   expect home.trust() == 54
 }
 
+test "a look in the kitchen moves no trust, and isn't a search" {
+  var home = mamanis(each(40, 60), Luck { spill: 2 })
+  trust = home.trust()
+  home.show(:kitchen)
+  expect home.trust() == trust and not home.today.jar.was_searched()
+  expect home.receive(:excuse) == if trust == 40 { :fooled } else { :believed }
+}
+
 test "mercy can bring hidden water back" {
   var home = mamanis(60, Luck { hardship: :fever })
   expect home.today.jar.rumor is none

@@ -91,10 +91,12 @@ pub spec fn is_honest(account: Account, truth: Truth) -> Bool {
 }
 
 // The gauge is a mossy stone beside each net, which shows how much fog really came.
-pub type Subject = gauge | net | path | cellar
+pub type Subject = gauge | net | path | cellar | kitchen
 
-// The cups that a gap took, that a tear lost, that wet the path or that lie in the cellar.
-pub data Finding { subject: Subject, cups: Cups }
+// The cups that a gap took, that a tear lost, that wet the path, that lie in the cellar or that
+// were drunk for a hardship. Only the kitchen shows a hardship, and it does even if that cost no
+// cup.
+pub data Finding { subject: Subject, cups: Cups, hardship: Hardship? = none }
 
 pub fn inspect(truth: Truth, subject: Subject) -> Finding {
   claim result.subject == subject and is_accurate(result, truth)
@@ -104,14 +106,18 @@ pub fn inspect(truth: Truth, subject: Subject) -> Finding {
     :net => truth.delivery.lost_to(:torn)
     :path => truth.delivery.lost_to(:spilled)
     :cellar => truth.cellar
+    :kitchen => truth.delivery.lost_to(:need)
   }
 
-  Finding { subject, cups }
+  Finding { subject, cups, hardship: if subject == :kitchen { truth.hardship } else { none } }
 }
 
 pub spec fn is_accurate(finding: Finding, truth: Truth) -> Bool {
-  (finding.subject == :gauge and finding.cups == truth.delivery.lost_to_gap)
-    or (finding.subject == :net and finding.cups == truth.delivery.lost_to_tear)
-    or (finding.subject == :path and finding.cups == truth.delivery.books.spilled)
-    or (finding.subject == :cellar and finding.cups == truth.cellar)
+  finding == Finding { subject: :gauge, cups: truth.delivery.lost_to_gap }
+    or finding == Finding { subject: :net, cups: truth.delivery.lost_to_tear }
+    or finding == Finding { subject: :path, cups: truth.delivery.books.spilled }
+    or finding == Finding { subject: :cellar, cups: truth.cellar }
+    or (finding.subject == :kitchen
+      and finding.cups == truth.delivery.books.used - drinking_share
+      and finding.hardship == truth.hardship)
 }

@@ -38,7 +38,14 @@ test "a gruff household may refuse to answer though it has hidden nothing" {
 
 test "each inspection finds its own thing" {
   truth = truth_of(Luck { gap: 3, spill: 1 }, 44, is_torn: true, old_cellar: 6)
-  expect Subject.all.map(subject => inspect(truth, subject).cups) == [3, 5, 1, 8]
+  expect Subject.all.map(subject => inspect(truth, subject).cups) == [3, 5, 1, 8, 0]
+}
+
+test "only the kitchen shows a hardship" {
+  truth = truth_of(Luck { hardship: :guests }, 50)
+  expect Subject.all.map(subject => inspect(truth, subject).hardship)
+    == [none, none, none, none, :guests]
+  expect inspect(truth, :kitchen).cups == 2
 }
 
 test "a plea is true only if the hardship really cost the jar a cup" {

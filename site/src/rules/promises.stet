@@ -39,10 +39,12 @@ spec fn finds_one_thing(before: Season, after: Season, family: Family, subject: 
     :net => home.today.truth.delivery.lost_to_tear
     :path => home.today.truth.delivery.books.spilled
     :cellar => home.books.hidden
+    :kitchen => home.today.truth.delivery.books.used - delivery.drinking_share
   }
 
+  hardship = if subject == :kitchen { home.today.truth.hardship } else { none }
   findings = after.jar(family).findings
-  findings == before.jar(family).findings + [Finding { subject, cups }]
+  findings == before.jar(family).findings + [Finding { subject, cups, hardship }]
     and after.jar(family) == Jar { ..before.jar(family), findings }
     and after.hours == before.hours - hours_to_inspect
     and touches_one_jar(before, after, family, poured: 0)

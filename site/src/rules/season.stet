@@ -160,8 +160,8 @@ pub fn Season.play(edit self, move: Move) -> Bool {
 
   // That finding is the one that the page reads back.
   claim if result and move is :inspect(family, subject) {
-    @jar(family).found(subject)
-      == inquiry.inspect(@households[Int(family)].today.truth, subject).cups
+    @jar(family).finding_on(subject)
+      == inquiry.inspect(@households[Int(family)].today.truth, subject)
   }
 
   // A verdict is marked on the jar that it was given on, and brings in what was demanded.

@@ -129,7 +129,7 @@ test "a thief and an honest double look alike until the right thing is inspected
     expect thief.play(:ask(:mamani)) and double.play(:ask(:mamani))
     claim look_alike(thief, double)
     expect thief.play(:inspect(:mamani, subject)) and double.play(:inspect(:mamani, subject))
-    claim look_alike(thief, double) == (subject is :gauge | :net)
+    claim look_alike(thief, double) == (subject is :gauge | :net | :kitchen)
   }
 }
 

@@ -101,6 +101,7 @@ fn plot_of(jar: Jar) -> Plot {
     Loss { cause: :dry, cups: jar.found(:gauge) else 0 },
     Loss { cause: :torn, cups: jar.found(:net) else 0 },
     Loss { cause: :spilled, cups: jar.found(:path) else 0 },
+    Loss { cause: :need, cups: jar.found(:kitchen) else 0 },
   ]
 
   Plot {
@@ -122,6 +123,7 @@ spec fn was_found(jar: Jar, loss: Loss) -> Bool {
     :dry => jar.found(:gauge) == loss.cups
     :torn => jar.found(:net) == loss.cups
     :spilled => jar.found(:path) == loss.cups
-    :need | :hidden => false
+    :need => jar.found(:kitchen) == loss.cups
+    :hidden => false
   }
 }

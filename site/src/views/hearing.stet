@@ -112,10 +112,10 @@ view Hours(left: Int) {
 view Inspection(jar: Jar, subject: Subject) {
   errand = evidence.errand_to(subject)
 
-  if jar.found(subject) is some(count) {
-    <p class="errand finding" class.telling={count > 0}>
+  if jar.finding_on(subject) is some(found) {
+    <p class="errand finding" class.telling={found.cups > 0 or found.hardship is not none}>
       <b><SubjectIcon subject={subject}/>{errand.title}</b>
-      <small>{evidence.finding(subject, count)}</small>
+      <small>{evidence.finding(found)}</small>
     </p>
   } else {
     <button
@@ -136,6 +136,7 @@ view SubjectIcon(subject: Subject) {
     :net => <Icon name={icons.grid_3x3}/>
     :path => <Icon name={icons.footprints}/>
     :cellar => <Icon name={icons.key_round}/>
+    :kitchen => <Icon name={icons.cooking_pot}/>
   }
 }
 

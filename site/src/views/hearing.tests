@@ -7,7 +7,7 @@ with test_tabs
 
 fn findings(tab: BrowserTab) -> Text { text_of(tab, ".finding b, .finding small") }
 
-// Between them, the three short jars have each thing both there and not there.
+// Between them, the three short jars have each thing but a hardship both there and not there.
 test "each inspection of the first morning reads as what happened, under its own heading" {
   set_time_limit(120s)
   tab = open_village_seven()
@@ -20,6 +20,7 @@ test "each inspection of the first morning reads as what happened, under its own
     ("Rojas: 10 short", "path", "Path | 4 cups spilled.", true),
     ("Rojas: 10 short", "cellar", "Cellar | Nothing is hidden.", false),
     ("Choque: 8 short", "gauge", "Fog gauge | A dry gap cost 4 cups.", true),
+    ("Choque: 8 short", "kitchen", "Kitchen | There's no hardship.", false),
   ]
 
   for (plot, subject, words, is_telling) in inspections {
@@ -29,6 +30,21 @@ test "each inspection of the first morning reads as what happened, under its own
     expect findings(tab) == words
     expect (tab.count(css(".finding.telling")) == 1) == is_telling
   }
+}
+
+test "the kitchen names the hardship, and its cups are drawn into the jar" {
+  tab = open_diary(excusing_until(2, Diary { village: 7 }))
+  tab.click("Varela: 9 short")
+  tab.click("Inspect the kitchen")
+  expect findings(tab) == "Kitchen | 3 cups extra for a fever." and tab.is_visible("3 hours left")
+  expect read_jar(tab, :varela) == "nnn............"
+}
+
+test "the kitchen shows a hardship that there was no water to spare for" {
+  tab = open_diary(excusing_until(3, Diary { village: 119 }))
+  tab.click(css(".plot", showing: "Choque"))
+  tab.click("Inspect the kitchen")
+  expect text_of(tab, ".finding.telling small") == "0 cups extra for a sick goat."
 }
 
 // The Quispes hid 3, 3, 5, 2 and 3 cups on the first five nights, and none since. Last night a tear

@@ -1,6 +1,7 @@
 // How the page puts what the keeper sees and finds.
 import ../rules/case { Jar }
-import ../rules/inquiry { Subject }
+import ../rules/inquiry { Finding, Subject }
+import ../rules/luck { Hardship }
 import ../rules/village { Family }
 import ../rules/weather { Cover, Wind }
 
@@ -24,14 +25,24 @@ pub fn wind_hint(wind: Wind, family: Family) -> Str {
 pub data Errand { title: Literal, question: Literal }
 
 pub table errand_to(subject: Subject) -> Errand {
-  :gauge  => Errand { title: "Fog gauge", question: "Was it a dry night?" }
-  :net    => Errand { title: "Net", question: "If it's torn, you mend it." }
-  :path   => Errand { title: "Path", question: "Was any spilled?" }
-  :cellar => Errand { title: "Cellar", question: "An insult, if it's empty." }
+  :gauge   => Errand { title: "Fog gauge", question: "Was it a dry night?" }
+  :net     => Errand { title: "Net", question: "If it's torn, you mend it." }
+  :path    => Errand { title: "Path", question: "Was any spilled?" }
+  :cellar  => Errand { title: "Cellar", question: "An insult, if it's empty." }
+  :kitchen => Errand { title: "Kitchen", question: "Is there a hardship?" }
 }
 
-pub fn finding(subject: Subject, count: Int) -> Text {
-  match (subject, count > 0) {
+pub table object_of(hardship: Hardship) -> Str {
+  :fever   => "a fever"
+  :guests  => "guests"
+  :newborn => "a newborn"
+  :goat    => "a sick goat"
+  :thirst  => "thirst"
+}
+
+pub fn finding(found: Finding) -> Text {
+  count = found.cups
+  match (found.subject, count > 0) {
     (:gauge, true) => "A dry gap cost {cups(count)}."
     (:gauge, false) => "The fog came in full."
     (:net, true) => "Tear mended: {cups(count)} lost."
@@ -40,6 +51,10 @@ pub fn finding(subject: Subject, count: Int) -> Text {
     (:path, false) => "The path is dry."
     (:cellar, true) => "{cups(count)} hidden."
     (:cellar, false) => "Nothing is hidden."
+    (:kitchen, _) => match found.hardship {
+      some(hardship) => "{cups(count)} extra for {object_of(hardship)}."
+      none => "There's no hardship."
+    }
   }
 }
 

@@ -4,8 +4,7 @@ import ../rules/chronicle { Chronicle, Legacy }
 import ../rules/delivery { Cause }
 import ../rules/inquiry
 import ../rules/judgment { Outcome }
-import ../rules/luck { Hardship }
-import ./evidence { cups }
+import ./evidence { cups, object_of }
 import ./people { plural_of }
 
 pub data Epitaph { title: Literal, text: Literal }
@@ -58,14 +57,6 @@ pub fn what_it_was(case: Case, outcome: Outcome) -> Text {
 
 fn is_for_old_water(case: Case, outcome: Outcome) -> Bool {
   outcome is :caught | :harsh and case.truth.delivery.books.hidden == 0
-}
-
-table object_of(hardship: Hardship) -> Str {
-  :fever   => "a fever"
-  :guests  => "guests"
-  :newborn => "a newborn"
-  :goat    => "a sick goat"
-  :thirst  => "thirst"
 }
 
 pub fn cellars_at_dawn(hoarders: [Case]) -> Text {

@@ -1,6 +1,6 @@
 import ../rules/inquiry { truth_of }
 import ../rules/judgment { Verdict }
-import ../rules/luck { Luck }
+import ../rules/luck { Hardship, Luck }
 
 fn asked(luck: Luck, trust: Int, old_cellar: Int = 0) -> Case {
   var case = Case(:mamani, 1, :thick, none, truth_of(luck, trust, old_cellar: old_cellar))
