@@ -1,5 +1,6 @@
 // One household's morning: what the keeper knows of it, beside what really happened.
 import ./delivery { drinking_share }
+import ./gift { Reception }
 import ./inquiry { Account, Finding, Manner, Subject, Truth, is_accurate, is_honest }
 import ./judgment { Outcome, Verdict }
 import ./luck { Hardship }
@@ -22,6 +23,7 @@ pub data Jar {
   verdict: Verdict? = none,
   // What the household handed over when it was accused.
   paid: Cups = 0,
+  was_sent_water: Bool = false,
 }
 
 // The fine is no more than a household's drinking share, so the innocent can pay it as readily as
@@ -68,7 +70,12 @@ pub fn Jar.demand(self) -> Cups {
   @shortfall().clamp(0, largest_fine)
 }
 
-pub type Case { pub readonly jar: Jar, pub readonly truth: Truth }
+pub type Case {
+  pub readonly jar: Jar,
+  pub readonly truth: Truth,
+  // What came of the keeper's water, once dusk has settled that.
+  pub readonly reception: Reception? = none,
+}
   claim @jar.mark == @truth.delivery.mark and @jar.delivered == @truth.delivery.books.delivered
   // An inspection always tells the truth about the one thing inspected.
   claim every finding in @jar.findings { is_accurate(finding, @truth) }
@@ -78,6 +85,8 @@ pub type Case { pub readonly jar: Jar, pub readonly truth: Truth }
   }
   claim follows_from_motive(@truth)
   claim @jar.paid == 0 or @jar.verdict == :accuse
+  claim @reception is none or @jar.was_sent_water
+  claim if @jar.was_sent_water { @jar.is_short() }
   // Nothing that the keeper does alters what happened.
   claim every method { identical(@truth, old @truth) }
 
@@ -123,6 +132,21 @@ pub fn Case.inspect(edit self, subject: Subject) {
 pub fn Case.close(edit self, verdict: Verdict) {
   @jar.paid = if verdict == :accuse { @jar.demand() } else { 0 }
   @jar.verdict = verdict
+}
+
+// Whether water has been sent, and still stands at the door.
+pub fn Case.awaits_dusk(self) -> Bool { @jar.was_sent_water and @reception is none }
+
+pub fn Case.leave_pitcher(edit self) {
+  proved require @jar.is_short()
+
+  @jar.was_sent_water = true
+}
+
+pub fn Case.settle(edit self, reception: Reception) {
+  proved require @awaits_dusk()
+
+  @reception = reception
 }
 
 pub fn Case.outcome(self) -> Outcome? {

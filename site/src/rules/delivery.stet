@@ -19,7 +19,7 @@ pub type Delivery {
   pub readonly lost_to_tear: Cups,
   pub readonly books: Ledger,
 }
-  claim @books.used >= drinking_share
+  claim @books.used >= drinking_share and @books.sent == 0
   // The five causes add up to exactly what's missing from the jar.
   claim @mark - @books.delivered
     == @lost_to_gap

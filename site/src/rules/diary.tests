@@ -90,10 +90,27 @@ fn figures_of(diary: Diary) -> List<Int> {
   figures
 }
 
-fn checksum_of(first_village: VillageNumber, last_village: VillageNumber) -> Int {
+// The same keeper, who also looks into kitchens and sends water, before verdicts and after.
+fn generous_diary(village: VillageNumber) -> Diary {
+  var dice = random.new(village), moves = List<Move>()
+  for move in erratic_diary(village).moves {
+    family = Family.all[dice.below(family_count)]
+    match dice.below(8) {
+      0 => moves.push(:inspect(family, :kitchen))
+      1 | 2 => moves.push(:send_water(family))
+      else => {}
+    }
+
+    moves.push(move)
+  }
+
+  Diary { village, moves }
+}
+
+fn checksum_of(diary_of: fn(VillageNumber) -> Diary) -> Int {
   var sum = 0
-  for village in first_village..=last_village {
-    for figure in figures_of(erratic_diary(village)) { sum = (sum * 131 + figure) % 1_000_000_007 }
+  for village in 1..=9999 {
+    for figure in figures_of(diary_of(village)) { sum = (sum * 131 + figure) % 1_000_000_007 }
   }
 
   sum
@@ -103,5 +120,10 @@ fn checksum_of(first_village: VillageNumber, last_village: VillageNumber) -> Int
 // change, and never the checksum.
 test "in every village, a saved season replays as it always has" {
   set_time_limit(120s)
-  expect checksum_of(1, 9999) == 133_199_388
+  expect checksum_of(erratic_diary) == 133_199_388
+}
+
+test "in every village, a saved season with water sent replays as it always has" {
+  set_time_limit(120s)
+  expect checksum_of(generous_diary) == 197_010_279
 }

@@ -1,6 +1,7 @@
 // One household through the season: its water, its net and its view of the keeper.
 import ./case { Case, Jar }
 import ./delivery { Delivery, drinking_share }
+import ./gift { Reception, pitcher_cups }
 import ./inquiry { Subject, Truth }
 import ./judgment { Outcome, Verdict }
 import ./luck { Hardship, Luck }
@@ -41,8 +42,9 @@ pub type Household {
   claim if @today.jar.awaits_verdict() {
     @today.truth.cellar == @books.hidden and @books.used >= drinking_share
   }
-  // Thirst comes only of a fine that the cellar couldn't cover.
-  claim @condition.is_thirsty == (@today.jar.paid > @today.truth.cellar)
+  // Thirst comes only of a fine that the cellar couldn't cover, and the keeper's water ends it.
+  claim @condition.is_thirsty
+    == (@today.jar.paid > @today.truth.cellar and @today.reception is none)
   // A net that was whole this morning, or that the keeper has been up to, has no tear left.
   claim if @today.truth.delivery.lost_to_tear == 0 or @today.jar.found(:net) is not none {
     @condition.torn_nights == 0
@@ -106,7 +108,7 @@ pub spec fn Household.jar_at_dawn(self, day: Day, sky: Sky, luck: Luck) -> Jar {
 
 // `before` is the same household on the evening before.
 pub spec fn Household.has_woken(self, before: Household, day: Day, sky: Sky, luck: Luck) -> Bool {
-  was_thirsty = before.today.jar.paid > before.today.truth.cellar
+  was_thirsty = before.today.jar.paid > before.today.truth.cellar and before.today.reception is none
   @has_lived(sky, luck, before.has_lasting_tear(), was_thirsty)
     and @today.jar == @jar_at_dawn(day, sky, luck)
     and @past == before.past + [before.today]
@@ -202,6 +204,27 @@ pub fn Household.receive(edit self, verdict: Verdict) -> Outcome {
   @condition.is_thirsty = from_kitchen > 0
   @shift_trust(outcome.own)
   outcome
+}
+
+pub fn Household.leave_pitcher(edit self) {
+  proved require @today.jar.is_short()
+
+  @today.leave_pitcher()
+}
+
+// At dusk the household takes in the pitcher from its door.
+pub fn Household.take_in_water(edit self) -> Reception {
+  proved require @today.awaits_dusk() and not @today.jar.awaits_verdict()
+
+  is_in_need = @today.truth.hardship is not none or @condition.is_thirsty
+  reception = gift.reception_of(is_in_need, @books.hidden, @condition.trust)
+  @today.settle(reception)
+  @books.take_in(pitcher_cups, reception.fate)
+
+  // Thirst is a need, so whoever had it has used the water.
+  @condition.is_thirsty = false
+  @shift_trust(reception.own)
+  reception
 }
 
 // A household that has come to trust the keeper empties its cellar into the tank, under cover of

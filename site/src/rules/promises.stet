@@ -152,7 +152,7 @@ spec fn trust_after(before: Season, move: Move, family: Family) -> Int {
     :ask(asked) if asked == family => household.trust_from_being_heard
     :inspect(searched, :cellar) if searched == family and home.books.hidden == 0 =>
       -household.trust_lost_to_a_search
-    :ask(_) | :inspect(_, _) => 0
+    :ask(_) | :inspect(_, _) | :send_water(_) => 0
     :judge(judged, verdict) => {
       // Whatever a search has found, a verdict counts as it would have without one.
       outcome = judgment.outcome_of(verdict, before.home(judged).today.truth, was_searched: false)
@@ -180,6 +180,7 @@ spec fn rewards_fairness(before: Season, after: Season, move: Move, family: Fami
     :judge(judged, :accuse) if before.home(judged).books.hidden == 0 =>
       now < was or (now == was and (judged != family or was == 0))
     :judge(_, _) => true
+    :send_water(_) => now == was
     :end_day => min(was, first) <= now <= max(was, first)
   }
 }

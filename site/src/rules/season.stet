@@ -5,6 +5,7 @@ part promises, secrecy
 import json { Json }
 import ./case { Jar }
 import ./delivery
+import ./gift { pitcher_cups }
 import ./household { Household }
 import ./inquiry { Finding, Manner, Subject }
 import ./judgment { Verdict }
@@ -18,11 +19,18 @@ import ./weather { Day, Sky, season_length }
 pub const hours_in_a_morning = 5
 pub const hours_to_ask = 1
 pub const hours_to_inspect = 2
+pub const hours_to_send = 1
 
 // The terraces are planted to need this much of what the season's fog promises.
 const planted_percent = 86
 
-pub type Move = ask(Family) | inspect(Family, Subject) | judge(Family, Verdict) | end_day
+pub type Move =
+  | ask(Family)
+  | inspect(Family, Subject)
+  | judge(Family, Verdict)
+  | send_water(Family)
+  | end_day
+
 pub Move is Json
 
 // What happened at the tank last evening.
@@ -98,6 +106,10 @@ pub fn Season.allows(self, move: Move) -> Bool {
       and @jar(family).found(subject) is none
       and @hours >= hours_to_inspect
     :judge(family, _) => @jar(family).awaits_verdict()
+    :send_water(family) => @jar(family).is_short()
+      and @households.all(home => not home.today.jar.was_sent_water)
+      and @hours >= hours_to_send
+      and @tank.level >= pitcher_cups
     :end_day => @households.all(home => not home.today.jar.awaits_verdict())
   }
 }
@@ -197,6 +209,11 @@ pub fn Season.play(edit self, move: Move) -> Bool {
       @households[Int(family)].show(subject)
     }
     :judge(family, verdict) => @judge(family, verdict)
+    :send_water(family) => {
+      @hours -= hours_to_send
+      @tank.send(pitcher_cups)
+      @households[Int(family)].leave_pitcher()
+    }
     :end_day => {
       @close_evening()
       if @day < season_length { @open_morning() } else { @is_over = true }
@@ -228,7 +245,7 @@ fn Season.close_evening(edit self) {
   claim waters_the_beans(old self, self)
 
   @earlier_tanks.push(@tank)
-  var returned = 0
+  var returned = take_in_water(edit @households)
   for edit home in @households {
     returned += home.make_amends()
     home.reflect()
@@ -236,6 +253,17 @@ fn Season.close_evening(edit self) {
 
   @tank.pour(returned)
   @last_evening = Evening { returned, missed: @tank.draw(@daily_draw) }
+}
+
+// Whoever was sent water takes it in, and those next door take note. Returns the cups sent back.
+fn take_in_water(edit households: List<Household>) -> Cups {
+  family = Family.all.first_where(it => households[Int(it)].today.awaits_dusk()) else return 0
+  reception = households[Int(family)].take_in_water()
+  for neighbor in Family.all {
+    if neighbor.is_next_to(family) { households[Int(neighbor)].shift_trust(reception.neighbors) }
+  }
+
+  if reception.fate == :delivered { pitcher_cups } else { 0 }
 }
 
 fn Season.open_morning(edit self) {

@@ -1,3 +1,4 @@
+import random
 import ./inquiry { Truth }
 import ./luck { Luck, Night }
 import ./motive { Trust }
@@ -20,7 +21,7 @@ pub fn truth_of(season: Season, family: Family) -> Truth {
   season.households[Int(family)].today.truth
 }
 
-fn trusts(season: Season) -> List<Int> { season.households.map(home => home.trust()) }
+pub fn trusts(season: Season) -> List<Int> { season.households.map(home => home.trust()) }
 
 test "the morning's jars go into the tank, and the terraces draw on it at dusk" {
   var season = two_short_jars()
@@ -140,4 +141,53 @@ test "two villages can look alike at first though the nights to come differ" {
   other = Season(deal)
   expect other != season
   claim look_alike(season, other)
+}
+
+// The trusts, the cellars and the cups left by the tank after a dusk, by the README's own words.
+fn plain_dusk(season: Season, sent: Int) -> (List<Int>, List<Int>, Int) {
+  var trust = trusts(season), cellars = season.households.map(home => Int(home.books.hidden))
+  today = season.households[sent].today
+  is_in_need = today.truth.hardship is not none or today.jar.paid > today.truth.cellar
+  (own, next_door, hidden, sent_back) = match (is_in_need, cellars[sent] >= 6, trust[sent] >= 45) {
+    (true, false, _) => (15, 4, 0, 0)
+    (true, true, _) => (5, -6, 0, 0)
+    (false, _, true) => (0, -3, 0, 3)
+    (false, _, false) => (0, -6, 3, 0)
+  }
+
+  var returned = sent_back
+  cellars[sent] += hidden
+  for index in 0..6 {
+    if index == sent { trust[index] += own }
+    if index == sent - 1 or index == sent + 1 { trust[index] += next_door }
+    trust[index] = trust[index].clamp(0, 100)
+    if trust[index] >= 70 { returned += replace(edit cellars[index], 0) }
+    trust[index] += (season.deal.trusts[index] - trust[index]) / 10
+  }
+
+  (trust, cellars, returned)
+}
+
+test "a dusk with water sent agrees with a plain model" (seed: u16) {
+  var season = Season(luck.deal(seed)), dice = random.new(seed)
+  while not season.is_over {
+    (sent, searched) = (dice.below(family_count), dice.below(family_count))
+    is_sent = season.play(:send_water(Family.all[sent]))
+    _ = season.play(:inspect(Family.all[searched], :cellar))
+    for family in Family.all {
+      _ = season.play(:judge(family, if dice.below(3) == 0 { :accuse } else { :excuse }))
+    }
+
+    expected = plain_dusk(season, sent)
+    expect season.play(:end_day)
+    cellars = season.households.map(home => {
+      home.books.hidden - if season.is_over { 0 } else { home.today.truth.delivery.books.hidden }
+    })
+
+    if is_sent {
+      expect (trusts(season), cellars, Int(season.last_evening.returned)) == expected
+    }
+
+    expect season.tank.sent == season.households.sum(home => home.books.sent)
+  }
 }

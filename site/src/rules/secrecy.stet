@@ -49,6 +49,7 @@ pub fn playing_gives_nothing_away(
       :judge(family, verdict) => {
         proof judging(old one, one, old other, other, family, verdict)
       }
+      :send_water(_) => {}
       :end_day => {
         proof sleeping(old one, one, old other, other)
       }
@@ -65,7 +66,7 @@ spec fn may_tell_apart(one: Season, other: Season, move: Move) -> Bool {
       != inquiry.account_of(family, other.home(family).today.truth)
     :inspect(family, subject) => inquiry.inspect(one.home(family).today.truth, subject)
       != inquiry.inspect(other.home(family).today.truth, subject)
-    :judge(_, _) => false
+    :judge(_, _) | :send_water(_) => false
     :end_day => one.last_evening.returned != other.last_evening.returned or dawns_differ(one, other)
   }
 }
