@@ -132,8 +132,11 @@ dialog.letter::backdrop { background: rgb(20 16 24 / 0.45); backdrop-filter: non
   .figures { order: 1; width: 100%; justify-content: space-between }
   .paper { padding: 14px }
   .desk { grid-area: auto; order: 1; min-height: 0 }
-  .desk:has(.hearing) { min-height: 600px }
+  .desk:has(.hearing) { min-height: 620px }
   .welcome { gap: 10px; padding: 0 }
   .welcome p { font-size: 1rem; line-height: 1.35 }
   .revisit [role="tab"] { flex-basis: 12%; min-width: fit-content }
 }
+
+/* A hearing's lines begin to wrap here. */
+@media (max-width: 350px) { .desk:has(.hearing) { min-height: 670px } }

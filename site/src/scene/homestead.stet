@@ -92,6 +92,17 @@ fn draw_fence(brush: Brush) {
   brush.line(stakes, "#4d3526", 3.4)
 }
 
+// The origin is the doorstep, and the pitcher stands to its left, in front of any fence.
+pub fn draw_pitcher(brush: Brush) {
+  brush.at(-25.0, 5.0, () => {
+    clay = "M-6 0 Q-13 -10 -5 -18 L-9 -26 H6 L5 -18 Q13 -10 6 0 Z"
+    brush.line("M5 -22 Q17 -21 9 -9", "#1f4a5c", 2.6)
+    brush.shape(clay, "#2f7fa3")
+    brush.line(clay, "#fffaf0", 1.4)
+    brush.line("M-7 -12 H7", "#c8f0ff", 2.0)
+  })
+}
+
 // A pocket of dry air, around the net at the origin.
 pub fn draw_gap(brush: Brush) {
   brush.glow(0.0, 0.0, 80.0, "232 180 90", 0.75)

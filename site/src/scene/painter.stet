@@ -83,6 +83,7 @@ fn Painter.paint_homestead(self, brush: Brush, plot: Plot, density: Int) {
   brush.at(x, y + homestead.door_depth, () => {
     homestead.draw_house(brush, plot.family, plot.manner, @seconds)
     if plot.cellar > 0 { homestead.draw_cellar(brush, plot.cellar) }
+    if plot.has_pitcher { homestead.draw_pitcher(brush) }
   })
 }
 

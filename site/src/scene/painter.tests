@@ -60,10 +60,25 @@ test "what an inspection finds is drawn into the jar" {
 
 fn spots_at(family: Family) -> List<(Text, F64, F64)> {
   (x, y) = (F64(family.x), F64(family.y))
-  [("gap", x, y - 36.0), ("puddle", x + 40.0, 524.0), ("cellar", x, y + 112.0)]
+  [
+    ("gap", x, y - 36.0),
+    ("puddle", x + 40.0, 524.0),
+    ("cellar", x, y + 112.0),
+    ("pitcher", x - 25.0, y + 97.0),
+  ]
 }
 
-// Each household's jar, and each place where a gap, a puddle, a cellar or a tear would be drawn.
+// The households that have a pitcher at their door.
+pub fn pitchers(tab: BrowserTab) -> List<Family> {
+  wait(1s)
+  Family.all.filter(family => {
+    color = pixel_at(tab, F64(family.x) - 25.0, F64(family.y) + 97.0)
+    color.b > color.r + 40
+  })
+}
+
+// Each household's jar, and each place where a gap, a puddle, a cellar, a pitcher or a tear would
+// be drawn.
 pub fn read_hillside(tab: BrowserTab) -> List<Text> {
   Family.all.flat_map(family => {
     [read_jar(tab, family), "torn: {has_tear(tab, family)}"]
@@ -71,7 +86,8 @@ pub fn read_hillside(tab: BrowserTab) -> List<Text> {
   })
 }
 
-// Which of a dry gap, a tear, a puddle and a cellar have been drawn at a homestead by `steps`.
+// Which of a dry gap, a tear, a puddle, a cellar and a pitcher have been drawn at a homestead by
+// `steps`.
 fn marks_drawn(tab: BrowserTab, family: Family, steps: fn()) -> List<Text> {
   spots = spots_at(family)
   wait(1s)
@@ -113,6 +129,13 @@ test "an inspection draws what it found on the hillside, and nothing else" {
     tab.click("{family.surname}: {caption}")
     expect marks_drawn(tab, family, () => tab.click("Inspect the {subject}")) == marks
   }
+}
+
+test "sending water draws a pitcher at that door, and nothing else" {
+  tab = open_village_seven()
+  expect pitchers(tab) == []
+  expect marks_drawn(tab, :quispe, () => tab.click("Send water")) == ["pitcher"]
+  expect pitchers(tab) == [:quispe]
 }
 
 test "a cellar is drawn only between the search and the seizure" {

@@ -2,6 +2,7 @@
 import ../rules/case { Case, Jar }
 import ../rules/chronicle { Chronicle }
 import ../rules/delivery { Cause }
+import ../rules/gift { pitcher_cups }
 import ../rules/inquiry { Manner }
 import ../rules/season { Season }
 import ../rules/village { Family }
@@ -24,6 +25,7 @@ pub data Plot {
   mark: Cups? = none,
   cover: Cover? = none,
   is_waiting: Bool = false,
+  has_pitcher: Bool = false,
   // These two have only what has come to light.
   losses: List<Loss> = [],
   cellar: Cups = 0,
@@ -52,7 +54,10 @@ pub fn of_morning(season: Season) -> Picture {
 // The night before this morning, when its jars had yet to be poured into the tank.
 pub fn of_night(season: Season) -> Picture {
   poured = season.jars().sum(jar => jar.delivered + jar.paid)
-  Picture { ..of_morning(season), light: :night, tank_level: season.tank.level - poured }
+
+  // Another tab may have got on with the morning.
+  sent = pitcher_cups * season.jars().count(jar => jar.was_sent_water)
+  Picture { ..of_morning(season), light: :night, tank_level: season.tank.level + sent - poured }
 }
 
 // The rain fills every jar, and the cellars are laid open.
@@ -112,6 +117,7 @@ fn plot_of(jar: Jar) -> Plot {
     mark: jar.mark,
     cover: jar.cover,
     is_waiting: jar.awaits_verdict(),
+    has_pitcher: jar.was_sent_water,
     losses: inspected.filter(loss => loss.cups > 0),
     // An accusation empties a cellar that has been searched.
     cellar: if jar.verdict == :accuse { 0 } else { jar.found(:cellar) else 0 },

@@ -22,3 +22,9 @@ test "a thief and an honest double give the same pictures and the same news" {
     expect news.of_morning(thief) == news.of_morning(double)
   }
 }
+
+test "the night's tank is the same if another tab has sent water since" {
+  var (season, _) = thief_and_double()
+  before = of_night(season).tank_level
+  expect season.play(:send_water(:mamani)) and of_night(season).tank_level == before
+}

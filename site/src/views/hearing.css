@@ -1,4 +1,4 @@
-.hearing { flex: 1; display: flex; flex-direction: column; gap: 12px }
+.hearing { flex: 1; display: flex; flex-direction: column; gap: 9px }
 p, dl, dd, h2, h3, blockquote { margin: 0 }
 
 header {
@@ -26,7 +26,7 @@ header p { grid-column: 1 / -1; font-size: 0.85rem; color: var(--faded-ink) }
   display: grid;
   grid-template-columns: 3.2rem minmax(0, 1fr);
   gap: 2px 8px;
-  padding: 10px 0;
+  padding: 8px 0;
   border-block: 1px solid var(--rule);
   font-size: 0.9rem;
 }
@@ -61,7 +61,7 @@ header p { grid-column: 1 / -1; font-size: 0.85rem; color: var(--faded-ink) }
 .hours i.spent { background: none; border-color: var(--rule) }
 .hours span { margin-left: 4px }
 
-.errand, .account { min-height: 52px; padding: 6px 10px; border-radius: 8px }
+.errand, .account { min-height: 46px; padding: 3px 10px; border-radius: 8px }
 
 .errand {
   display: grid;
@@ -79,12 +79,22 @@ header p { grid-column: 1 / -1; font-size: 0.85rem; color: var(--faded-ink) }
 
 button.errand:enabled:hover { border-color: #a9700f; background: #fff3d6 }
 .errand b { display: flex; align-items: center; gap: 6px; font-size: 0.9rem; font-weight: 600 }
-.errand i { margin-left: auto; font-size: 0.78rem; font-style: normal; color: #8a5a08 }
+.errand i { margin-left: auto; white-space: nowrap; font-size: 0.78rem; font-style: normal; color: #8a5a08 }
 .errand small { font-size: 0.78rem; font-weight: 400; color: var(--faded-ink) }
 
 .finding { background: #e9dfc9; border-color: transparent; animation: appear 0.4s }
 .finding small { color: inherit }
 .finding.telling { background: #2d5560; color: #f6ecd9 }
+
+.send, .sent { border-color: #8fc3d4; background: #e3f2f6 }
+.sent { border-color: transparent; background: #c4e3ec; animation: appear 0.4s }
+.sent small { color: inherit }
+
+/* The reason why water can't be sent has to stay easy to read. */
+.send:disabled { border: 1px dashed var(--rule); background: none; opacity: 1 }
+.send:disabled b { opacity: 0.5 }
+
+.nothing-due { color: var(--faded-ink); font-size: 0.9rem }
 
 .account {
   display: grid;
@@ -106,3 +116,8 @@ button.errand:enabled:hover { border-color: #a9700f; background: #fff3d6 }
 
 .reply { grid-column: 1 / -1; display: grid; align-content: center; animation: appear 0.4s }
 .reply span { font: italic 1rem / 1.25 var(--font-heading) }
+
+@media (max-width: 350px) {
+  .errand { padding-inline: 6px }
+  .errand b { gap: 4px }
+}

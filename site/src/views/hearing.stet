@@ -2,8 +2,9 @@
 import icons { Icon }
 import ../game
 import ../rules/case { Jar }
+import ../rules/gift { pitcher_cups }
 import ../rules/inquiry { Subject }
-import ../rules/season { hours_in_a_morning, hours_to_ask, hours_to_inspect }
+import ../rules/season { hours_in_a_morning, hours_to_ask, hours_to_inspect, hours_to_send }
 import ../scene/colors
 import ../words/evidence { cups }
 import ../words/people
@@ -27,6 +28,8 @@ pub view Hearing(jar: Jar) {
     if jar.is_short() {
       <Inquiries jar={jar}/>
       <Ruling jar={jar}/>
+    } else {
+      <p class="nothing-due">"A full jar needs no verdict, and can't be sent water."</p>
     }
   </article>
 }
@@ -99,6 +102,7 @@ view Inquiries(jar: Jar) {
       </button>
     }
     for subject in Subject.all { <Inspection jar={jar} subject={subject}/> }
+    <Sending jar={jar}/>
   </section>
 }
 
@@ -137,6 +141,28 @@ view SubjectIcon(subject: Subject) {
     :path => <Icon name={icons.footprints}/>
     :cellar => <Icon name={icons.key_round}/>
     :kitchen => <Icon name={icons.cooking_pot}/>
+  }
+}
+
+view Sending(jar: Jar) {
+  if jar.was_sent_water {
+    <p class="errand sent">
+      <b><Icon name={icons.glass_water}/>"Water sent"</b>
+      <small>"They'll have it at dusk."</small>
+    </p>
+  } else {
+    <button
+      class="errand send"
+      aria-label="Send water"
+      aria-describedby="send-terms"
+      disabled={not game.season.allows(:send_water(jar.family))}
+      on.click={game.play(:send_water(jar.family))}
+    >
+      <b><Icon name={icons.glass_water}/>"Send water" <i>"{hours_to_send} h"</i></b>
+      <small id="send-terms">
+        {evidence.obstacle_to_sending(game.season) else "{cups(pitcher_cups)} from the tank."}
+      </small>
+    </button>
   }
 }
 

@@ -1,7 +1,7 @@
 import test_tabs { BrowserTab, css, role, wait }
-import ../helpers { excusing_until, open_diary, open_village_seven, season_of, text_of }
+import ../helpers { excusing_until, judge_all, open_diary, open_village_seven, season_of, text_of }
 import ../rules/diary { Diary, VillageNumber }
-import ../scene/painter { read_jar }
+import ../scene/painter { pitchers, read_jar }
 
 with test_tabs
 
@@ -83,6 +83,62 @@ test "the figures of a household's earlier jars can be read from the keyboard" {
   expect tab.texts(role(:tooltip)) == ["Day 1: 3 of 6, excused Day 2: 12 of 15, excused"]
 }
 
+test "water leaves the tank at once, and the desk says why nobody else can have any" {
+  tab = open_diary(excusing_until(2, Diary { village: 7 }))
+  tab.click("Varela: 9 short")
+  tab.click("Inspect the kitchen")
+  expect text_of(tab, ".tank-label span, .send small") == "65 cups | 3 cups from the tank."
+  tab.click("Send water")
+  expect text_of(tab, ".tank-label span, .sent b") == "62 cups | Water sent"
+  expect tab.is_visible("2 hours left") and tab.is_disabled("4 jars to judge")
+
+  tab.click("Quispe: 3 short")
+  expect tab.is_disabled("Send water")
+  expect text_of(tab, ".send small") == "You've sent water today."
+}
+
+test "the desk says when the tank is too low, until a fine has filled it" {
+  tab = open_diary(excusing_until(11, Diary { village: 450 }))
+  expect tab.is_disabled("Send water")
+  expect text_of(tab, ".tank-label span, .send small") == "0 cups | The tank has under 3 cups."
+  tab.click("Accuse")
+  tab.click(css(".plot", showing: "Rojas"))
+  tab.click("Send water")
+  expect text_of(tab, ".tank-label span") == "0 cups" and pitchers(tab) == [:rojas]
+}
+
+test "the desk says when there's no hour to send water in, or the jar is full" {
+  tab = open_village_seven()
+  for errand in ["Ask what happened", "Inspect the net", "Inspect the path"] { tab.click(errand) }
+  expect tab.is_disabled("Send water") and text_of(tab, ".send small") == "No hours are left."
+  tab.click("Mamani: full")
+  expect not tab.is_visible("Send water")
+  expect tab.is_visible("A full jar needs no verdict, and can't be sent water.")
+}
+
+test "water that's sent outlasts a reload, and its pitcher is gone next morning" {
+  tab = open_village_seven()
+  tab.click("Rojas: 10 short")
+  for errand in ["Ask what happened", "Inspect the net", "Send water"] { tab.click(errand) }
+  expect tab.is_visible("1 hour left") and tab.is_disabled("Inspect the kitchen")
+  tab.reload()
+  expect text_of(tab, ".tank-label span") == "66 cups" and pitchers(tab) == [:rojas]
+
+  judge_all(tab, "Excuse")
+  tab.click("End the day")
+  tab.click("Skip to dawn")
+  expect pitchers(tab) == [] and tab.is_enabled("Send water")
+  expect tab.texts(css(".news li")).has("Someone left 3 cups by the tank in the dark.")
+}
+
+test "a tab that's behind can't send a second pitcher" {
+  tab = open_village_seven()
+  sent = `{"village":7,"moves":[{"send_water":"rojas"}]}`
+  tab.store(:local, "season", sent, is_heard: false)
+  tab.click("Send water")
+  expect tab.stored(:local, "season") == sent and text_of(tab, ".tank-label span") == "66 cups"
+}
+
 // All that the desk, the Mamanis' nameplate and their jar show, at first and after each click.
 fn mamanis_as_seen(village: VillageNumber, clicks: [Str]) -> List<Text> {
   tab = open_diary(Diary { village })
@@ -114,4 +170,29 @@ test "nothing on the screen tells a thief from an honest double, until the cella
   search = ["Mamani: 2 short", "Inspect the cellar"]
   expect mamanis_as_seen(141, search)[1].contains("2 cups hidden.")
   expect mamanis_as_seen(9, search)[1].contains("Nothing is hidden.")
+}
+
+// A full jar's hearing is the shortest, and the Varelas' has the longest finding.
+test "the way onward keeps its place from one hearing to the next, at any size" {
+  set_time_limit(120s)
+  tab = open_diary(excusing_until(2, Diary { village: 7 }))
+  (width, height) = each((320, 640), (360, 640), (390, 844), (1280, 640), (1280, 720))
+  tab.resize(width, height)
+  tab.click("Mamani: full")
+  place = onward_on_the_desk(tab)
+  for click in [
+    "Varela: 9 short",
+    "Ask what happened",
+    "Inspect the kitchen",
+    "Send water",
+    "Accuse",
+    "Quispe: 3 short",
+  ] {
+    tab.click(click)
+    expect onward_on_the_desk(tab) == place
+  }
+}
+
+fn onward_on_the_desk(tab: BrowserTab) -> F64 {
+  (tab.bounding_box(css(".onward")).y - tab.bounding_box(css(".desk")).y).round()
 }

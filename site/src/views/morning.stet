@@ -3,6 +3,7 @@ import browser
 import ../game
 import ../rules/weather { season_length }
 import ../scene/picture
+import ../words/evidence
 import ../words/news
 import ./dialogs { Welcome }
 import ./hearing { Hearing }
@@ -67,7 +68,16 @@ view Desk() {
   } else if game.attended is some(family) {
     <Hearing key={family} jar={game.season.jar(family)}/>
   } else if game.season.jars().any(jar => jar.is_short()) {
-    <Interlude title="Every short jar is judged" text="There's nothing more to do this morning."/>
+    <Interlude
+      title="Every short jar is judged"
+      text={
+        if evidence.obstacle_to_sending(game.season) is none {
+          "You can still pick one on the hillside, and send that household water."
+        } else {
+          "There's nothing more to do this morning."
+        }
+      }
+    />
   } else {
     <Interlude title="Every jar is full" text="There's nothing to judge this morning."/>
   }

@@ -77,6 +77,19 @@ test "a morning that's reopened after its last verdict doesn't say that its shor
   expect text_of(tab, ".interlude h2") == "Every short jar is judged"
 }
 
+test "water can still be sent after the last verdict, and the desk says so until it has been" {
+  tab = open_diary(excusing_all(Diary { village: 7 }))
+  expect text_of(tab, ".interlude p")
+    == "You can still pick one on the hillside, and send that household water."
+  tab.click("Choque: excused")
+  tab.press_in("Send water", "enter")
+  expect text_of(tab, ".tank-label span") == "66 cups"
+  tab.press("tab")
+  expect tab.is_focused("End the day")
+  tab.reload()
+  expect text_of(tab, ".interlude p") == "There's nothing more to do this morning."
+}
+
 test "the desk says that every jar is full on just the mornings when it is" {
   set_time_limit(120s)
   tab = open_page()
