@@ -111,11 +111,11 @@ dialog.letter::backdrop { background: rgb(20 16 24 / 0.45); backdrop-filter: non
 .legend li { display: flex; align-items: center; gap: 6px; margin: 0 }
 .legend i { width: 12px; height: 12px; border-radius: 3px }
 
-/* The outcomes of a judgment. */
-.believed, .caught { background: #cfe6c3; color: #24511c }
-.merciful { background: #d3e4ea; color: #234a55 }
-.fooled, .pardoned, .harsh { background: #f3dca4; color: #654409 }
-.wronged { background: #f0c3b6; color: #7c2416 }
+/* The outcomes of a judgment, and of sending water. */
+.believed, .caught, .eased { background: #cfe6c3; color: #24511c }
+.merciful, .sent_back { background: #d3e4ea; color: #234a55 }
+.fooled, .pardoned, .harsh, .hoarder { background: #f3dca4; color: #654409 }
+.wronged, .cellared { background: #f0c3b6; color: #7c2416 }
 
 @keyframes appear { from { opacity: 0 } }
 

@@ -1,5 +1,6 @@
 // The account of a finished season, with nothing held back.
 import ./case { Case }
+import ./gift { Reception }
 import ./household { Household }
 import ./judgment { Outcome }
 import ./luck { Deal }
@@ -82,6 +83,10 @@ pub fn Chronicle.shortfalls(self) -> List<Case> {
 
 pub fn Chronicle.count(self, outcome: Outcome) -> Int {
   @shortfalls().count(case => case.outcome() == outcome)
+}
+
+pub fn Chronicle.count_received(self, reception: Reception) -> Int {
+  @shortfalls().count(case => case.reception == reception)
 }
 
 // A household's trust at each dawn, and then when the rains came.

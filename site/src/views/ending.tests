@@ -1,11 +1,12 @@
 // The figures here were worked out from village 7's deal by a separate model of the rules.
 import test_tabs { BrowserTab, css, role }
 import ../rules/diary { Diary }
+import ../rules/village { Family }
 import ../helpers {
   excusing_until, judge_all, open_chronicle, open_diary, open_village_seven, playing, season_of,
   skipped, text_of,
 }
-import ../scene/painter { read_jar }
+import ../scene/painter { pitchers, read_jar }
 
 with test_tabs
 
@@ -216,6 +217,77 @@ test "the seven outcomes, and a pardon's story, fit the narrowest phone" {
   tab.resize(320, 640)
   expect not tab.overflows_horizontally(css("html, .desk, .tally, .tally div, .tally dt"))
   tab.click(role(:tab, "1"))
+  expect not tab.overflows_horizontally(css("html, .desk, .story"))
+}
+
+// In village 7, where every short jar is excused.
+fn open_generous_chronicle(gifts: [(Int, Family)]) -> BrowserTab {
+  var diary = Diary { village: 7 }
+  for (day, family) in gifts {
+    diary = playing([:send_water(family)], excusing_until(day, diary))
+  }
+
+  open_diary(excusing_until(13, diary))
+}
+
+const one_of_each: List<(Int, Family)> = [(1, :rojas), (2, :varela), (3, :quispe), (12, :choque)]
+
+test "the chronicle counts the water that was sent, and has it in the books" {
+  tab = open_generous_chronicle(one_of_each)
+  expect text_of(tab, ".gifts :is(dt, dd)")
+    == "Eased a need | 1 | Helped a hoarder | 1 | Sent back | 1 | Went to the cellar | 1"
+  expect text_of(tab, ".books h2, .books li")
+    == "The nets collected 762 cups, and you sent 12 | 452 delivered | 245 used at home | 14 spilled | 63 still hidden"
+  expect tab.has_text(css(".books"), "the Choques 38 and")
+  expect text_of(tab, ".tank-books")
+    == "The tank began with 30 and received 452. You sent 12. The beans drank 470, which left 0. They went without 106."
+  expect tab.texts(css(".rival .trust")) == ["Trust 53", "Trust 48", "Trust 44"]
+}
+
+test "each of the four has its own count, and there are none if no water was sent" {
+  tab = open_generous_chronicle([(1, :quispe), (2, :varela), (3, :mamani)])
+  expect text_of(tab, ".gifts dd") == "2 | 0 | 0 | 1"
+  expect open_generous_chronicle([]).count(css(".gifts")) == 0
+}
+
+test "a morning's page and picture show the water that was sent, and what came of it" {
+  set_time_limit(120s)
+  tab = open_generous_chronicle(one_of_each)
+  expect pitchers(tab) == []
+  pages = [
+    "Rightly excused | Sent back You sent 3 cups. They had no need of them, and left them by the tank in the dark. They thought no more or less of you, but the neighbors thought it careless.",
+    "Rightly excused | Eased a need You sent 3 cups. They needed them, and used them. They were deeply grateful, and the neighbors thought better of you.",
+    "Spared in need | Helped a hoarder You sent 3 cups. They needed them, and used them, though they had plenty in the cellar. They were a little grateful, but the neighbors resented it.",
+    "Fooled you | Went to the cellar You sent 3 cups. They had no need of them, and hid them in the cellar. They thought no more or less of you, but the neighbors knew, and resented it.",
+  ]
+
+  for index, (day, family) in one_of_each {
+    tab.click(role(:tab, "{day}"))
+    expect text_of(tab, ".story:has(.gift) > :is(.outcome, .gift)") == pages[index]
+    expect text_of(tab, ".story:has(.gift) h3").contains(family.surname)
+    expect pitchers(tab) == [family]
+  }
+
+  tab.click(role(:tab, "4"))
+  expect tab.count(css(".gift")) == 0 and pitchers(tab) == []
+  tab.click(role(:tab, "1"))
+  expect text_of(tab, ".tank-label span") == "66 cups"
+}
+
+test "the register gives what came of the water beside the judgment" {
+  tab = open_chronicle([:judge(:rojas, :accuse), :send_water(:rojas)])
+  expect text_of(tab, ".register tbody tr:nth-child(-n + 2) td:nth-child(n + 6)")
+    == "Fooled you | None | Wrongly accused | Eased a need"
+  tab.click("Filter by Water sent")
+  tab.click(css(".register label", showing: "Eased a need"))
+  expect text_of(tab, ".register tbody td:nth-child(-n + 2)") == "Day 1 | Rojas"
+}
+
+test "the water that was sent fits the narrowest phone" {
+  tab = open_generous_chronicle(one_of_each)
+  tab.resize(320, 640)
+  expect not tab.overflows_horizontally(css("html, .desk, .books, .tally div, .tally dt"))
+  tab.click(role(:tab, "12"))
   expect not tab.overflows_horizontally(css("html, .desk, .story"))
 }
 

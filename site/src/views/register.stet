@@ -5,7 +5,7 @@ import ../rules/case { Case }
 import ../rules/weather { Day }
 import ../words/history
 
-data Entry { day: Day, household: Text, short: Int, truth: Text, answer: Text, judgment: Text }
+data Entry { day: Day, household: Text, short: Int, truth: Text, answer: Text, judgment: Text, water: Text }
 Entry is fields.Fields
 
 fn entry_of(case: Case) -> Entry {
@@ -17,10 +17,16 @@ fn entry_of(case: Case) -> Entry {
     truth: history.what_it_was(case, outcome),
     answer: history.candor(case),
     judgment: history.title_of(outcome),
+    water: if case.reception is some(reception) { history.name_of(reception) } else { "None" },
   }
 }
 
 pub view Register(shortfalls: List<Case>, on.revisit: Day) {
+  live water_columns: List<data_table.Column> = if shortfalls.any(case => case.jar.was_sent_water) {
+    [data_table.column("water", "Water sent", filter: true)]
+  } else {
+    []
+  }
   live columns = [
     data_table.column("day", "Day"),
     data_table.column("household", "Household", filter: true),
@@ -28,7 +34,7 @@ pub view Register(shortfalls: List<Case>, on.revisit: Day) {
     data_table.column("truth", "What it really was", sortable: false),
     data_table.column("answer", "What they said"),
     data_table.column("judgment", "Your judgment", filter: true),
-  ]
+  ] + @water_columns
   live entries = shortfalls.map(case => entry_of(case))
   live table = data_table.table(@entries, entry => "{entry.day} {entry.household}", @columns)
 

@@ -26,6 +26,12 @@ view Story(case: Case) {
     <span class="outcome {outcome.name}">{history.title_of(outcome)}</span>
     <Losses case={case}/>
     <p>"{history.candor(case)} {history.consequence(case, outcome)}"</p>
+    if case.reception is some(reception) {
+      <p class="gift">
+        <span class="outcome {reception.name}">{history.name_of(reception)}</span>
+        " {history.what_came_of(reception)}"
+      </p>
+    }
   </section>
 }
 

@@ -1,5 +1,6 @@
 // The chronicle's first page: how the keeper is remembered, and where the water went.
 import ../rules/chronicle { Chronicle }
+import ../rules/gift { Reception }
 import ../rules/judgment { Outcome }
 import ../rules/rivals
 import ../rules/tank { opening_level }
@@ -25,8 +26,22 @@ pub view Summary(chronicle: Chronicle) {
         }
       </dl>
     </section>
+    if chronicle.books.sent > 0 { <Gifts chronicle={chronicle}/> }
     <Rivals chronicle={chronicle}/>
   </article>
+}
+
+view Gifts(chronicle: Chronicle) {
+  <section class="gifts">
+    <h3>"The water that you sent"</h3>
+    <dl class="tally">
+      for reception in Reception.all {
+        <div class={reception.name}>
+          <dt>{history.name_of(reception)}</dt><dd>{chronicle.count_received(reception)}</dd>
+        </div>
+      }
+    </dl>
+  </section>
 }
 
 view Rivals(chronicle: Chronicle) {
@@ -65,7 +80,10 @@ pub view WaterBooks(chronicle: Chronicle) {
   ]
 
   <section class="books paper light">
-    <h2>"The nets collected {books.collected} cups"</h2>
+    <h2>
+      "The nets collected {books.collected} cups"
+      if books.sent > 0 { ", and you sent {books.sent}" }
+    </h2>
     <div class="shares" aria-hidden="true">
       for (name, count, color) in shares key name {
         <i style.flex-grow={count} style.background-color={color}></i>
@@ -78,7 +96,9 @@ pub view WaterBooks(chronicle: Chronicle) {
     </ul>
     <p>{history.still_hidden(chronicle)}</p>
     <p class="tank-books">
-      "The tank began with {opening_level} and received {tank.received}. The beans drank {tank.drawn}, which left {tank.level}."
+      "The tank began with {opening_level} and received {tank.received}."
+      if tank.sent > 0 { " You sent {tank.sent}." }
+      " The beans drank {tank.drawn}, which left {tank.level}."
       if tank.missed > 0 { " They went without {tank.missed}." }
     </p>
   </section>

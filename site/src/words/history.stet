@@ -2,6 +2,7 @@
 import ../rules/case { Case }
 import ../rules/chronicle { Chronicle, Legacy }
 import ../rules/delivery { Cause }
+import ../rules/gift { Reception, pitcher_cups }
 import ../rules/inquiry
 import ../rules/judgment { Outcome }
 import ./evidence { cups, object_of }
@@ -26,6 +27,25 @@ pub table title_of(outcome: Outcome) -> Str {
   :caught   => "Rightly accused"
   :harsh    => "Punished in need"
   :wronged  => "Wrongly accused"
+}
+
+pub table name_of(reception: Reception) -> Str {
+  :eased     => "Eased a need"
+  :hoarder   => "Helped a hoarder"
+  :sent_back => "Sent back"
+  :cellared  => "Went to the cellar"
+}
+
+// Where the keeper's water went, and how the household and those next door took it.
+pub fn what_came_of(reception: Reception) -> Text {
+  sequel = match reception {
+    :eased => "They needed them, and used them. They were deeply grateful, and the neighbors thought better of you."
+    :hoarder => "They needed them, and used them, though they had plenty in the cellar. They were a little grateful, but the neighbors resented it."
+    :sent_back => "They had no need of them, and left them by the tank in the dark. They thought no more or less of you, but the neighbors thought it careless."
+    :cellared => "They had no need of them, and hid them in the cellar. They thought no more or less of you, but the neighbors knew, and resented it."
+  }
+
+  "You sent {cups(pitcher_cups)}. {sequel}"
 }
 
 pub table label_of(cause: Cause) -> Str {
