@@ -96,7 +96,7 @@ test "the beans drink at dusk, and the new jars come in at dawn" {
   // and a fever, and bring none of their 9. The Choques lose 5 of 12 to their tear, and hide 2.
   expect text_of(tab, ".standing") == "3 short | 6 short | full | 9 short | 7 short | full"
   expect text_of(tab, ".tank-label span") == "65 cups" and tab.is_visible("5 hours left")
-  expect tab.attribute(css(".record li"), "aria-label") == "Day 1: 3 of 6, excused"
+  expect tab.attribute(css(".record .jar"), "data-tip") == "Day 1: 3 of 6, excused"
   expect tab.attribute(css(".record i"), "style") == "height: 50%;"
   tab.click("Rojas: 6 short")
   expect tab.attribute(css(".record i"), "style") == "height: 33%;"
@@ -206,7 +206,7 @@ test "on a phone nothing is too wide, and the night is brought into view" {
 test "the last morning's eleven earlier jars fit the narrowest phone" {
   tab = open_diary(excusing_until(12, Diary { village: 7 }))
   tab.resize(320, 640)
-  expect tab.count(css(".record li")) == 11 and not tab.overflows_horizontally(css("html"))
+  expect tab.count(css(".record .jar")) == 11 and not tab.overflows_horizontally(css("html"))
 }
 
 test "every morning and the chronicle fit the narrowest phone, and their paper" {

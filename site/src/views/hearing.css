@@ -33,20 +33,26 @@ header p { grid-column: 1 / -1; font-size: 0.85rem; color: var(--faded-ink) }
 
 .clues dt { color: var(--faded-ink); font: inherit }
 
-/* The pointer meets only the jars, so the long tooltip never opens between two of them. */
-.record { display: flex; gap: 5px; max-width: fit-content; margin: 0; padding: 0; list-style: none; pointer-events: none }
+/* The pointer meets only the button's parts, so the long tooltip never opens between two jars. */
+.record { display: flex; align-items: stretch; gap: 0; width: fit-content; max-width: 100%; height: auto; min-height: 0; margin: -5px -2.5px; padding: 0; outline-offset: -2px; pointer-events: none }
+.record > * { padding: 5px 0; cursor: pointer; pointer-events: auto }
 
-.record li {
+.jar { width: 23px; min-width: 0; padding-inline: 2.5px }
+
+.jar span {
   display: flex;
   align-items: end;
-  width: 18px;
   height: 22px;
-  margin: 0;
   border: 1px solid var(--rule);
   border-radius: 3px;
   background: #fffaf0;
-  pointer-events: auto;
 }
+
+.opener { flex: none; display: grid; place-items: center; width: 22px }
+.record[aria-expanded="true"] .opener { rotate: 180deg }
+
+.notes { grid-column: 1 / -1; display: grid; gap: 4px; margin-top: 6px; font-size: 0.85rem; line-height: 1.3 }
+.notes b { font-weight: 600 }
 
 .record i { flex: 1; background: #4db4d6 }
 .record .excused { border: 2px solid var(--excuse) }

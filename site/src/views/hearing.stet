@@ -7,6 +7,7 @@ import ../rules/inquiry { Subject }
 import ../rules/season { hours_in_a_morning, hours_to_ask, hours_to_inspect, hours_to_send }
 import ../scene/colors
 import ../words/evidence { cups }
+import ../words/notes
 import ../words/people
 
 pub view Hearing(jar: Jar) {
@@ -35,31 +36,47 @@ pub view Hearing(jar: Jar) {
 }
 
 // A small jar for each earlier morning, in which a tear or a habit of hiding shows as a pattern.
-// The keyboard reads them all at one stop, so that they don't lengthen the way to the verdict.
+// They're all one button, so that they don't lengthen the keyboard's way to the verdict. It opens
+// the notes, since a finger gets no tooltip.
 view Record(jars: List<Jar>) {
-  <ol
-    class="record"
-    tabindex="0"
-    aria-label="Earlier jars"
-    data-tip={jars.map(jar => summary_of(jar)).join("\n")}
-  >
-    for jar in jars key jar.day {
-      summary = summary_of(jar)
-      <li
-        class.excused={jar.verdict == :excuse}
-        class.accused={jar.verdict == :accuse}
-        role="img"
-        aria-label={summary}
-        data-tip={summary}
-      >
-        <i style.height="{jar.delivered * 100 / jar.mark}%"></i>
-      </li>
-    }
-  </ol>
+  var is_open = false
+
+  <dd>
+    <button
+      class="record plain"
+      aria-label="Earlier jars"
+      aria-expanded={@is_open}
+      data-tip={if @is_open { none } else { jars.map(jar => tip_for(jar)).join("\n") }}
+      on.click={@is_open = not @is_open}
+    >
+      for jar in jars key jar.day {
+        <span class="jar" data-tip={if @is_open { none } else { tip_for(jar) }}>
+          <span class.excused={jar.verdict == :excuse} class.accused={jar.verdict == :accuse}>
+            <i style.height="{jar.delivered * 100 / jar.mark}%"></i>
+          </span>
+        </span>
+      }
+      <span class="opener" data-tip={if @is_open { none } else { "Read your notes" }}>
+        <Icon name={icons.chevron_down}/>
+      </span>
+    </button>
+  </dd>
+  if @is_open {
+    <dd class="notes">
+      for jar in jars key jar.day {
+        <p><b>"{summary_of(jar)}."</b> " {notes.of_jar(jar).join(" ")}"</p>
+      }
+    </dd>
+  }
 }
 
 fn summary_of(jar: Jar) -> Text {
   "Day {jar.day}: {jar.delivered} of {jar.mark}, {evidence.standing(jar)}"
+}
+
+fn tip_for(jar: Jar) -> Text {
+  lines = notes.of_jar(jar)
+  if lines.is_empty() { summary_of(jar) } else { "{summary_of(jar)}. {lines.join(" ")}" }
 }
 
 view Clues(jar: Jar) {
@@ -79,9 +96,7 @@ view Clues(jar: Jar) {
       }
     </dd>
     <dt>"Before"</dt>
-    <dd>
-      if earlier.is_empty() { "This is their first jar." } else { <Record jars={earlier}/> }
-    </dd>
+    if earlier.is_empty() { <dd>"This is their first jar."</dd> } else { <Record jars={earlier}/> }
   </dl>
 }
 

@@ -1,6 +1,10 @@
-import test_tabs { BrowserTab, css, role, wait }
-import ../helpers { excusing_until, judge_all, open_diary, open_village_seven, season_of, text_of }
+import json
+import test_tabs { BrowserTab, css, open_blank_tab, role, wait }
+import ../helpers {
+  excusing_until, judge_all, open_diary, open_village_seven, playing, season_of, text_of,
+}
 import ../rules/diary { Diary, VillageNumber }
+import ../rules/season { Move }
 import ../scene/painter { pitchers, read_jar }
 
 with test_tabs
@@ -72,7 +76,7 @@ test "a save that asks and inspects twice has the second of each passed over" {
 
 test "the figures of a household's earlier jars can be read from the keyboard" {
   tab = open_diary(excusing_until(3, Diary { village: 7 }))
-  tab.hover(css(".record li:nth-child(2)"))
+  tab.hover(css(".record .jar:nth-child(2)"))
   wait(1s)
   expect tab.texts(role(:tooltip)) == ["Day 2: 12 of 15, excused"]
 
@@ -81,6 +85,58 @@ test "the figures of a household's earlier jars can be read from the keyboard" {
   tab.press("shift+tab")
   wait(1s)
   expect tab.texts(role(:tooltip)) == ["Day 1: 3 of 6, excused Day 2: 12 of 15, excused"]
+}
+
+// The Rojases were asked, had their net mended and were sent water, which they sent back.
+fn second_morning() -> Diary {
+  moves: List<Move> = [:ask(:rojas), :inspect(:rojas, :net), :send_water(:rojas)]
+  excusing_until(2, playing(moves, Diary { village: 7 }))
+}
+
+const first_note = "Day 1: 5 of 15, excused. They blamed a torn net. A tear lost 6 cups, and you mended it. You sent water."
+
+test "the notes on an earlier jar can be read by the mouse and by the keyboard" {
+  tab = open_diary(second_morning())
+  tab.click(css(".plot", showing: "Rojas"))
+  tab.hover(css(".record .jar"))
+  wait(1s)
+  expect tab.texts(role(:tooltip)) == [first_note] and text_of(tab, ".notes p") == ""
+  tab.click(css(".record .jar"))
+  wait(1s)
+  expect text_of(tab, ".notes p") == first_note and tab.count(role(:tooltip)) == 0
+
+  tab.press_in("Earlier jars", "enter")
+  expect text_of(tab, ".notes p") == ""
+  tab.press("space")
+  expect text_of(tab, ".notes p") == first_note
+}
+
+test "the notes on an earlier jar can be read by touch" {
+  tab = open_blank_tab()
+  tab.add_touch_screen()
+  tab.set_reduced_motion(true)
+  tab.resize(320, 640)
+  tab.visit("/")
+  tab.store(:local, "season", json.encode(second_morning()))
+  tab.tap(css(".plot", showing: "Rojas"))
+  tab.tap(css(".record .jar"))
+  expect text_of(tab, ".notes p") == first_note
+  expect not tab.overflows_horizontally(css("html, .desk, .clues"))
+}
+
+test "the notes have every earlier morning, with what was found and taken" {
+  diary = playing(
+    [:inspect(:quispe, :kitchen), :inspect(:quispe, :cellar), :judge(:quispe, :accuse)],
+    excusing_until(3, Diary { village: 7 }),
+  )
+  tab = open_diary(excusing_until(4, diary))
+  tab.click(css(".plot", showing: "Quispe"))
+  tab.click(css(".record .opener"))
+  expect tab.texts(css(".notes p")) == [
+    "Day 1: 3 of 6, excused.",
+    "Day 2: 12 of 15, excused.",
+    "Day 3: 0 of 8, accused. The kitchen showed 3 cups extra for a fever. The cellar held 11 cups. You took 11 cups.",
+  ]
 }
 
 test "water leaves the tank at once, and the desk says why nobody else can have any" {
