@@ -80,7 +80,6 @@ dialog.letter::backdrop { background: rgb(20 16 24 / 0.45); backdrop-filter: non
 .letter label { width: 6rem; margin-right: auto }
 
 .appendix { display: grid; grid-template-columns: minmax(0, 1fr); gap: 16px; margin-top: 16px }
-.again { justify-self: center; min-height: 44px; padding-inline: 32px }
 .appendix h2 { margin: 0; font-size: 1.4rem }
 
 .revisit { display: flex; flex-wrap: wrap; align-items: center; align-self: start; gap: 4px 12px }

@@ -51,7 +51,7 @@ pub view Ending(chronicle: Chronicle, on.again) {
     </div>
     <tabs.Panel id="leaves" class="desk paper light">
       match @leaf {
-        :rains => <Summary chronicle={chronicle}/>
+        :rains => <Summary chronicle={chronicle} on.again={on.again()}/>
         :morning(day) => <Stories
           day={day}
           cases={chronicle.morning(day)}
@@ -64,6 +64,5 @@ pub view Ending(chronicle: Chronicle, on.again) {
     <TrustCharts chronicle={chronicle}/>
     <WaterBooks chronicle={chronicle}/>
     <Register shortfalls={chronicle.shortfalls()} on.revisit={revisit(value)}/>
-    <button class="again primary light" on.click={on.again()}>"Keep another season"</button>
   </div>
 }

@@ -3,8 +3,8 @@ import test_tabs { BrowserTab, css, role }
 import ../rules/diary { Diary }
 import ../rules/village { Family }
 import ../helpers {
-  excusing_until, judge_all, open_chronicle, open_diary, open_village_seven, playing, season_of,
-  skipped, text_of,
+  excusing_all, excusing_until, judge_all, open_chronicle, open_diary, open_village_seven, playing,
+  season_of, skipped, text_of,
 }
 import ../scene/painter { pitchers, read_jar }
 
@@ -305,4 +305,19 @@ test "another season can be begun from the chronicle" {
   tab.click("Begin the season")
   expect tab.is_visible("Night falls") and tab.is_visible("1 of 12")
   expect tab.bounding_box(css("canvas")).y >= 0.0
+}
+
+test "on a phone, another season is offered on the chronicle's first page" {
+  tab = open_generous_chronicle(one_of_each)
+  tab.resize(320, 640)
+  expect text_of(tab, ".summary button") == "Keep another season"
+  expect tab.bounding_box("Keep another season").y - tab.bounding_box(css("main")).y < 1280.0
+}
+
+test "a double click on End the season doesn't cover the chronicle" {
+  tab = open_diary(excusing_all(excusing_until(12, Diary { village: 7 })))
+  tab.resize(1280, 800)
+  ending = tab.bounding_box("End the season")
+  tab.double_click("End the season")
+  expect tab.bounding_box("Keep another season").overlaps(ending) and tab.count(role(:dialog)) == 0
 }

@@ -27,6 +27,8 @@ header p:first-child, small { color: var(--faded-ink); font-size: 0.85rem }
 .harvest { --fill: #a9d18e }
 .trust { --fill: #f2c466 }
 
+.again { min-height: 44px }
+
 .shares { display: flex; height: 28px; border-radius: 6px; overflow: hidden }
 .shares i { flex-basis: 0 }
 .tank-books { color: var(--faded-ink) }

@@ -7,7 +7,7 @@ import ../rules/tank { opening_level }
 import ../scene/colors
 import ../words/history
 
-pub view Summary(chronicle: Chronicle) {
+pub view Summary(chronicle: Chronicle, on.again) {
   epitaph = history.epitaph(chronicle.legacy())
 
   <article class="summary">
@@ -28,6 +28,10 @@ pub view Summary(chronicle: Chronicle) {
     </section>
     if chronicle.books.sent > 0 { <Gifts chronicle={chronicle}/> }
     <Rivals chronicle={chronicle}/>
+    // "End the season" was here a moment ago, so the second half of a double click is let pass.
+    <button class="again primary" on.click={if event.click_count < 2 { on.again() }}>
+      "Keep another season"
+    </button>
   </article>
 }
 
