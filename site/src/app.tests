@@ -226,6 +226,25 @@ test "no label of a button or a tab is cut off on the narrowest phone" {
   expect not tab.overflows_horizontally(css(":is(.desk, .masthead) button, [role=tab]"))
 }
 
+// Day 3 has the longest captions of a morning, and day 13 is the rains.
+test "the captions under the jars are whole and apart, at any width" {
+  set_time_limit(120s)
+  tab = open_diary(excusing_until(each(3, 13), Diary { village: 7 }))
+  if tab.is_visible("Excuse") { tab.click("Excuse") }
+  for width in [320, 340, 360, 390, 430, 480, 900] {
+    tab.resize(width, 640)
+    stage = tab.bounding_box(css(".stage"))
+    for row in [".tank-label b, .nameplate b", ".tank-label span, .standing"] {
+      boxes = tab.bounding_boxes(css(row))
+      expect boxes.size == 7
+      expect boxes.all(box => box.y + box.height + 1.0 <= stage.y + stage.height)
+      for index in 1..7 {
+        expect boxes[index - 1].x + boxes[index - 1].width + 3.0 <= boxes[index].x
+      }
+    }
+  }
+}
+
 test "clicking at random breaks nothing" {
   set_time_limit(120s)
   open_village_seven().run_random_steps(60)

@@ -2,14 +2,13 @@
 .stage {
   position: relative;
   container-type: inline-size;
-  aspect-ratio: 1000 / 720;
   border-radius: 12px;
   overflow: hidden;
   background: #33272a;
   color: #f6ecd9;
 }
 
-.stage :global(canvas) { display: block; width: 100%; height: 100% }
+.stage :global(canvas) { display: block; width: 100%; height: 72cqw }
 
 .plot {
   position: absolute;
@@ -70,3 +69,11 @@ b { font: 600 max(1.85cqw, 10px) / 1.1 var(--font-heading) }
 
 .standing { padding: 0 0.9cqw; border-radius: 2cqw; color: #cbbba9 }
 .waiting .standing { background: #f2b950; color: #2c1e12; font-weight: 700 }
+
+/* On a phone the labels can shrink no further, so the wall goes on below the picture to hold them. */
+@container (max-width: 460px) {
+  .stage :global(canvas) { margin-bottom: calc(40px - 5.8cqw) }
+  .nameplate, .tank-label { height: 40px; justify-content: start; gap: 2px; padding-top: 2px }
+  b { font-size: clamp(9px, 2.9cqw, 10px) }
+  .standing { width: min-content; padding: 0 0.5cqw; border-radius: 5px; line-height: 1.1; text-align: center; white-space: normal }
+}

@@ -1,7 +1,7 @@
 // The canvas, with labels laid over each household from its net down to its jar. Where households
 // can be picked, those are buttons.
 import ../rules/village { Family }
-import ../scene/brush { scene_height, scene_width }
+import ../scene/brush { scene_width }
 import ../scene/canvas { Hillside }
 import ../scene/picture { Picture, Plot }
 import ../words/evidence
@@ -19,7 +19,7 @@ pub view Stage(picture: Picture, can_pick: Bool, attended: Family?, on.pick: Fam
             on.pick={on.pick(plot.family)}
           />
         } else {
-          <p class="plot" style.left="{left_of(plot)}%" style.top="{top_of(plot)}%">
+          <p class="plot" style.left="{left_of(plot)}%" style.top="{top_of(plot)}cqw">
             <Labels plot={plot}/>
           </p>
         }
@@ -33,14 +33,15 @@ const headroom = 62
 
 fn left_of(plot: Plot) -> F64 { F64(plot.family.x) * 100.0 / scene_width }
 
-fn top_of(plot: Plot) -> F64 { F64(plot.family.y - headroom) * 100.0 / scene_height }
+// This goes by the stage's width too, since a narrow stage is taller than its picture.
+fn top_of(plot: Plot) -> F64 { F64(plot.family.y - headroom) * 100.0 / scene_width }
 
 view PlotButton(plot: Plot, is_attended: Bool, on.pick) {
   <button
     class="plot plain"
     class.waiting={plot.is_waiting}
     style.left="{left_of(plot)}%"
-    style.top="{top_of(plot)}%"
+    style.top="{top_of(plot)}cqw"
     aria-label="{plot.family.surname}: {plot.caption}"
     aria-pressed={is_attended}
     on.click={on.pick()}
