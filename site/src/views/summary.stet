@@ -28,10 +28,7 @@ pub view Summary(chronicle: Chronicle, on.again) {
     </section>
     if chronicle.books.sent > 0 { <Gifts chronicle={chronicle}/> }
     <Rivals chronicle={chronicle}/>
-    // "End the season" was here a moment ago, so the second half of a double click is let pass.
-    <button class="again primary" on.click={if event.click_count < 2 { on.again() }}>
-      "Keep another season"
-    </button>
+    <button class="again primary" on.click={on.again()}>"Keep another season"</button>
   </article>
 }
 
