@@ -2,7 +2,8 @@
 import widgets/dialog
 import ../game
 import ../rules/diary { VillageNumber }
-import ../rules/season { hours_in_a_morning, hours_to_ask, hours_to_inspect }
+import ../rules/gift { pitcher_cups }
+import ../rules/season { hours_in_a_morning, hours_to_ask, hours_to_inspect, hours_to_send }
 import ../rules/weather { season_length }
 
 pub view Welcome() {
@@ -20,6 +21,13 @@ pub view Welcome() {
       <b>"excuse"</b>
       " or "
       <b>"accuse"</b> "."
+    </p>
+    <p>
+      "A look in the "
+      <b>"kitchen"</b>
+      " shows any hardship, and once a morning you may "
+      <b>"send water"</b>
+      " to a family, at the beans' expense."
     </p>
     <p>"People who find you unfair hide more. You'll learn the truth only when the rains come."</p>
     <VillageForm first={game.diary.village} on.choose={game.begin(value)}/>
@@ -74,7 +82,7 @@ pub view Handbook(on.close) {
     </p>
     <h3>"Your morning"</h3>
     <p>
-      "You have {hours_in_a_morning} hours. Asking takes {hours_to_ask}, and a household with something to hide may lie. Inspecting takes {hours_to_inspect}, and always tells the truth, but only about that one thing. A tear goes on losing water for four nights unless you inspect the net."
+      "You have {hours_in_a_morning} hours. Asking takes {hours_to_ask}, and a household with something to hide may lie. Inspecting takes {hours_to_inspect}, and always tells the truth, but only about that one thing. A tear goes on losing water for four nights unless you inspect the net. The kitchen shows that morning's hardship, if there is one, and the extra cups drunk for it. Nobody minds your looking there."
     </p>
     <h3>"Your verdict"</h3>
     <p>
@@ -82,6 +90,13 @@ pub view Handbook(on.close) {
     </p>
     <p>
       "Households trust you more when you believe the honest, spare the needy and catch the rest. They trust you less when you're fooled, pardon a thief or are harsh, and far less when you wrong them. Those next door take note too. Win a household over, and it will bring back what it hid."
+    </p>
+    <h3>"Sending water"</h3>
+    <p>
+      "Once a morning, you can send {pitcher_cups} cups to one household whose jar is short, before or after your verdict. It takes {hours_to_send} hour, and the cups leave the tank at once, so it must have that many. They get them at dusk."
+    </p>
+    <p>
+      "A household is in need if it has a hardship, or if today's fine took its drinking water. Then it uses the cups, isn't left thirsty by the fine, and trusts you more. So do those next door, unless it has a hoard in its cellar. A household with no need leaves the cups by the tank, or hides them if it thinks you unfair, and either way you lose trust next door. Only the chronicle will say which it was."
     </p>
     <h3>"The harvest"</h3>
     <p>

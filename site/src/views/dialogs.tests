@@ -1,4 +1,4 @@
-import test_tabs { role }
+import test_tabs { css, role }
 import ../helpers { open_page, open_village_seven, text_of }
 
 with test_tabs
@@ -108,4 +108,12 @@ test "the handbook opens and closes" {
   expect tab.is_visible("Your verdict")
   tab.click("Close")
   expect not tab.is_visible("Your verdict")
+}
+
+test "the welcome and the handbook tell of the kitchen and of sending water" {
+  tab = open_page()
+  expect text_of(tab, ".welcome b") == "ask | inspect | excuse | accuse | kitchen | send water"
+  tab.click("Handbook")
+  expect tab.has_text(css("dialog"), "The kitchen shows that morning's hardship")
+  expect tab.has_text(css("dialog"), "Once a morning, you can send 3 cups")
 }
