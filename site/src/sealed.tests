@@ -61,7 +61,7 @@ table button_for(move: Move) -> (Family, Text) {
   :inspect(family, subject) => (family, "Inspect the {subject.name}")
   :judge(family, :excuse)   => (family, "Excuse")
   :judge(family, :accuse)   => (family, "Accuse")
-  :send_water(family) => (family, "Send water")
+  :send_water(family)       => (family, "Send water")
   :end_day                  => panic("a morning stops before the day is ended")
 }
 

@@ -48,7 +48,10 @@ pub fn Jar.finding_on(self, subject: Subject) -> Finding? {
 }
 
 pub fn Jar.found(self, subject: Subject) -> Cups? {
-  claim result == @finding_on(subject)?.cups
+  claim (result is none) == (every finding in @findings { finding.subject != subject })
+  claim if result is some(cups) {
+    any finding in @findings { finding.subject == subject and finding.cups == cups }
+  }
 
   @finding_on(subject)?.cups
 }
@@ -85,7 +88,7 @@ pub type Case {
   }
   claim follows_from_motive(@truth)
   claim @jar.paid == 0 or @jar.verdict == :accuse
-  claim @reception is none or @jar.was_sent_water
+  claim @reception is none or (@jar.was_sent_water and @jar.verdict is not none)
   claim if @jar.was_sent_water { @jar.is_short() }
   // Nothing that the keeper does alters what happened.
   claim every method { identical(@truth, old @truth) }
@@ -137,6 +140,8 @@ pub fn Case.close(edit self, verdict: Verdict) {
 // Whether water has been sent, and still stands at the door.
 pub fn Case.awaits_dusk(self) -> Bool { @jar.was_sent_water and @reception is none }
 
+pub spec fn Case.with_reception(self, reception: Reception?) -> Case { Case { ..self, reception } }
+
 pub fn Case.leave_pitcher(edit self) {
   proved require @jar.is_short()
 
@@ -144,7 +149,7 @@ pub fn Case.leave_pitcher(edit self) {
 }
 
 pub fn Case.settle(edit self, reception: Reception) {
-  proved require @awaits_dusk()
+  proved require @awaits_dusk() and @jar.verdict is not none
 
   @reception = reception
 }

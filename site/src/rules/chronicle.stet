@@ -18,13 +18,14 @@ pub type Chronicle {
   pub readonly morning_tanks: List<Tank>,
 }
   // The village's books agree with the tank's.
-  claim @books.delivered == @tank.received
+  claim @books.delivered == @tank.received and @books.sent == @tank.sent
   claim @books == water.total(@households.map(home => home.books))
   claim @households.size == family_count
   claim every index, home in @households {
     Int(home.family) == index
       and home.today.jar.day == season_length
       and not home.today.jar.awaits_verdict()
+      and not home.today.awaits_dusk()
       and every case in home.past { not case.jar.awaits_verdict() }
   }
 
@@ -48,6 +49,8 @@ pub fn Chronicle.cases_of(self, family: Family) -> List<Case> {
   claim every index, case in result {
     case.jar.family == family and case.jar.day == index + 1 and not case.jar.awaits_verdict()
   }
+
+  claim every case in result { (case.reception is not none) == case.jar.was_sent_water }
 
   home = @households[Int(family)]
   home.past + [home.today]

@@ -16,6 +16,10 @@ pub table Reception | fate: Fate | own: Int | neighbors: Int {
   cellared          | :hidden    | 0        | -6
 }
 
+// The README's fates, and no household holds the water against the keeper.
+claim Reception.all.map(reception => reception.fate) == [:used, :used, :delivered, :hidden]
+claim every reception: Reception { reception.own >= 0 }
+
 pub fn reception_of(is_in_need: Bool, cellar: Cups, trust: Trust) -> Reception {
   if is_in_need {
     return if cellar < hoard { :eased } else { :hoarder }

@@ -38,6 +38,9 @@ pub type Household {
       + @today.truth.delivery.books.collected
   claim @books.spilled
     == @past.sum(case => case.truth.delivery.books.spilled) + @today.truth.delivery.books.spilled
+  // Water that's sent is taken in at dusk, and is in the books from then on.
+  claim every case in @past { not case.awaits_dusk() }
+  claim @books.sent == @past.sum(case => cups_taken_in(case)) + cups_taken_in(@today)
   // Until the verdict, the cellar that a search looks into is the real one.
   claim if @today.jar.awaits_verdict() {
     @today.truth.cellar == @books.hidden and @books.used >= drinking_share
@@ -52,6 +55,10 @@ pub type Household {
   claim every method {
     @family == old @family and @first_trust() == old @first_trust()
   }
+
+spec fn cups_taken_in(case: Case) -> Int {
+  if case.reception is none { 0 } else { pitcher_cups }
+}
 
 pub fn Household.new(family: Family, trust: Trust, sky: Sky, luck: Luck) -> Household {
   claim result.family == family and result.trust() == trust and result.first_trust() == trust
@@ -106,16 +113,23 @@ pub spec fn Household.jar_at_dawn(self, day: Day, sky: Sky, luck: Luck) -> Jar {
   }
 }
 
-// `before` is the same household on the evening before.
-pub spec fn Household.has_woken(self, before: Household, day: Day, sky: Sky, luck: Luck) -> Bool {
-  was_thirsty = before.today.jar.paid > before.today.truth.cellar and before.today.reception is none
+// `before` is the same household on the day before, and `yesterday` is its case as dusk left that.
+pub spec fn Household.has_woken(
+  self,
+  before: Household,
+  yesterday: Case,
+  day: Day,
+  sky: Sky,
+  luck: Luck,
+) -> Bool {
+  was_thirsty = yesterday.jar.paid > yesterday.truth.cellar and not yesterday.jar.was_sent_water
   @has_lived(sky, luck, before.has_lasting_tear(), was_thirsty)
     and @today.jar == @jar_at_dawn(day, sky, luck)
-    and @past == before.past + [before.today]
+    and @past == before.past + [yesterday]
 }
 
 pub fn Household.wake(edit self, day: Day, sky: Sky, luck: Luck) {
-  proved require day == @today.jar.day + 1
+  proved require day == @today.jar.day + 1 and not @today.awaits_dusk()
 
   // No night's weather or luck is held against the keeper.
   claim @trust() == old @trust()
@@ -124,7 +138,7 @@ pub fn Household.wake(edit self, day: Day, sky: Sky, luck: Luck) {
   claim @today.truth.trust == old @trust()
   claim @today.truth.hardship == luck.hardship
     or (luck.hardship is none and old @condition.is_thirsty)
-  claim @has_woken(old self, day, sky, luck)
+  claim @has_woken(old self, old @today, day, sky, luck)
   claim @books == (old @books).plus(@today.truth.delivery.books)
 
   morning = live_through(edit @condition, @family, day, sky, luck, @books.hidden)

@@ -8,6 +8,30 @@ spec fn Season.is_all_judged(self) -> Bool {
   every home in @households { not home.today.jar.awaits_verdict() }
 }
 
+spec fn Season.is_all_taken_in(self) -> Bool {
+  every home in @households { not home.today.awaits_dusk() }
+}
+
+spec fn Season.has_sent_water(self) -> Bool {
+  any home in @households { home.today.jar.was_sent_water }
+}
+
+spec fn has_one_pitcher_at_most(homes: [Household]) -> Bool {
+  every index, home in homes {
+    every other_index, other in homes {
+      index == other_index or not (home.today.jar.was_sent_water and other.today.jar.was_sent_water)
+    }
+  }
+}
+
+spec fn cups_at_the_door(home: Household) -> Int {
+  if home.today.awaits_dusk() { 3 } else { 0 }
+}
+
+spec fn can_spare_water(season: Season) -> Bool {
+  not season.has_sent_water() and season.hours >= 1 and season.tank.level >= 3
+}
+
 spec fn begins(deal: Deal, season: Season) -> Bool {
   night = deal.nights[0]
   daily_draw = daily_draw_for(deal.nights.map(each => each.sky))
@@ -29,7 +53,7 @@ spec fn is_answered(before: Season, after: Season, family: Family) -> Bool {
     and (truth.delivery.books.hidden > 0 or inquiry.is_honest(account, truth))
     and after.jar(family) == Jar { ..before.jar(family), account }
     and after.hours == before.hours - hours_to_ask
-    and touches_one_jar(before, after, family, poured: 0)
+    and touches_one_jar(before, after, family, poured: 0, sent: 0)
 }
 
 spec fn finds_one_thing(before: Season, after: Season, family: Family, subject: Subject) -> Bool {
@@ -47,7 +71,7 @@ spec fn finds_one_thing(before: Season, after: Season, family: Family, subject: 
   findings == before.jar(family).findings + [Finding { subject, cups, hardship }]
     and after.jar(family) == Jar { ..before.jar(family), findings }
     and after.hours == before.hours - hours_to_inspect
-    and touches_one_jar(before, after, family, poured: 0)
+    and touches_one_jar(before, after, family, poured: 0, sent: 0)
 }
 
 // What's paid goes by the jar alone, so the keeper can't tell the guilty from the innocent by it.
@@ -55,12 +79,25 @@ spec fn is_judged(before: Season, after: Season, family: Family, verdict: Verdic
   paid = if verdict == :accuse { before.jar(family).demand() } else { 0 }
   after.jar(family) == Jar { ..before.jar(family), verdict, paid }
     and after.hours == before.hours
-    and touches_one_jar(before, after, family, poured: paid)
+    and touches_one_jar(before, after, family, poured: paid, sent: 0)
+}
+
+spec fn is_sent(before: Season, after: Season, family: Family) -> Bool {
+  after.jar(family) == Jar { ..before.jar(family), was_sent_water: true }
+    and after.home(family).today.awaits_dusk()
+    and after.hours == before.hours - 1
+    and touches_one_jar(before, after, family, poured: 0, sent: 3)
 }
 
 // The other jars, the past and the truth all stay as they were, and so does any field that's added
 // to Season later.
-spec fn touches_one_jar(before: Season, after: Season, family: Family, poured: Cups) -> Bool {
+spec fn touches_one_jar(
+  before: Season,
+  after: Season,
+  family: Family,
+  poured: Cups,
+  sent: Cups,
+) -> Bool {
   identical(after, Season {
     ..before,
     households: after.households,
@@ -68,11 +105,13 @@ spec fn touches_one_jar(before: Season, after: Season, family: Family, poured: C
     hours: after.hours,
   })
     and after.tank.received == before.tank.received + poured
+    and after.tank.sent == before.tank.sent + sent
     and after.tank.drawn == before.tank.drawn
     and after.tank.missed == before.tank.missed
     and every other: Family {
       (other == family or after.jar(other) == before.jar(other))
         and after.home(other).today.truth == before.home(other).today.truth
+        and after.home(other).today.reception == before.home(other).today.reception
         and after.home(other).past == before.home(other).past
         and hands_over(
           before.home(other),
@@ -87,6 +126,7 @@ spec fn hands_over(before: Household, after: Household, cups: Int) -> Bool {
   after.books.delivered == before.books.delivered + cups
     and after.books.hidden == max(0, before.books.hidden - cups)
     and after.books.collected == before.books.collected
+    and after.books.sent == before.books.sent
     and after.books.spilled == before.books.spilled
 }
 
@@ -109,15 +149,15 @@ spec fn passes_the_night(before: Season, after: Season) -> Bool {
   every index, home in before.households {
     later = after.households[index]
     if after.is_over {
-      later.today == home.today and later.past == home.past
+      later.today == case_at_dusk(home) and later.past == home.past
     } else {
-      later.has_woken(home, after.day, night.sky, night.lucks[index])
+      later.has_woken(home, case_at_dusk(home), after.day, night.sky, night.lucks[index])
     }
   }
 }
 
 spec fn settles_the_water(before: Season, after: Season) -> Bool {
-  returned = before.households.sum(home => amends_of(home))
+  returned = left_by_the_tank(before.households)
   brought = if after.is_over { 0 } else { after.jars().sum(jar => jar.delivered) }
   after.last_evening.returned == returned
     and after.tank.received == before.tank.received + returned + brought
@@ -125,15 +165,57 @@ spec fn settles_the_water(before: Season, after: Season) -> Bool {
     and every index, home in before.households {
       later = after.households[index]
       night = if after.is_over { water.empty_ledger } else { later.today.truth.delivery.books }
-      later.books.delivered == home.books.delivered + amends_of(home) + night.delivered
-        and later.books.hidden == home.books.hidden - amends_of(home) + night.hidden
-        and later.books.used == home.books.used + night.used
+      amends = amends_of(before.households, home)
+      later.books.delivered
+          == home.books.delivered + cups_due(home, :delivered) + amends + night.delivered
+        and later.books.hidden
+          == home.books.hidden + cups_due(home, :hidden) - amends + night.hidden
+        and later.books.used == home.books.used + cups_due(home, :used) + night.used
+        and later.books.sent == home.books.sent + cups_at_the_door(home)
     }
 }
 
+spec fn is_in_need(home: Household) -> Bool {
+  home.today.truth.hardship is not none or home.today.jar.paid > home.today.truth.cellar
+}
+
+// The README's table, in its own figures, for a household as it stands when the day is ended.
+spec fn reception_due(home: Household) -> Reception? {
+  if not home.today.awaits_dusk() { return none }
+  if is_in_need(home) {
+    return if home.books.hidden < 6 { :eased } else { :hoarder }
+  }
+
+  if home.trust() >= 45 { :sent_back } else { :cellared }
+}
+
+spec fn cups_due(home: Household, fate: Fate) -> Int {
+  if reception_due(home)?.fate == fate { 3 } else { 0 }
+}
+
+spec fn case_at_dusk(home: Household) -> Case {
+  if home.today.awaits_dusk() { home.today.with_reception(reception_due(home)) } else { home.today }
+}
+
+// A household's trust once the keeper's water has been taken in, there or next door.
+spec fn trust_at_dusk(homes: [Household], home: Household) -> Int {
+  own = reception_due(home)?.own else 0
+  seaward = reception_at(homes, Int(home.family) - 1)?.neighbors else 0
+  inland = reception_at(homes, Int(home.family) + 1)?.neighbors else 0
+  (home.trust() + own + seaward + inland).clamp(0, 100)
+}
+
+spec fn reception_at(homes: [Household], index: Int) -> Reception? {
+  if 0 <= index < homes.size { reception_due(homes[index]) } else { none }
+}
+
 // Whether a household goes on holding back its cellar depends on its own trust alone.
-spec fn amends_of(home: Household) -> Int {
-  if home.trust() >= motive.full_trust { home.books.hidden } else { 0 }
+spec fn amends_of(homes: [Household], home: Household) -> Int {
+  if trust_at_dusk(homes, home) >= motive.full_trust { home.books.hidden } else { 0 }
+}
+
+spec fn left_by_the_tank(homes: [Household]) -> Int {
+  homes.sum(home => cups_due(home, :delivered)) + homes.sum(home => amends_of(homes, home))
 }
 
 spec fn waters_the_beans(before: Season, after: Season) -> Bool {
@@ -141,6 +223,7 @@ spec fn waters_the_beans(before: Season, after: Season) -> Bool {
   after.last_evening.missed == missed
     and after.tank.missed == before.tank.missed + missed
     and after.tank.drawn == before.tank.drawn + before.daily_draw - missed
+    and after.tank.sent == before.tank.sent
     and after.daily_draw == before.daily_draw
     and after.earlier_tanks == before.earlier_tanks + [before.tank]
 }
@@ -162,7 +245,10 @@ spec fn trust_after(before: Season, move: Move, family: Family) -> Int {
         else => 0
       }
     }
-    :end_day => (before.deal.trusts[Int(family)] - home.trust()) / 10
+    :end_day => {
+      trust = trust_at_dusk(before.households, home)
+      trust - home.trust() + (before.deal.trusts[Int(family)] - trust) / 10
+    }
   }
 
   (home.trust() + change).clamp(0, 100)
@@ -181,15 +267,95 @@ spec fn rewards_fairness(before: Season, after: Season, move: Move, family: Fami
       now < was or (now == was and (judged != family or was == 0))
     :judge(_, _) => true
     :send_water(_) => now == was
-    :end_day => min(was, first) <= now <= max(was, first)
+    :end_day => {
+      (homes, at) = (before.households, Int(family))
+      is_near_need = was_helped(homes, at - 1) or was_helped(homes, at) or was_helped(homes, at + 1)
+      is_beside_waste = was_indulged(homes, at - 1) or was_indulged(homes, at + 1)
+      (now >= min(was, first) or is_beside_waste) and (now <= max(was, first) or is_near_need)
+    }
   }
 }
 
-// What dusk does to one household.
-spec fn has_reflected(before: Household, after: Household) -> Bool {
+spec fn was_helped(homes: [Household], index: Int) -> Bool {
+  0 <= index < homes.size and homes[index].today.awaits_dusk() and is_in_need(homes[index])
+}
+
+// Water was sent there, though the household could have done without it.
+spec fn was_indulged(homes: [Household], index: Int) -> Bool {
+  0 <= index < homes.size
+    and homes[index].today.awaits_dusk()
+    and (not is_in_need(homes[index]) or homes[index].books.hidden >= 6)
+}
+
+// What the keeper's water does to one of `homes`.
+spec fn has_taken_in(homes: [Household], before: Household, after: Household) -> Bool {
+  after.trust() == trust_at_dusk(homes, before) and has_settled(before, after, amends: 0)
+}
+
+// What all of dusk does to one of `homes`.
+spec fn has_reflected(homes: [Household], before: Household, after: Household) -> Bool {
+  trust = trust_at_dusk(homes, before)
+  after.trust() == trust + (before.first_trust() - trust) / 10
+    and has_settled(before, after, amends_of(homes, before))
+}
+
+spec fn has_settled(before: Household, after: Household, amends: Int) -> Bool {
+  after.books.delivered == before.books.delivered + cups_due(before, :delivered) + amends
+    and after.books.hidden == before.books.hidden + cups_due(before, :hidden) - amends
+    and after.books.used == before.books.used + cups_due(before, :used)
+    and after.books.sent == before.books.sent + cups_at_the_door(before)
+    and after.family == before.family
+    and after.first_trust() == before.first_trust()
+    and after.today == case_at_dusk(before)
+    and after.past == before.past
+    and after.has_lasting_tear() == before.has_lasting_tear()
+}
+
+// The rest are steps in the proof of what dusk does.
+
+spec fn cellar_returned(home: Household) -> Int {
+  if home.trust() >= motive.full_trust { home.books.hidden } else { 0 }
+}
+
+spec fn has_made_amends(before: Household, after: Household) -> Bool {
   after.trust() == before.trust() + (before.first_trust() - before.trust()) / 10
-    and hands_over(before, after, amends_of(before))
+    and hands_over(before, after, cellar_returned(before))
+    and after.family == before.family
+    and after.first_trust() == before.first_trust()
     and after.today == before.today
     and after.past == before.past
     and after.has_lasting_tear() == before.has_lasting_tear()
+}
+
+proof fn sum_of_six(homes: [Household], f: fn(Household) -> Int) {
+  require homes.size == family_count
+  claim homes.sum(f)
+    == f(homes[0]) + f(homes[1]) + f(homes[2]) + f(homes[3]) + f(homes[4]) + f(homes[5])
+}
+
+proof fn dusk_adds_up(before: [Household], watered: [Household], after: [Household]) {
+  require before.size == family_count
+    and watered.size == family_count
+    and after.size == family_count
+  require every index, home in before { Int(home.family) == index }
+  require has_one_pitcher_at_most(before)
+  require every index, home in before { has_taken_in(before, home, watered[index]) }
+  require every index, home in watered { has_made_amends(home, after[index]) }
+  claim every index, home in before { has_reflected(before, home, after[index]) }
+  claim watered.sum(home => cellar_returned(home)) == before.sum(home => amends_of(before, home))
+  claim after.sum(home => home.books.delivered)
+    == before.sum(home => home.books.delivered) + left_by_the_tank(before)
+  claim after.sum(home => home.books.sent + cups_at_the_door(home))
+    == before.sum(home => home.books.sent + cups_at_the_door(home))
+
+  prove every index, home in before { cellar_returned(watered[index]) == amends_of(before, home) }
+  prove every index, home in before { has_reflected(before, home, after[index]) }
+
+  sum_of_six(watered, home => cellar_returned(home))
+  sum_of_six(before, home => amends_of(before, home))
+  sum_of_six(before, home => cups_due(home, :delivered))
+  sum_of_six(before, home => home.books.delivered)
+  sum_of_six(after, home => home.books.delivered)
+  sum_of_six(before, home => home.books.sent + cups_at_the_door(home))
+  sum_of_six(after, home => home.books.sent + cups_at_the_door(home))
 }

@@ -3,9 +3,9 @@
 part promises, secrecy
 
 import json { Json }
-import ./case { Jar }
+import ./case { Case, Jar }
 import ./delivery
-import ./gift { pitcher_cups }
+import ./gift { Reception, pitcher_cups }
 import ./household { Household }
 import ./inquiry { Finding, Manner, Subject }
 import ./judgment { Verdict }
@@ -13,7 +13,7 @@ import ./luck { Deal, Hardship }
 import ./motive
 import ./tank { Tank }
 import ./village { Family, family_count }
-import ./water { Cups }
+import ./water { Cups, Fate }
 import ./weather { Day, Sky, season_length }
 
 pub const hours_in_a_morning = 5
@@ -57,12 +57,17 @@ pub type Season {
   claim every home in @households {
     every case in home.past { not case.jar.awaits_verdict() }
   }
-  claim if @is_over { @day == season_length and @is_all_judged() }
+  claim if @is_over {
+    @day == season_length and @is_all_judged() and @is_all_taken_in()
+  }
   claim 0 <= @hours <= hours_in_a_morning
   // The tank has received every cup that a household delivered, and no other.
   claim @tank.received == @households.sum(home => home.books.delivered)
-  // Nothing leaves the tank but what the beans ask for each evening.
+  // Nothing leaves the tank but what the beans ask for each evening, and what the keeper sends.
   claim @tank.drawn + @tank.missed == @daily_draw * @earlier_tanks.size
+  // Every cup sent is in a household's books, or else stands at its door until dusk.
+  claim @tank.sent == @households.sum(home => home.books.sent + cups_at_the_door(home))
+  claim has_one_pitcher_at_most(@households)
 
 pub fn Season.new(take deal: Deal) -> Season {
   claim begins(old deal, result)
@@ -129,6 +134,10 @@ pub proof fn the_keeper_is_never_turned_away(
   claim if is_open { season.allows(:judge(family, verdict)) }
   claim if is_open and season.hours >= 1 and jar.account is none { season.allows(:ask(family)) }
   claim if is_open and season.hours >= 2 and is_new { season.allows(:inspect(family, subject)) }
+  claim if can_spare_water(season) and jar.delivered < jar.mark {
+    season.allows(:send_water(family))
+  }
+
   claim season.allows(:end_day) or any other: Family { season.allows(:judge(other, verdict)) }
 }
 
@@ -145,6 +154,10 @@ pub proof fn the_keeper_gets_no_more_than_is_due(
   claim if season.allows(:judge(family, verdict)) { is_open }
   claim if season.allows(:ask(family)) { is_open and season.hours >= 1 and jar.account is none }
   claim if season.allows(:inspect(family, subject)) { is_open and season.hours >= 2 and is_new }
+  claim if season.allows(:send_water(family)) {
+    not season.is_over and can_spare_water(season) and jar.delivered < jar.mark
+  }
+
   claim if season.allows(:end_day) { not season.is_over and not is_open }
 }
 
@@ -158,9 +171,12 @@ pub fn Season.play(edit self, move: Move) -> Bool {
   claim if result and move != :end_day { not @allows(move) }
   claim if move != :end_day {
     every other: Move {
-      other == :end_day or old @allows(other) or not @allows(other)
+      other is :end_day | :send_water(_) or old @allows(other) or not @allows(other)
     }
   }
+
+  // Nor is water sent twice, though a fine may fill the tank enough for it to be sent once.
+  claim if move != :end_day and old @has_sent_water() { @has_sent_water() }
 
   // Whoever is asked answers, and if they hid nothing that night, then truthfully.
   claim if result and move is :ask(family) { is_answered(old self, self, family) }
@@ -179,13 +195,17 @@ pub fn Season.play(edit self, move: Move) -> Bool {
   // A verdict is marked on the jar that it was given on, and brings in what was demanded.
   claim if result and move is :judge(family, verdict) { is_judged(old self, self, family, verdict) }
 
+  // Water that's sent leaves the tank at once, and nobody has it yet.
+  claim if result and move is :send_water(family) { is_sent(old self, self, family) }
+
   // Ending a day brings the next morning's hours, or after the last day, the rains.
   claim if result and move == :end_day { turns_the_day(old self, self) }
 
   // Each household meets its own luck, and what's past goes into its record unaltered.
   claim if result and move == :end_day { passes_the_night(old self, self) }
 
-  // Water changes hands at dusk only as amends, from those who trust the keeper, and to the beans.
+  // Water changes hands at dusk only as what the keeper sent, as amends from those who trust the
+  // keeper, and to the beans.
   claim if result and move == :end_day { settles_the_water(old self, self) }
 
   // Trust moves only with how the keeper treats a household and its neighbors, and fades at dusk.
@@ -193,7 +213,8 @@ pub fn Season.play(edit self, move: Move) -> Bool {
     every family: Family { @home(family).trust() == trust_after(old self, move, family) }
   }
 
-  // Believing the innocent never costs the keeper, and wronging them always does.
+  // Believing the innocent never costs the keeper, and wronging them always does. Water that's
+  // sent costs trust only next door to a household that could have done without it.
   claim if result {
     every family: Family { rewards_fairness(old self, self, move, family) }
   }
@@ -239,45 +260,102 @@ fn Season.judge(edit self, family: Family, verdict: Verdict) {
 
 fn Season.close_evening(edit self) {
   proved require @allows(:end_day)
-  claim every index, home in old @households { has_reflected(home, @households[index]) }
-  claim @last_evening.returned == old @households.sum(home => amends_of(home))
+  claim every index, home in old @households {
+    has_reflected(old @households, home, @households[index])
+  }
+
+  claim @last_evening.returned == left_by_the_tank(old @households)
   claim @tank.received == old @tank.received + @last_evening.returned
   claim waters_the_beans(old self, self)
 
   @earlier_tanks.push(@tank)
-  var returned = take_in_water(edit @households)
-  for edit home in @households {
-    returned += home.make_amends()
-    home.reflect()
-  }
-
+  sent_back = take_in_water(edit @households)
+  spec watered = @households
+  returned = sent_back + make_amends(edit @households)
+  proof dusk_adds_up(old @households, watered, @households)
   @tank.pour(returned)
   @last_evening = Evening { returned, missed: @tank.draw(@daily_draw) }
 }
 
 // Whoever was sent water takes it in, and those next door take note. Returns the cups sent back.
 fn take_in_water(edit households: List<Household>) -> Cups {
+  proved require households.size == family_count and has_one_pitcher_at_most(households)
+  proved require every index, home in households {
+    Int(home.family) == index and not home.today.jar.awaits_verdict()
+  }
+
+  claim households.size == family_count
+  claim every index, home in old households {
+    has_taken_in(old households, home, households[index])
+  }
+
+  claim result == old households.sum(home => cups_due(home, :delivered))
+
   family = Family.all.first_where(it => households[Int(it)].today.awaits_dusk()) else return 0
+  prove every index, home in households { index == Int(family) or not home.today.awaits_dusk() }
+  proof sum_of_six(households, home => cups_due(home, :delivered))
   reception = households[Int(family)].take_in_water()
-  for neighbor in Family.all {
+  prove reception == reception_due(old households[Int(family)])
+  prove has_taken_in(old households, old households[Int(family)], households[Int(family)])
+  for at, neighbor in Family.all {
+    invariant households.size == family_count
+    invariant every index, home in old households {
+      if index < at or index == Int(family) {
+        has_taken_in(old households, home, households[index])
+      } else {
+        identical(households[index], home)
+      }
+    }
+
     if neighbor.is_next_to(family) { households[Int(neighbor)].shift_trust(reception.neighbors) }
   }
 
   if reception.fate == :delivered { pitcher_cups } else { 0 }
 }
 
+// Those who trust the keeper bring back their cellars, and then trust fades. Returns the cups.
+fn make_amends(edit households: List<Household>) -> Cups {
+  proved require every home in households { not home.today.jar.awaits_verdict() }
+  claim households.size == old households.size
+  claim every index, home in old households { has_made_amends(home, households[index]) }
+  claim result == old households.sum(home => cellar_returned(home))
+
+  var returned = 0
+  for edit home in households {
+    returned += home.make_amends()
+    home.reflect()
+  }
+
+  returned
+}
+
 fn Season.open_morning(edit self) {
-  proved require @day < season_length and @is_all_judged()
+  proved require @day < season_length and @is_all_judged() and @is_all_taken_in()
   claim every index, home in old @households { @households[index].trust() == home.trust() }
-  claim @day == old @day + 1
+  claim @day == old @day + 1 and @hours == hours_in_a_morning
   claim @tank.received == old @tank.received + @jars().sum(jar => jar.delivered)
   claim @tank.drawn == old @tank.drawn and @tank.missed == old @tank.missed
+  claim @tank.sent == old @tank.sent
   claim every index, home in old @households {
     @households[index].books == home.books.plus(@households[index].today.truth.delivery.books)
   }
 
   claim every index, home in old @households {
-    @households[index].has_woken(home, @day, @sky(), @deal.nights[@day - 1].lucks[index])
+    (books, night) = (@households[index].books, @households[index].today.truth.delivery.books)
+    books.delivered == home.books.delivered + night.delivered
+      and books.hidden == home.books.hidden + night.hidden
+      and books.used == home.books.used + night.used
+      and books.sent == home.books.sent
+  }
+
+  claim every index, home in old @households {
+    @households[index].has_woken(
+      home,
+      home.today,
+      @day,
+      @sky(),
+      @deal.nights[@day - 1].lucks[index],
+    )
   }
 
   night = @deal.nights[@day]
@@ -300,6 +378,7 @@ pub fn Season.unseal(self) -> Unsealed? {
   claim if result is some(truth) { truth.households == @households }
   claim if result is some(truth) {
     @tank.received == truth.households.sum(home => home.books.delivered)
+      and @tank.sent == truth.households.sum(home => home.books.sent)
   }
 
   if @is_over { Unsealed { deal: @deal, households: @households } } else { none }

@@ -49,7 +49,9 @@ pub fn playing_gives_nothing_away(
       :judge(family, verdict) => {
         proof judging(old one, one, old other, other, family, verdict)
       }
-      :send_water(_) => {}
+      :send_water(family) => {
+        proof sending(old one, one, old other, other, family)
+      }
       :end_day => {
         proof sleeping(old one, one, old other, other)
       }
@@ -155,6 +157,18 @@ proof fn judging(
   require look_alike(one, other)
   require is_judged(one, one_after, family, verdict)
     and is_judged(other, other_after, family, verdict)
+  claim look_alike(one_after, other_after)
+}
+
+proof fn sending(
+  one: Season,
+  one_after: Season,
+  other: Season,
+  other_after: Season,
+  family: Family,
+) {
+  require look_alike(one, other)
+  require is_sent(one, one_after, family) and is_sent(other, other_after, family)
   claim look_alike(one_after, other_after)
 }
 

@@ -5,7 +5,16 @@ import ../rules/case { Case }
 import ../rules/weather { Day }
 import ../words/history
 
-data Entry { day: Day, household: Text, short: Int, truth: Text, answer: Text, judgment: Text, water: Text }
+data Entry {
+  day: Day,
+  household: Text,
+  short: Int,
+  truth: Text,
+  answer: Text,
+  judgment: Text,
+  water: Text,
+}
+
 Entry is fields.Fields
 
 fn entry_of(case: Case) -> Entry {
@@ -27,6 +36,7 @@ pub view Register(shortfalls: List<Case>, on.revisit: Day) {
   } else {
     []
   }
+
   live columns = [
     data_table.column("day", "Day"),
     data_table.column("household", "Household", filter: true),

@@ -62,6 +62,13 @@ pub fn finding(found: Finding) -> Text {
 
 // Why no short jar can be sent water just now.
 pub fn obstacle_to_sending(season: Season) -> Text? {
+  // The desk gives a reason just when the move would be refused.
+  claim every family: Family {
+    if season.jar(family).is_short() and not season.is_over {
+      (result is none) == season.allows(:send_water(family))
+    }
+  }
+
   if season.jars().any(jar => jar.was_sent_water) { return "You've sent water today." }
   if season.hours < hours_to_send { return "No hours are left." }
   if season.tank.level < pitcher_cups { return "The tank has under {cups(pitcher_cups)}." }
