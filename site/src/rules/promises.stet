@@ -351,7 +351,6 @@ proof fn dusk_adds_up(before: [Household], watered: [Household], after: [Househo
   prove every index, home in before { cellar_returned(watered[index]) == amends_of(before, home) }
   prove every index, home in before { has_reflected(before, home, after[index]) }
 
-  sum_of_six(watered, home => cellar_returned(home))
   sum_of_six(before, home => amends_of(before, home))
   sum_of_six(before, home => cups_due(home, :delivered))
   sum_of_six(before, home => home.books.delivered)

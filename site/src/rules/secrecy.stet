@@ -178,4 +178,12 @@ proof fn sleeping(one: Season, one_after: Season, other: Season, other_after: Se
   require passes_the_night(one, one_after) and passes_the_night(other, other_after)
   require settles_the_water(one, one_after) and settles_the_water(other, other_after)
   claim look_alike(one_after, other_after) or may_tell_apart(one_after, other_after, :end_day)
+
+  // What came of the water goes into the record beside the jar, and not on it.
+  prove every home in one.households { case_at_dusk(home).jar == home.today.jar }
+  prove every home in other.households { case_at_dusk(home).jar == home.today.jar }
+  prove every index in 0..family_count {
+    one_after.households[index].past.map(case => case.jar)
+      == other_after.households[index].past.map(case => case.jar)
+  }
 }
