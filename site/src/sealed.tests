@@ -97,11 +97,14 @@ fn sights_of_looking(village: VillageNumber, twins: Twins) -> List<Text> {
   tab.press_in("Skip to dawn", "enter")
   var sights = glance(tab)
   plots = Family.all.map(family => css(".plot", showing: family.surname))
-  for button in plots + ["Handbook"] {
-    tab.press_in(button, "enter")
+  for plot in plots {
+    tab.press_in(plot, "enter")
+    if tab.is_visible("Earlier jars") { tab.press_in("Earlier jars", "enter") }
     sights.append(glance(tab))
   }
 
+  tab.press_in("Handbook", "enter")
+  sights.append(glance(tab))
   tab.close()
   sights
 }

@@ -21,6 +21,13 @@ pub fn truth_of(season: Season, family: Family) -> Truth {
   season.households[Int(family)].today.truth
 }
 
+// What each household will have made of the keeper's water, once this day is ended.
+pub fn receptions_at_dusk(season: Season) -> List<Reception?> {
+  var later = copy season
+  _ = later.play(:end_day)
+  later.households.map(home => (home.past + [home.today])[season.day - 1].reception)
+}
+
 pub fn trusts(season: Season) -> List<Int> { season.households.map(home => home.trust()) }
 
 test "the morning's jars go into the tank, and the terraces draw on it at dusk" {

@@ -4,7 +4,7 @@ import random { Rng }
 import ./inquiry { Subject, Truth }
 import ./luck { Deal, Luck }
 import ./motive
-import ./season { Move, Season, truth_of }
+import ./season { Move, Season, receptions_at_dusk, truth_of }
 import ./village { Family, family_count }
 import ./weather { Day, Sky, season_length }
 
@@ -37,23 +37,29 @@ fn try_twins(last: Day, edit dice: Rng) -> Twins? {
   }
 
   var twins = Twins { deals: [one, other] }
-  for day in 1..=last { twins = try try_day(twins, day, day == last, edit dice) }
+  for day in 1..=last { twins = try try_day(twins, day, last, edit dice) }
   twins
 }
 
-fn try_day(before: Twins, day: Day, is_last: Bool, edit dice: Rng) -> Twins? {
+fn try_day(before: Twins, day: Day, last: Day, edit dice: Rng) -> Twins? {
   earlier = if day == 1 { [] } else { before.earlier + before.morning + [Move.end_day] }
   for _ in 0..300 {
     var twins = Twins { deals: before.deals, earlier }
     twins.deal_night(day, edit dice)
     twins.morning = any_morning(twins.at_dawn(0), edit dice)
 
-    // Inquiries seldom agree, so only the last morning has any.
-    if not is_last { twins.morning.retain(move => move is :judge(_, _)) }
+    // Inquiries seldom agree, so only the last morning has any. Water is sent the day before too.
+    if day < last {
+      twins.morning.retain(
+        move => move is :judge(_, _) or (day == last - 1 and move is :send_water(_))
+      )
+    }
+
     (one, other) = (twins.at_dusk(0), twins.at_dusk(1))
     if not look_alike(one, other) { continue }
-    if is_last and differ_in_every_secret(one, other) { return twins }
-    if not is_last and will_wake_alike(one, other) { return twins }
+    if day >= last - 1 and not take_water_differently(one, other) { continue }
+    if day == last and differ_in_every_secret(one, other) { return twins }
+    if day < last and will_wake_alike(one, other) { return twins }
   }
 
   none
@@ -78,14 +84,19 @@ fn Twins.deal_night(edit self, day: Day, edit dice: Rng) {
   }
 }
 
-// The keeper goes along the short jars and judges each, with one question and one inspection.
+// The keeper goes along the short jars and judges each, with one question, one inspection and, if
+// the tank allows, one pitcher.
 fn any_morning(season: Season, edit dice: Rng) -> List<Move> {
   short = season.jars().filter(jar => jar.is_short()).map(jar => jar.family)
-  (asked, inspected) = (dice.choice(short), dice.choice(short))
+  (asked, inspected, helped) = (dice.choice(short), dice.choice(short), dice.choice(short))
   var moves = List<Move>()
   for family in short {
     if family == asked { moves.push(:ask(family)) }
-    if family == inspected { moves.push(:inspect(family, Subject.all[season.day % 4])) }
+    if family == inspected {
+      moves.push(:inspect(family, Subject.all[season.day % Subject.all.size]))
+    }
+
+    if family == helped and season.allows(:send_water(family)) { moves.push(:send_water(family)) }
     moves.push(:judge(family, if dice.below(3) == 0 { :accuse } else { :excuse }))
   }
 
@@ -112,6 +123,11 @@ fn will_wake_alike(one: Season, other: Season) -> Bool {
   (first, second) = (after([:end_day], one), after([:end_day], other))
   first.last_evening == second.last_evening
     and first.jars().map(jar => jar.manner) == second.jars().map(jar => jar.manner)
+}
+
+// Water has been sent this morning, and the chronicles will give it different names.
+fn take_water_differently(one: Season, other: Season) -> Bool {
+  receptions_at_dusk(one) != receptions_at_dusk(other)
 }
 
 // Each secret is true of some short jar in one twin and false in the other, and the cellars rank
@@ -150,6 +166,8 @@ test "twins are told the same after every move, and part ways in the nights to c
     expect look_alike(one, other) and one.play(move) and other.play(move)
   }
 
+  expect twins.morning.any(move => move is :send_water(_))
+  expect twins.earlier.any(move => move is :send_water(_)) or day == 1
   expect one.day == day and look_alike(one, other) and one.allows(:end_day)
   expect not look_alike(after([:end_day], one), after([:end_day], other)) or day == season_length
 }
