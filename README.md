@@ -38,8 +38,8 @@ after its verdict. They leave the tank at once, so it must have 3. When you can'
 why. The jar still needs its verdict, and a pitcher stands at their door that morning.
 
 They get the water at dusk, so it changes none of that morning's answers, findings or verdicts. A
-household is **in need** if it had a hardship that morning, thirst included, or if that day's fine took
-any of its drinking water. Its cellar and trust count as they stand when you end the day.
+household is **in need** if it had a hardship that morning, thirst included, or if that day's fine
+took any of its drinking water. Its cellar and trust count as they stand when you end the day.
 
 | The household | The chronicle's name | The 3 cups are | Its trust | Next door |
 |-|-|-|-|-|
@@ -51,7 +51,7 @@ any of its drinking water. Its cellar and trust count as they stand when you end
 A household that uses the water isn't thirsty next morning from that day's fine. Cups sent back join
 the nameless total that's left by the tank in the dark. Then dusk goes on with the new trust: cellars
 are brought back, trust fades, and the beans draw. Only the chronicle says which of the four it was.
-The two other keepers send nothing.
+Its register has a "Water sent" column if you sent any. The two other keepers send nothing.
 
 ## What the owner has settled
 
@@ -76,78 +76,97 @@ The two other keepers send nothing.
 What's proved holds for any village and any moves. It's proved of `Season.new` and `Season.play`,
 through which every move on the page goes, and of the chronicle that's made from them.
 
-**Every cup collected is delivered, used, spilled or hidden.** It's proved that this balances for
-each night, each household's season and the whole village. Apart from the night's catch, a cup changes
-hands only as what an accusation demands, or as a cellar that's brought back at dusk. The tank
-receives just what households deliver, and no cup leaves it but the beans' draw, once an evening.
-An accusation takes at least a cup, and all that a search found. Without proof from a search, nobody
-pays more than they were short, or more than 3 cups. How much a gap, a tear or a spill takes, and how
-long a tear lasts, are only tested.
+**Every cup collected or sent is delivered, used, spilled or hidden.** It's proved that this balances
+for each night, each household's season and the whole village. Apart from the night's catch, a cup
+changes hands only as what an accusation demands, as water that you send, or as a cellar that's
+brought back at dusk. The tank receives just what households deliver, and no cup leaves it but what
+you send and the beans' draw, once an evening. An accusation takes at least a cup, and all that a
+search found. Without proof from a search, nobody pays more than they were short, or more than 3 cups.
+How much a gap, a tear or a spill takes, and how long a tear lasts, are only tested.
+
+**Every cup that you send leaves the tank once, and that dusk is used, delivered or hidden by the
+household that you sent it to.** It's proved that sending takes 1 hour and 3 cups, and changes no
+household's water, trust or truth that morning. At dusk that household, and no other, takes in the 3
+cups by the row of the table that fits it as it then stands. Cups sent back are in the total that's
+left by the tank, and a household that was sent water isn't thirsty from that day's fine. The cups
+that have left the tank this way are always those in the households' books, and any still at a door.
+That the desk has a reason to give just when a short jar can't be sent water is proved too. Which
+reason it gives is only tested.
 
 **A household holds water back only because of its own need and its view of your fairness.** It's
-proved that what a household drinks extra and hides each night is one function of its spare water,
-its own need and its own trust. The need is the hardship that was dealt to that household, or else
-thirst from a fine that its cellar couldn't cover. Of that function, it's proved that a household
-whose trust is 70 or more hides nothing, that one with no need and no grievance holds nothing back,
-and that more trust or less need never makes it hold back more. Whether it brings its cellar back goes
-by its trust alone.
+proved that what a household drinks extra and hides each night is one function of its spare water, its
+own need and its own trust. The need is the hardship that was dealt to that household, or else thirst
+from a fine that its cellar couldn't cover, unless you sent it water. Of that function, it's proved
+that a household whose trust is 70 or more hides nothing, that one with no need and no grievance holds
+nothing back, and that more trust or less need never makes it hold back more. Whether it brings its
+cellar back goes by its trust alone, and it hides your water only if it has no need and its trust is
+under 45.
 
-**Trust is a household's view of your fairness.** It's proved that only four things move it: being
-asked, having an empty cellar searched, a verdict on that household or one next door, and fading at
-dusk toward where it began. No night's weather or luck moves it. Excusing a household that hid nothing
-that night raises its trust and lowers nobody's. Accusing one whose cellar is empty lowers its trust
-and raises nobody's. A guilty household's trust rises if it's spared in need or accused without need,
-and otherwise falls. Trust stops at 0 and 100. The size of each change, and what the neighbors make
-of a verdict on the guilty, are only tested.
+**Trust is a household's view of your fairness.** It's proved that only five things move it: being
+asked, having an empty cellar searched, a verdict on that household or one next door, water taken in
+there or next door, and fading at dusk toward where it began. No night's weather or luck moves it.
+Excusing a household that hid nothing that night raises its trust and lowers nobody's. Accusing one
+whose cellar is empty lowers its trust and raises nobody's. A guilty household's trust rises if it's
+spared in need or accused without need, and otherwise falls. Water that you send costs trust only next
+door to a household that had no need or had a hoard, and wins it only at or next to one in need. Trust
+stops at 0 and 100. The size of each change, and what the neighbors make of a verdict on the guilty,
+are only tested.
 
 **An inspection always tells the truth about the one thing inspected.** It's proved that the move adds
 exactly one finding, about the household and the thing that you chose, that the finding matches what
-happened, and that no other jar changes. A search finds exactly what's in the cellar, and a net
-that's been inspected is whole until it tears again. The words and pictures for a finding are only
-tested: each of the four things, both found and not found.
+happened, and that no other jar changes. A search finds exactly what's in the cellar, the kitchen
+shows that morning's hardship and the extra cups drunk, no other inspection shows a hardship, and a
+net that's been inspected is whole until it tears again. The words and pictures for a finding are only
+tested: each of the five things, both found and not found.
 
 **A household that hid nothing that night never lies when asked.** That's proved of the answer that
 the move puts on its jar. It may still refuse to say. Which answer it picks, and the words, are only
 tested.
 
-**The truth stays sealed until the rains.** Besides the hours, the tank and your own verdicts, you
+**The truth stays sealed until the rains.** Besides the hours, the tank and your own moves, you
 may learn only these:
 
 - each dawn, the sky, and each household's jar, its manner and any hardship that's talked of
 - the answer when you ask, and the one finding when you inspect
-- the total that was brought back at dusk, but not by whom
+- the total that was brought back or sent back at dusk, but not by whom
 - what the beans need, which goes by the whole season's fog
 
 It's proved that two seasons which agree in those look the same to you, whatever differs underneath.
-So a verdict and its payment tell you nothing that morning. A manner goes by the family and its trust
-alone, and an answer doesn't depend on what was hidden on earlier nights. Trust does follow the truth
-of a verdict, so the next day's manners and jars are a fair clue. There's no chronicle until the
-season is over.
+So a verdict, its payment and sending water tell you nothing that morning, and what became of the
+water shows only in those same clues. A manner goes by the family and its trust alone, and an answer
+doesn't depend on what was hidden on earlier nights. Trust does follow the truth of a verdict, so the
+next day's manners and jars are a fair clue. There's no chronicle until the season is over.
 
-That proof stops at what a season gives out. Its deal and households are private, and package.stet
-has the compiler refuse a view that calls any other method of it, or deals the village again. Five
-files are let through, and could play ahead: game.stet, and dealer.stet, diary.stet, rivals.stet and
+That proof stops at what a season gives out. Its deal and households are private, and package.stet has
+the compiler refuse a view that calls any other method of it, or deals the village again. Five files
+are let through, and could play ahead: game.stet, and dealer.stet, diary.stet, rivals.stet and
 chronicle.stet in rules/. That nothing of theirs leaks to the screen is only tested, on each of the
-twelve days. sealed.tests plays that night and morning in one pair of made-up villages, which tell
-the keeper the same but differ in their gaps, tears, spills, needs, thefts, cellars, trust and nights
-to come. It compares the words, the layout, the order of the jars, the focus, the elements' classes,
-and the canvas at each jar and homestead. None of this stops a player who plays the same village twice.
+twelve days. sealed.tests plays that night and morning in one pair of made-up villages, which tell the
+keeper the same but differ in their gaps, tears, spills, needs, thefts, cellars, trust and nights to
+come. Both are sent water that morning and the one before, and take it differently. It compares the
+words, the notes under "Before", the layout, the order of the jars, the focus, the elements' classes,
+and the canvas at each jar and homestead. None of this stops a player who plays the same village
+twice.
 
 **The chronicle tells what really happened.** It's proved that no move alters a morning's truth or an
 earlier morning's record, and that the chronicle lists every short jar and no full one. Each has its
 verdict, the outcome that fits that verdict and the truth, and causes that add up to exactly what's
 missing. No jar is "Fooled you" if its cellar was searched that morning, none is "Knowingly pardoned"
 unless it was, and a search never changes what a verdict does to trust. The cellars that are picked
-out for a morning's page are just those that held water at dawn. The words, the register's note of
-older water, the tallies, the charts, the keeper's legacy and the two other keepers are only tested.
+out for a morning's page are just those that held water at dawn. A jar has one of the four names just
+if you sent it water, and that's the name that dusk gave it. The words, the register's note of older
+water, the tallies, the charts, the keeper's legacy and the two other keepers are only tested.
 
 It's proved too that a move which isn't allowed changes nothing, and that no move changes the weather
 or the luck to come. A short jar that's waiting can always be judged either way, and asked about or
-inspected while there are hours for it. When none is waiting, the day can end. Nothing else is ever
-allowed, and no jar is asked about twice, judged twice or inspected twice for the same thing.
+inspected while there are hours for it. Any short jar can be sent water while there's an hour, the
+tank has 3 cups and none has been sent that morning. When no jar is waiting, the day can end. Nothing
+else is ever allowed, and no jar is asked about twice, judged twice or inspected twice for the same
+thing.
 
 That a saved season replays as it always has is only tested, by a checksum of one season's cups,
-trust and harvest in each of the 9,999 villages.
+trust and harvest in each of the 9,999 villages. It was taken before water could be sent, so it also
+tests that a season with none sent is as it was. A second checksum has kitchens and water in it.
 
 Everything on the screen is only tested: that a button plays its own move, the words, the figures, the
 canvas (by reading its pixels), saving and replaying the diary, two tabs at once, the keyboard and a
@@ -171,5 +190,5 @@ checked at run time wherever the compiler can't prove them.
 
 The page uses Stet's look, icons, dialog, tabs, tooltips and data table. It leaves out toasts, since
 the morning's news has to stay in view while you judge, and shortcuts, since a verdict can't be
-undone and shouldn't be one stray key away. The small tally and comparison in the chronicle are
-figures with nothing to sort, so they aren't data tables.
+undone and shouldn't be one stray key away. The small tallies and comparison in the chronicle are
+figures with nothing to sort, and the notes under "Before" are sentences, so they aren't data tables.
