@@ -10,6 +10,13 @@ spill, a sick child, or a thief? You find out when the rains come.
 
 It's written in Stet, whose pages are experimental. It has only been tried in Chromium.
 
+## An open question
+
+**How much of a cellar should count toward one morning's jar?** A search finds all that's there, old
+or new. To say how much is last night's would tell the keeper a sealed truth, and to count all of it
+would often blame a family for cups that a tear or a gap took. So it counts only for the cups that
+[can't be older](#whats-accounted-for), which late in a season is often none.
+
 ## How to play
 
 - Compare each jar with its chalk mark, the fog over its net, the wind and the village's talk.
@@ -17,11 +24,13 @@ It's written in Stet, whose pages are experimental. It has only been tried in Ch
   fog gauge, the net, the path, the cellar or the kitchen, and you learn the truth about that alone.
   Inspecting a torn net mends it. The kitchen shows that morning's hardship and the extra cups drunk
   for it, even 0, or else that there's none. It moves no trust, and isn't a search.
+- Once you've inspected a jar, a line under its shortfall says how many of the missing cups are
+  **accounted for**, and how many are unexplained. See below.
 - **Excuse** or **accuse** every short jar. The household and those next door grow more open or more
   secretive, which you can see in their faces, shutters and fences.
 - **Send water** (1 hour) to a household whose jar is short, at the beans' expense. See below.
-- Open **Before** to read what a household said on earlier mornings, what you found and took, and
-  whether you sent water.
+- Open **Before** to read what a household said on earlier mornings, what you found and took,
+  whether you sent water, and how many cups your inspections left unexplained.
 - Keep the beans watered and the village on your side. Then read the chronicle, which draws any
   morning again as it really was, and shows how two other keepers would have fared.
 
@@ -30,6 +39,25 @@ such as the handbook.
 
 The season is saved in the browser as you go. If a tab has missed what another one saved, your next
 move there only brings it up to date. A village's number always deals the same nights.
+
+### What's accounted for
+
+After your first inspection of a jar, its desk says "6 accounted for, 4 unexplained.", or "All 10
+accounted for." The two figures add up to the shortfall. The line costs no hour, and stays until the
+day ends. Nothing that's said accounts for a cup, and that morning's verdict, what you take and the
+water that you send don't change it. The same cups are drawn into the jar on the hillside, in the
+chronicle's colors, and that morning's note under "Before" ends with how many were left.
+
+The gauge, the net, the path and the kitchen account for all the cups that they find. The cellar may
+hold older water too, so it accounts only for what it holds **beyond the most that could be left from
+before**. That goes by your own notes on the household, and is 0 on the first morning. Each day:
+
+- it becomes what you found in the cellar, or if you didn't search, grows by the unexplained cups
+- then it falls by what you took, but not below 0
+- and it grows by 3 if you sent water, which they may have hidden
+
+So if a jar was left with 3 cups unexplained on day 1, a cellar of 5 on day 2 accounts for 2. A cup
+that's unexplained may still have been hidden, even after a search.
 
 ### Sending water
 
