@@ -1,6 +1,6 @@
 // One household's morning: what the keeper knows of it, beside what really happened.
-import ./delivery { drinking_share }
-import ./gift { Reception }
+import ./delivery { Cause, drinking_share }
+import ./gift { Reception, pitcher_cups }
 import ./inquiry { Account, Finding, Manner, Subject, Truth, is_accurate, is_honest }
 import ./judgment { Outcome, Verdict }
 import ./luck { Hardship }
@@ -18,6 +18,8 @@ pub data Jar {
   cover: Cover,
   manner: Manner,
   rumor: Hardship? = none,
+  // The most that the cellar could hold from earlier days, going by the keeper's own notes.
+  most_from_before: Cups = 0,
   account: Account? = none,
   findings: List<Finding> = [],
   verdict: Verdict? = none,
@@ -59,6 +61,31 @@ pub fn Jar.found(self, subject: Subject) -> Cups? {
 pub fn Jar.was_searched(self) -> Bool { @found(:cellar) is not none }
 
 pub fn Jar.has_proof(self) -> Bool { @found(:cellar) is some(cups) and cups > 0 }
+
+pub fn Jar.was_inspected(self) -> Bool { not @findings.is_empty() }
+
+// The missing cups that inspections have traced to one cause. A search can't tell last night's
+// water from older water, so it counts only for the cups that can't be older.
+pub fn Jar.traced_to(self, cause: Cause) -> Cups {
+  match cause {
+    :dry => @found(:gauge) else 0
+    :torn => @found(:net) else 0
+    :spilled => @found(:path) else 0
+    :need => @found(:kitchen) else 0
+    :hidden => max(0, (@found(:cellar) else 0) - @most_from_before)
+  }
+}
+
+pub fn Jar.accounted_for(self) -> Cups { Cause.all.sum(cause => @traced_to(cause)) }
+
+pub fn Jar.unexplained(self) -> Int { @shortfall() - @accounted_for() }
+
+// The most that the cellar could hold when this day is over. Any cup that's unexplained may have
+// gone into it, and so may the keeper's water.
+pub fn Jar.most_left_in_cellar(self) -> Cups {
+  at_dawn: Int = @found(:cellar) else (@most_from_before + @unexplained())
+  max(0, at_dawn - @paid) + if @was_sent_water { pitcher_cups } else { 0 }
+}
 
 // The cups that an accusation would bring in: all that a search has turned up, or else a fine.
 pub fn Jar.demand(self) -> Cups {
@@ -105,6 +132,7 @@ pub fn Case.new(
   day: Day,
   cover: Cover,
   rumor: Hardship?,
+  most_from_before: Cups,
   take truth: Truth,
 ) -> Case {
   proved require follows_from_motive(truth)
@@ -117,6 +145,7 @@ pub fn Case.new(
     cover,
     manner: inquiry.manner_of(family, truth.trust),
     rumor,
+    most_from_before,
   }
 
   Case { jar, truth }

@@ -68,7 +68,7 @@ pub fn Household.new(family: Family, trust: Trust, sky: Sky, luck: Luck) -> Hous
   claim result.today.jar == result.jar_at_dawn(1, sky, luck)
 
   var condition = Condition { trust, first_trust: trust }
-  today = live_through(edit condition, family, 1, sky, luck, 0)
+  today = live_through(edit condition, family, 1, sky, luck, cellar: 0, most_from_before: 0)
   Household { family, condition, books: today.truth.delivery.books, today }
 }
 
@@ -124,7 +124,10 @@ pub spec fn Household.has_woken(
 ) -> Bool {
   was_thirsty = yesterday.jar.paid > yesterday.truth.cellar and not yesterday.jar.was_sent_water
   @has_lived(sky, luck, before.has_lasting_tear(), was_thirsty)
-    and @today.jar == @jar_at_dawn(day, sky, luck)
+    and @today.jar == Jar {
+      ..@jar_at_dawn(day, sky, luck),
+      most_from_before: yesterday.jar.most_left_in_cellar(),
+    }
     and @past == before.past + [yesterday]
 }
 
@@ -141,7 +144,8 @@ pub fn Household.wake(edit self, day: Day, sky: Sky, luck: Luck) {
   claim @has_woken(old self, old @today, day, sky, luck)
   claim @books == (old @books).plus(@today.truth.delivery.books)
 
-  morning = live_through(edit @condition, @family, day, sky, luck, @books.hidden)
+  most_from_before = @today.jar.most_left_in_cellar()
+  morning = live_through(edit @condition, @family, day, sky, luck, @books.hidden, most_from_before)
   @books = @books.plus(morning.truth.delivery.books)
   @past.push(replace(edit @today, morning))
 }
@@ -153,6 +157,7 @@ fn live_through(
   sky: Sky,
   luck: Luck,
   cellar: Cups,
+  most_from_before: Cups,
 ) -> Case {
   hardship: Hardship? = if luck.hardship is none and condition.is_thirsty {
     :thirst
@@ -177,7 +182,8 @@ fn live_through(
     cellar: cellar + delivery.books.hidden,
   }
 
-  Case(family, day, sky.cover_at(family), if luck.is_talked_of { hardship } else { none }, truth)
+  rumor = if luck.is_talked_of { hardship } else { none }
+  Case(family, day, sky.cover_at(family), rumor, most_from_before, truth)
 }
 
 pub fn Household.shift_trust(edit self, change: Int) {

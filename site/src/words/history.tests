@@ -3,7 +3,8 @@ import ../rules/judgment { Verdict }
 import ../rules/luck { Hardship, Luck }
 
 fn asked(luck: Luck, trust: Int, old_cellar: Int = 0) -> Case {
-  var case = Case(:mamani, 1, :thick, none, truth_of(luck, trust, old_cellar: old_cellar))
+  var case =
+    Case(:mamani, 1, :thick, none, old_cellar, truth_of(luck, trust, old_cellar: old_cellar))
   case.ask()
   case
 }
