@@ -1,4 +1,4 @@
-.hearing { flex: 1; display: flex; flex-direction: column; gap: 9px }
+.hearing { flex: 1; display: flex; flex-direction: column; gap: 6px }
 p, dl, dd, h2, h3, blockquote { margin: 0 }
 
 header {
@@ -22,11 +22,15 @@ header p { grid-column: 1 / -1; font-size: 0.85rem; color: var(--faded-ink) }
 .measure strong { font: 700 1.3rem var(--font-heading) }
 .measure span { color: var(--faded-ink); font-size: 0.9rem }
 
+/* The line's room is kept for it, so that an inspection moves no button under the pointer. */
+.reckoning { min-height: 18px; margin-top: -8px; font-size: 0.9rem; font-weight: 600; line-height: 18px }
+.reckoning p { color: #2d5560; animation: appear 0.4s }
+
 .clues {
   display: grid;
   grid-template-columns: 3.2rem minmax(0, 1fr);
   gap: 2px 8px;
-  padding: 8px 0;
+  padding: 6px 0;
   border-block: 1px solid var(--rule);
   font-size: 0.9rem;
 }

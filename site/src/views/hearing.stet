@@ -25,6 +25,10 @@ pub view Hearing(jar: Jar) {
       </strong>
       <span>"{jar.delivered} brought, {jar.mark} expected"</span>
     </p>
+    // This is there while it's empty, so that a screen reader hears the first line too.
+    <div class="reckoning" aria-live="polite" aria-atomic="true">
+      if evidence.reckoning(jar) is some(line) { <p>{line}</p> }
+    </div>
     <Clues jar={jar}/>
     if jar.is_short() {
       <Inquiries jar={jar}/>

@@ -60,6 +60,13 @@ pub fn finding(found: Finding) -> Text {
   }
 }
 
+// The line under a jar's shortfall, which is there once anything has been inspected.
+pub fn reckoning(jar: Jar) -> Text? {
+  if not jar.was_inspected() { return none }
+  if jar.unexplained() == 0 { return "All {jar.accounted_for()} accounted for." }
+  "{jar.accounted_for()} accounted for, {jar.unexplained()} unexplained."
+}
+
 // Why no short jar can be sent water just now.
 pub fn obstacle_to_sending(season: Season) -> Text? {
   // The desk gives a reason just when the move would be refused.
