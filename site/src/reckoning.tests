@@ -2,6 +2,7 @@
 import test_tabs { BrowserTab, css }
 import ./helpers { excusing_until, judge_all, open_diary, open_village_seven, text_of }
 import ./rules/diary { Diary }
+import ./scene/painter { read_jar }
 
 with test_tabs
 
@@ -26,6 +27,7 @@ test "an answer accounts for nothing, and a tear and a spill for all of the Roja
   expect line_after(tab, "Ask what happened") == "" and tab.has_text(css(".account"), "torn")
   expect line_after(tab, "Inspect the net") == "6 accounted for, 4 unexplained."
   expect line_after(tab, "Inspect the path") == "All 10 accounted for."
+  expect read_jar(tab, :rojas) == "wwwwwttttttssss"
   expect line_after(tab, "Quispe: 3 short") == ""
 }
 
@@ -33,6 +35,7 @@ test "a dry path accounts for nothing, and the cellar for all of the Quispes' ja
   tab = open_village_seven()
   expect line_after(tab, "Inspect the path") == "0 accounted for, 3 unexplained."
   expect line_after(tab, "Inspect the cellar") == "All 3 accounted for."
+  expect read_jar(tab, :quispe) == "wwwhhh........."
 }
 
 test "the Choques' line outlasts a seizure, a pitcher and a reload, but not the day" {
@@ -46,6 +49,7 @@ test "the Choques' line outlasts a seizure, a pitcher and a reload, but not the 
   expect text_of(tab, ".reply b") == "You accused them, and took 2 cups."
   tab.reload()
   expect line_after(tab, "Choque: accused") == "6 accounted for, 2 unexplained."
+  expect read_jar(tab, :choque) == "ddddhh........."
 
   go_to_next_morning(tab)
   attend(tab, "Choque")
@@ -60,6 +64,7 @@ test "an empty cellar and a fine account for nothing more than the Varelas' feve
   }
 
   expect text_of(tab, ".reply b") == "You accused them, and took 3 cups."
+  expect read_jar(tab, :varela) == "nnn............"
 }
 
 test "a sick goat that got no water accounts for nothing" {
@@ -73,7 +78,9 @@ test "a sick goat that got no water accounts for nothing" {
 test "a cellar accounts for the cups that can't be older" {
   tab = open_diary(excusing_until(3, Diary { village: 7 }))
   expect line_after(tab, "Inspect the cellar") == "5 accounted for, 3 unexplained."
+  expect read_jar(tab, :quispe) == "hhhhh.........."
   expect line_after(tab, "Inspect the kitchen") == "All 8 accounted for."
+  expect read_jar(tab, :quispe) == "nnnhhhhh......."
 }
 
 // The Quispes hid their 16 cups on the first five nights. Last night a tear cost them 2.
@@ -81,6 +88,7 @@ test "an old hoard doesn't account for what a tear lost" {
   tab = open_diary(excusing_until(11, Diary { village: 7 }))
   tab.click("Quispe: 2 short")
   expect line_after(tab, "Inspect the cellar") == "0 accounted for, 2 unexplained."
+  expect not read_jar(tab, :quispe).has('h')
   expect line_after(tab, "Inspect the net") == "All 2 accounted for."
 }
 

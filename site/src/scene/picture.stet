@@ -102,13 +102,7 @@ fn plot_of(jar: Jar) -> Plot {
   claim every loss: Loss { result.losses.has(loss) == was_found(jar, loss) }
   claim result.cellar == 0 or jar.found(:cellar) == result.cellar
 
-  inspected = [
-    Loss { cause: :dry, cups: jar.found(:gauge) else 0 },
-    Loss { cause: :torn, cups: jar.found(:net) else 0 },
-    Loss { cause: :spilled, cups: jar.found(:path) else 0 },
-    Loss { cause: :need, cups: jar.found(:kitchen) else 0 },
-  ]
-
+  traced = Cause.all.map(cause => Loss { cause, cups: jar.traced_to(cause) })
   Plot {
     family: jar.family,
     manner: jar.manner,
@@ -118,7 +112,7 @@ fn plot_of(jar: Jar) -> Plot {
     cover: jar.cover,
     is_waiting: jar.awaits_verdict(),
     has_pitcher: jar.was_sent_water,
-    losses: inspected.filter(loss => loss.cups > 0),
+    losses: traced.filter(loss => loss.cups > 0),
     // An accusation empties a cellar that has been searched.
     cellar: if jar.verdict == :accuse { 0 } else { jar.found(:cellar) else 0 },
   }
@@ -130,6 +124,6 @@ spec fn was_found(jar: Jar, loss: Loss) -> Bool {
     :torn => jar.found(:net) == loss.cups
     :spilled => jar.found(:path) == loss.cups
     :need => jar.found(:kitchen) == loss.cups
-    :hidden => false
+    :hidden => jar.found(:cellar) == jar.most_from_before + loss.cups
   }
 }
