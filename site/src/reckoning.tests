@@ -15,6 +15,12 @@ fn line_after(tab: BrowserTab, button: Str) -> Text {
 
 fn attend(tab: BrowserTab, surname: Str) { tab.click(css(".plot", showing: surname)) }
 
+fn last_note(tab: BrowserTab, surname: Str) -> Text {
+  attend(tab, surname)
+  tab.click(css(".record .opener"))
+  tab.texts(css(".notes p")).last() else panic("there should be a note")
+}
+
 fn go_to_next_morning(tab: BrowserTab) {
   judge_all(tab, "Excuse")
   tab.click("End the day")
@@ -29,6 +35,10 @@ test "an answer accounts for nothing, and a tear and a spill for all of the Roja
   expect line_after(tab, "Inspect the path") == "All 10 accounted for."
   expect read_jar(tab, :rojas) == "wwwwwttttttssss"
   expect line_after(tab, "Quispe: 3 short") == ""
+
+  go_to_next_morning(tab)
+  expect last_note(tab, "Rojas").ends_with("A spill lost 4 cups. Every cup was accounted for.")
+  expect last_note(tab, "Quispe") == "Day 1: 3 of 6, excused."
 }
 
 test "a dry path accounts for nothing, and the cellar for all of the Quispes' jar" {
@@ -54,6 +64,7 @@ test "the Choques' line outlasts a seizure, a pitcher and a reload, but not the 
   go_to_next_morning(tab)
   attend(tab, "Choque")
   expect tab.has_text(css(".measure"), "short") and line(tab) == ""
+  expect last_note(tab, "Choque").ends_with("You sent water. 2 cups were unexplained.")
 }
 
 test "an empty cellar and a fine account for nothing more than the Varelas' fever" {
@@ -72,6 +83,8 @@ test "a sick goat that got no water accounts for nothing" {
   tab.click("Choque: 5 short")
   expect line_after(tab, "Inspect the kitchen") == "0 accounted for, 5 unexplained."
   expect line_after(tab, "Inspect the gauge") == "4 accounted for, 1 unexplained."
+  go_to_next_morning(tab)
+  expect last_note(tab, "Choque").ends_with("A dry gap cost 4 cups. 1 cup was unexplained.")
 }
 
 // The Quispes were 3 short on each of the first two mornings, so 5 of their 11 cups must be new.
@@ -90,6 +103,14 @@ test "an old hoard doesn't account for what a tear lost" {
   expect line_after(tab, "Inspect the cellar") == "0 accounted for, 2 unexplained."
   expect not read_jar(tab, :quispe).has('h')
   expect line_after(tab, "Inspect the net") == "All 2 accounted for."
+}
+
+test "a note has no figure for a morning on which they were only asked" {
+  tab = open_village_seven()
+  for button in ["Rojas: 10 short", "Ask what happened", "Send water"] { tab.click(button) }
+  go_to_next_morning(tab)
+  expect last_note(tab, "Rojas")
+    == "Day 1: 5 of 15, excused. They blamed a torn net. You sent water."
 }
 
 test "the line comes into a place that a screen reader is watching, and moves no button" {

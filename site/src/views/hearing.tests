@@ -93,7 +93,7 @@ fn second_morning() -> Diary {
   excusing_until(2, playing(moves, Diary { village: 7 }))
 }
 
-const first_note = "Day 1: 5 of 15, excused. They blamed a torn net. A tear lost 6 cups, and you mended it. You sent water."
+const first_note = "Day 1: 5 of 15, excused. They blamed a torn net. A tear lost 6 cups, and you mended it. You sent water. 4 cups were unexplained."
 
 test "the notes on an earlier jar can be read by the mouse and by the keyboard" {
   tab = open_diary(second_morning())
@@ -135,7 +135,7 @@ test "the notes have every earlier morning, with what was found and taken" {
   expect tab.texts(css(".notes p")) == [
     "Day 1: 3 of 6, excused.",
     "Day 2: 12 of 15, excused.",
-    "Day 3: 0 of 8, accused. The kitchen showed 3 cups extra for a fever. The cellar held 11 cups. You took 11 cups.",
+    "Day 3: 0 of 8, accused. The kitchen showed 3 cups extra for a fever. The cellar held 11 cups. You took 11 cups. Every cup was accounted for.",
   ]
 }
 

@@ -9,7 +9,14 @@ pub fn of_jar(jar: Jar) -> List<Text> {
   for finding in jar.findings { notes.push(found(finding)) }
   if jar.paid > 0 { notes.push("You took {cups(jar.paid)}.") }
   if jar.was_sent_water { notes.push("You sent water.") }
+  if jar.was_inspected() { notes.push(left(jar.unexplained())) }
   notes
+}
+
+table left(unexplained: Int) -> Text {
+  0    => "Every cup was accounted for."
+  1    => "1 cup was unexplained."
+  else => "{unexplained} cups were unexplained."
 }
 
 fn said(account: Account) -> Text {
