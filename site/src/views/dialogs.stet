@@ -84,6 +84,13 @@ pub view Handbook(on.close) {
     <p>
       "You have {hours_in_a_morning} hours. Asking takes {hours_to_ask}, and a household with something to hide may lie. Inspecting takes {hours_to_inspect}, and always tells the truth, but only about that one thing. A tear goes on losing water for four nights unless you inspect the net. The kitchen shows that morning's hardship, if there is one, and the extra cups drunk for it. Nobody minds your looking there."
     </p>
+    <h3>"What's accounted for"</h3>
+    <p>
+      "Once you've inspected a jar, a line under its shortfall says how many of the missing cups your inspections have accounted for, and how many are unexplained. Those accounted for are drawn into the jar, and your notes keep how many were left. Nothing that you're told accounts for a cup."
+    </p>
+    <p>
+      "A cellar may hold older water too, so it accounts only for the cups that can't be older. Whatever you found there before and didn't take may still be there, and so may any cups that you've sent or left unexplained since. So an unexplained cup may have been hidden, even after a search."
+    </p>
     <h3>"Your verdict"</h3>
     <p>
       "An accusation brings in a fine of up to 3 cups, or all that you've found in the cellar. The innocent pay with their drinking water, so you won't know from that."

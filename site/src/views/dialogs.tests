@@ -117,3 +117,10 @@ test "the welcome and the handbook tell of the kitchen and of sending water" {
   expect tab.has_text(css("dialog"), "The kitchen shows that morning's hardship")
   expect tab.has_text(css("dialog"), "Once a morning, you can send 3 cups")
 }
+
+test "the handbook explains what's accounted for, and how a cellar counts" {
+  tab = open_page()
+  tab.click("Handbook")
+  expect tab.has_text(css("dialog"), "a line under its shortfall says how many of the missing cups")
+  expect tab.has_text(css("dialog"), "it accounts only for the cups that can't be older")
+}
