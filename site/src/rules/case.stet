@@ -83,8 +83,24 @@ pub fn Jar.unexplained(self) -> Int { @shortfall() - @accounted_for() }
 // The most that the cellar could hold when this day is over. Any cup that's unexplained may have
 // gone into it, and so may the keeper's water.
 pub fn Jar.most_left_in_cellar(self) -> Cups {
+  claim result == could_be_left(self)
+
   at_dawn: Int = @found(:cellar) else (@most_from_before + @unexplained())
   max(0, at_dawn - @paid) + if @was_sent_water { pitcher_cups } else { 0 }
+}
+
+// The README's three steps, in its own figures.
+pub spec fn could_be_left(jar: Jar) -> Int {
+  elsewhere = (jar.found(:gauge) else 0)
+    + (jar.found(:net) else 0)
+    + (jar.found(:path) else 0)
+    + (jar.found(:kitchen) else 0)
+  at_dawn: Int = match jar.found(:cellar) {
+    some(cups) => cups
+    none => jar.most_from_before + jar.mark - jar.delivered - elsewhere
+  }
+
+  max(0, at_dawn - jar.paid) + if jar.was_sent_water { 3 } else { 0 }
 }
 
 // The cups that an accusation would bring in: all that a search has turned up, or else a fine.
@@ -114,6 +130,8 @@ pub type Case {
     is_honest(account, @truth)
   }
   claim follows_from_motive(@truth)
+  // The keeper's notes allow for all the older water that's really in the cellar.
+  claim 0 <= @truth.cellar - @truth.delivery.books.hidden <= @jar.most_from_before
   claim @jar.paid == 0 or @jar.verdict == :accuse
   claim @reception is none or (@jar.was_sent_water and @jar.verdict is not none)
   claim if @jar.was_sent_water { @jar.is_short() }
@@ -127,6 +145,35 @@ pub spec fn follows_from_motive(truth: Truth) -> Bool {
   night.used == drinking_share + held.drunk and night.hidden == held.hidden
 }
 
+pub proof fn the_figures_are_true(case: Case) {
+  spec jar = case.jar
+  spec night = case.truth.delivery
+  claim jar.accounted_for() + jar.unexplained() == night.mark - night.books.delivered
+  claim jar.accounted_for() >= 0 and jar.unexplained() >= 0
+
+  // No cup is put down to a cause that didn't take it, so old water never passes for a new theft.
+  claim every cause: Cause { jar.traced_to(cause) <= night.lost_to(cause) }
+
+  // An inspection accounts for all that its cause took, and so does a search if no water can be
+  // older.
+  claim jar.traced_to(:dry) == if jar.found(:gauge) is none { 0 } else { night.lost_to_gap }
+  claim jar.traced_to(:torn) == if jar.found(:net) is none { 0 } else { night.lost_to_tear }
+  claim jar.traced_to(:spilled) == if jar.found(:path) is none { 0 } else { night.books.spilled }
+  claim jar.traced_to(:need) == if jar.found(:kitchen) is none { 0 } else { night.books.used - 3 }
+  claim if not jar.was_searched() { jar.traced_to(:hidden) == 0 }
+  claim if jar.was_searched() and jar.most_from_before == 0 {
+    jar.traced_to(:hidden) == night.books.hidden
+  }
+}
+
+// Talk, an answer, a verdict, its payment and a pitcher change neither figure.
+pub proof fn only_inspections_count(jar: Jar, other: Jar) {
+  require other.findings == jar.findings and other.most_from_before == jar.most_from_before
+  require other.shortfall() == jar.shortfall()
+  claim every cause: Cause { other.traced_to(cause) == jar.traced_to(cause) }
+  claim other.accounted_for() == jar.accounted_for() and other.unexplained() == jar.unexplained()
+}
+
 pub fn Case.new(
   family: Family,
   day: Day,
@@ -136,6 +183,7 @@ pub fn Case.new(
   take truth: Truth,
 ) -> Case {
   proved require follows_from_motive(truth)
+  proved require 0 <= truth.cellar - truth.delivery.books.hidden <= most_from_before
 
   jar = Jar {
     family,

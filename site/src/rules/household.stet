@@ -1,5 +1,5 @@
 // One household through the season: its water, its net and its view of the keeper.
-import ./case { Case, Jar }
+import ./case { Case, Jar, could_be_left }
 import ./delivery { Delivery, drinking_share }
 import ./gift { Reception, pitcher_cups }
 import ./inquiry { Subject, Truth }
@@ -45,6 +45,8 @@ pub type Household {
   claim if @today.jar.awaits_verdict() {
     @today.truth.cellar == @books.hidden and @books.used >= drinking_share
   }
+  // After it, the cellar has lost what was paid, and gained nothing but the keeper's water.
+  claim @books.hidden <= max(0, @today.truth.cellar - @today.jar.paid) + cups_taken_in(@today)
   // Thirst comes only of a fine that the cellar couldn't cover, and the keeper's water ends it.
   claim @condition.is_thirsty
     == (@today.jar.paid > @today.truth.cellar and @today.reception is none)
@@ -123,11 +125,10 @@ pub spec fn Household.has_woken(
   luck: Luck,
 ) -> Bool {
   was_thirsty = yesterday.jar.paid > yesterday.truth.cellar and not yesterday.jar.was_sent_water
+  most_from_before = @today.jar.most_from_before
   @has_lived(sky, luck, before.has_lasting_tear(), was_thirsty)
-    and @today.jar == Jar {
-      ..@jar_at_dawn(day, sky, luck),
-      most_from_before: yesterday.jar.most_left_in_cellar(),
-    }
+    and @today.jar == Jar { ..@jar_at_dawn(day, sky, luck), most_from_before }
+    and most_from_before == could_be_left(before.today.jar)
     and @past == before.past + [yesterday]
 }
 
@@ -159,6 +160,8 @@ fn live_through(
   cellar: Cups,
   most_from_before: Cups,
 ) -> Case {
+  proved require cellar <= most_from_before
+
   hardship: Hardship? = if luck.hardship is none and condition.is_thirsty {
     :thirst
   } else {

@@ -100,9 +100,11 @@ fn true_plot_of(case: Case) -> Plot {
 fn plot_of(jar: Jar) -> Plot {
   // The canvas is told of each loss that an inspection found, and of no other.
   claim every loss: Loss { result.losses.has(loss) == was_found(jar, loss) }
+  claim result.losses.sum(loss => loss.cups) == jar.accounted_for()
   claim result.cellar == 0 or jar.found(:cellar) == result.cellar
 
   traced = Cause.all.map(cause => Loss { cause, cups: jar.traced_to(cause) })
+  prove traced.filter(loss => loss.cups > 0).sum(loss => loss.cups) == traced.sum(loss => loss.cups)
   Plot {
     family: jar.family,
     manner: jar.manner,
