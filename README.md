@@ -147,6 +147,15 @@ shows that morning's hardship and the extra cups drunk, no other inspection show
 net that's been inspected is whole until it tears again. The words and pictures for a finding are only
 tested: each of the five things, both found and not found.
 
+**The cups accounted for and unexplained add up to the shortfall, and neither is below 0.** That's
+proved of every jar, and so is that no cause is given more cups than it took that night, so older water
+never passes for a new theft. The gauge, the net, the path and the kitchen each account for all that
+their cause took, and for none until they're inspected. A search accounts for what it finds beyond the
+most that could be left from before, which follows the three steps above and is never under what's
+really left. Nothing but an inspection changes a jar's figures that morning, and the canvas is given
+just the cups that are accounted for. That the desk, the drawn jar and the note show those figures is
+only tested, and so is the place where a screen reader would hear the line.
+
 **A household that hid nothing that night never lies when asked.** That's proved of the answer that
 the move puts on its jar. It may still refuse to say. Which answer it picks, and the words, are only
 tested.
@@ -161,9 +170,10 @@ may learn only these:
 
 It's proved that two seasons which agree in those look the same to you, whatever differs underneath.
 So a verdict, its payment and sending water tell you nothing that morning, and what became of the
-water shows only in those same clues. A manner goes by the family and its trust alone, and an answer
-doesn't depend on what was hidden on earlier nights. Trust does follow the truth of a verdict, so the
-next day's manners and jars are a fair clue. There's no chronicle until the season is over.
+water shows only in those same clues. What's accounted for is worked out from them, and tells you
+nothing more. A manner goes by the family and its trust alone, and an answer doesn't depend on what was
+hidden on earlier nights. Trust does follow the truth of a verdict, so the next day's manners and jars
+are a fair clue. There's no chronicle until the season is over.
 
 That proof stops at what a season gives out. Its deal and households are private, and package.stet has
 the compiler refuse a view that calls any other method of it, or deals the village again. Five files
