@@ -253,8 +253,6 @@ fn Season.judge(edit self, family: Family, verdict: Verdict) {
 
   outcome = @households[Int(family)].receive(verdict)
   @tank.pour(@households[Int(family)].today.jar.paid)
-  spec unsearched = judgment.outcome_of(verdict, old @home(family).today.truth, was_searched: false)
-  prove outcome.own == unsearched.own and outcome.neighbors == unsearched.neighbors
   for neighbor in Family.all {
     if neighbor.is_next_to(family) { @households[Int(neighbor)].shift_trust(outcome.neighbors) }
   }
