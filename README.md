@@ -101,117 +101,127 @@ Its register has a "Water sent" column if you sent any. The two other keepers se
 
 ## The rules that it keeps
 
-What's proved holds for any village and any moves. It's proved of `Season.new` and `Season.play`,
-through which every move on the page goes, and of the chronicle that's made from them.
+Each point under these rules is proved, for any village and any moves, unless it says otherwise. The
+proofs cover `Season.new` and `Season.play`, through which every move on the page goes, and the
+chronicle that's made from them. They don't cover the screen, or most of the game's amounts: see
+[What's only tested](#whats-only-tested).
 
-**Every cup collected or sent is delivered, used, spilled or hidden.** It's proved that this balances
-for each night, each household's season and the whole village. Apart from the night's catch, a cup
-changes hands only as what an accusation demands, as water that you send, or as a cellar that's
-brought back at dusk. The tank receives just what households deliver, and no cup leaves it but what
-you send and the beans' draw, once an evening. An accusation takes at least a cup, and all that a
-search found. Without proof from a search, nobody pays more than they were short, or more than 3 cups.
-How much a gap, a tear or a spill takes, and how long a tear lasts, are only tested.
+**Every cup collected or sent is delivered, used, spilled or hidden.**
 
-**Every cup that you send leaves the tank once, and that dusk is used, delivered or hidden by the
-household that you sent it to.** It's proved that sending takes 1 hour and 3 cups, and changes no
-household's water, trust or truth that morning. At dusk that household, and no other, takes in the 3
-cups by the row of the table that fits it as it then stands. Cups sent back are in the total that's
-left by the tank, and a household that was sent water isn't thirsty from that day's fine. The cups
-that have left the tank this way are always those in the households' books, and any still at a door.
-That the desk has a reason to give just when a short jar can't be sent water is proved too. Which
-reason it gives is only tested.
+- This balances for each night, each household's season and the whole village.
+- Apart from the night's catch, a cup changes hands only by an accusation, as water that you send, or
+  when a cellar is brought back at dusk.
+- The tank receives just what households deliver. Nothing leaves it but what you send, and what the
+  beans draw once an evening.
+- An accusation takes at least a cup, and all that a search found. Unless a search found water, nobody
+  pays more than they were short, or more than 3 cups.
 
-**A household holds water back only because of its own need and its view of your fairness.** It's
-proved that what a household drinks extra and hides each night is one function of its spare water, its
-own need and its own trust. The need is the hardship that was dealt to that household, or else thirst
-from a fine that its cellar couldn't cover, unless you sent it water. Of that function, it's proved
-that a household whose trust is 70 or more hides nothing, that one with no need and no grievance holds
-nothing back, and that more trust or less need never makes it hold back more. Whether it brings its
-cellar back goes by its trust alone, and it hides your water only if it has no need and its trust is
-under 45.
+**Every cup that you send leaves the tank once, and goes to the household that you sent it to.**
 
-**Trust is a household's view of your fairness.** It's proved that only five things move it: being
-asked, having an empty cellar searched, a verdict on that household or one next door, water taken in
-there or next door, and fading at dusk toward where it began. No night's weather or luck moves it.
-Excusing a household that hid nothing that night raises its trust and lowers nobody's. Accusing one
-whose cellar is empty lowers its trust and raises nobody's. A guilty household's trust rises if it's
-spared in need or accused without need, and otherwise falls. Water that you send costs trust only next
-door to a household that had no need or had a hoard, and wins it only at or next to one in need. Trust
-stops at 0 and 100. The size of each change, and what the neighbors make of a verdict on the guilty,
-are only tested.
+- Sending takes 1 hour and 3 cups, and changes nothing in any household until dusk.
+- Then the cups are used, sent back or hidden, as [the table](#sending-water) says. Those sent back are
+  in the total that's left by the tank.
+- A household that was sent water isn't thirsty from that day's fine.
+- The desk has a reason to give when a short jar can't be sent water, and only then.
 
-**An inspection always tells the truth about the one thing inspected.** It's proved that the move adds
-exactly one finding, about the household and the thing that you chose, that the finding matches what
-happened, and that no other jar changes. A search finds exactly what's in the cellar, the kitchen
-shows that morning's hardship and the extra cups drunk, no other inspection shows a hardship, and a
-net that's been inspected is whole until it tears again. The words and pictures for a finding are only
-tested: each of the five things, both found and not found.
+**A household holds water back only because of its own need and its view of your fairness.**
 
-**The cups accounted for and unexplained add up to the shortfall, and neither is below 0.** That's
-proved of every jar, and so is that no cause is given more cups than it took that night, so older water
-never passes for a new theft. The gauge, the net, the path and the kitchen each account for all that
-their cause took, and for none until they're inspected. A search accounts for what it finds beyond the
-most that could be left from before, which follows the three steps above and is never under what's
-really left. Nothing but an inspection changes a jar's figures that morning, and the canvas is given
-just the cups that are accounted for. That the desk, the drawn jar and the note show those figures is
-only tested, and so is the place where a screen reader would hear the line.
+- What it drinks extra and hides each night goes only by its spare water, its need and its trust.
+- Its need is its own hardship, or else thirst from a fine that its cellar couldn't cover.
+- With trust of 70 or more, it hides nothing. With no need and trust of 45 or more, it holds nothing
+  back. More trust or less need never makes it hold back more.
+- Whether it brings its cellar back goes by its trust alone.
 
-**A household that hid nothing that night never lies when asked.** That's proved of the answer that
-the move puts on its jar. It may still refuse to say. Which answer it picks, and the words, are only
-tested.
+**Trust is a household's view of your fairness.** It runs from 0 to 100, and stops at either end.
 
-**The truth stays sealed until the rains.** Besides the hours, the tank and your own moves, you
-may learn only these:
+- Only five things move it: being asked, having an empty cellar searched, a verdict there or next door,
+  your water there or next door, and fading at dusk toward where it began. Weather and luck don't.
+- Excusing a household that hid nothing that night raises its trust and lowers nobody's, even if its
+  cellar holds older water.
+- Excusing one that did hide water that night raises its trust if it had a hardship that morning, and
+  otherwise lowers it.
+- Accusing one whose cellar is empty lowers its trust and raises nobody's.
+- Accusing one whose cellar holds water, old or new, lowers its trust if it had a hardship that morning,
+  and otherwise raises it.
+- Water that you send can cost trust only next door to a household that had no need, or 6 or more cups
+  in its cellar. It can win trust only at or next door to one in need.
+
+**An inspection always tells the truth about the one thing inspected.**
+
+- It gives one true finding, about the household and the thing that you chose. No other jar changes.
+- A search finds exactly what's in the cellar.
+- The kitchen shows that morning's hardship and the extra cups drunk. No other inspection shows a
+  hardship.
+- A net that's been inspected is whole until it tears again.
+
+**The cups accounted for and unexplained add up to the shortfall, and neither is below 0.**
+
+- No cause is given more cups than it took that night, so older water never passes for a new theft.
+- The gauge, the net, the path and the kitchen each account for all that their cause took once they're
+  inspected, and for none before.
+- A search accounts only for the cups that [can't be older](#whats-accounted-for). That may be fewer
+  than were hidden that night, or none of them.
+- Nothing but an inspection changes a jar's two figures that morning.
+
+**A household that hid nothing that night never lies when asked.** It may still refuse to say.
+
+**The truth stays sealed until the rains.** Besides the hours, the tank and your own moves, you learn
+only these:
 
 - each dawn, the sky, and each household's jar, its manner and any hardship that's talked of
 - the answer when you ask, and the one finding when you inspect
 - the total that was brought back or sent back at dusk, but not by whom
 - what the beans need, which goes by the whole season's fog
 
-It's proved that two seasons which agree in those look the same to you, whatever differs underneath.
-So a verdict, its payment and sending water tell you nothing that morning, and what became of the
-water shows only in those same clues. What's accounted for is worked out from them, and tells you
-nothing more. A manner goes by the family and its trust alone, and an answer doesn't depend on what was
-hidden on earlier nights. Trust does follow the truth of a verdict, so the next day's manners and jars
-are a fair clue. There's no chronicle until the season is over.
+Two seasons that agree in those look the same to you, whatever differs underneath. So a verdict, its
+payment, sending water and the cups accounted for tell you nothing more that morning. A manner goes by
+the family and its trust alone, and an answer doesn't depend on older water in the cellar. Trust does
+follow the truth of a verdict, so the next day's manners and jars are a fair clue. There's no chronicle
+until the season is over, though nothing stops you from playing the same village twice.
 
-That proof stops at what a season gives out. Its deal and households are private, and package.stet has
-the compiler refuse a view that calls any other method of it, or deals the village again. Five files
-are let through, and could play ahead: game.stet, and dealer.stet, diary.stet, rivals.stet and
-chronicle.stet in rules/. That nothing of theirs leaks to the screen is only tested, on each of the
-twelve days. sealed.tests plays that night and morning in one pair of made-up villages, which tell the
-keeper the same but differ in their gaps, tears, spills, needs, thefts, cellars, trust and nights to
-come. Both are sent water that morning and the one before, and take it differently. It compares the
-words, the notes under "Before", the layout, the order of the jars, the focus, the elements' classes,
-and the canvas at each jar and homestead. None of this stops a player who plays the same village
-twice.
+The proof covers what the rules tell the screen, and package.stet has the compiler refuse a view that
+asks for more. Five files are exempt, and could play ahead: game.stet, and dealer.stet, diary.stet,
+rivals.stet and chronicle.stet in rules/. That they leak nothing is only tested. For each of the twelve
+days, sealed.tests plays two villages that tell the keeper the same but differ underneath, and compares
+their screens.
 
-**The chronicle tells what really happened.** It's proved that no move alters a morning's truth or an
-earlier morning's record, and that the chronicle lists every short jar and no full one. Each has its
-verdict, the outcome that fits that verdict and the truth, and causes that add up to exactly what's
-missing. No jar is "Fooled you" if its cellar was searched that morning, none is "Knowingly pardoned"
-unless it was, and a search never changes what a verdict does to trust. The cellars that are picked
-out for a morning's page are just those that held water at dawn. A jar has one of the four names just
-if you sent it water, and that's the name that dusk gave it. The words, the register's note of older
-water, the tallies, the charts, the keeper's legacy and the two other keepers are only tested.
+**The chronicle tells what really happened.**
 
-It's proved too that a move which isn't allowed changes nothing, and that no move changes the weather
-or the luck to come. A short jar that's waiting can always be judged either way, and asked about or
-inspected while there are hours for it. Any short jar can be sent water while there's an hour, the
-tank has 3 cups and none has been sent that morning. When no jar is waiting, the day can end. Nothing
-else is ever allowed, and no jar is asked about twice, judged twice or inspected twice for the same
-thing.
+- No move alters what happened in a night, or the record of an earlier morning.
+- The chronicle lists every short jar and no full one. Each has your verdict, the outcome that fits it
+  and the truth, and causes that add up to exactly what's missing.
+- A jar is "Knowingly pardoned" only if you searched its cellar that morning, and "Fooled you" only if
+  you didn't. A search never changes what a verdict does to trust.
+- The cellars listed for a morning are just those that held water at dawn.
+- It records what became of your water at each jar that was sent some, and at no other.
 
-That a saved season replays as it always has is only tested, by a checksum of one season's cups,
-trust and harvest in each of the 9,999 villages. It was taken before water could be sent, so it also
-tests that a season with none sent is as it was. A second checksum has kitchens and water in it.
+**You can make every move that the rules allow, and no other.**
 
-Everything on the screen is only tested: that a button plays its own move, the words, the figures, the
-canvas (by reading its pixels), saving and replaying the diary, two tabs at once, the keyboard and a
-phone's layout. No real screen reader has been tried, but it's tested that no word is hidden from one
-once a season has begun. The odds behind the hints about fog and wind are only tested too, and so is
-the game's balance: a keeper who pays attention does better, on average, than one who always excuses
-or always accuses.
+- A short jar that's waiting can be judged either way, and asked about or inspected while there are
+  hours for it. No jar is asked about twice, judged twice or inspected twice for the same thing.
+- Any short jar can be sent water while there's an hour, the tank has 3 cups and none has been sent that
+  morning.
+- The day can end once no jar is waiting.
+- A move that isn't allowed changes nothing, and no move changes the weather or the luck to come.
+
+### What's only tested
+
+- **Everything on the screen:** that a button plays its own move, the words, the figures, the canvas,
+  the keyboard and a phone's layout. That includes whether the desk, the drawn jar and the note under
+  "Before" show the same cups accounted for. No real screen reader has been tried. Tests check that no
+  word is hidden from one once a season has begun, and that the line of cups accounted for is marked to
+  be read out.
+- **The amounts:** how much a gap, a tear or a spill takes, how long a tear lasts, the exact fine, the
+  size of each change in trust, the harvest, and the odds behind the hints about fog and wind.
+- **How people react:** which answer a household picks, and what the neighbors make of a verdict on the
+  guilty.
+- **The rest of the chronicle:** the tallies, the charts, the register's note of older water, the
+  keeper's legacy and the two other keepers.
+- **Saving,** also with two tabs at once. That a saved season replays as it always has is tested by two
+  checksums over all 9,999 villages. One dates from before the kitchen and sending water, and the other
+  has both.
+- **The game's balance:** a keeper who pays attention does better, on average, than one who always
+  excuses or always accuses.
 
 No proof says that a call returns. Arithmetic, indexes and ranges, such as a trust from 0 to 100, are
 checked at run time wherever the compiler can't prove them.
