@@ -118,7 +118,7 @@ chronicle that's made from them. They don't cover the screen, or most of the gam
 
 **Every cup that you send leaves the tank once, and goes to the household that you sent it to.**
 
-- Sending takes 1 hour and 3 cups, and changes nothing in any household until dusk.
+- Sending takes 1 hour and 3 cups, and changes no household's water or trust until dusk.
 - Then the cups are used, sent back or hidden, as [the table](#sending-water) says. Those sent back are
   in the total that's left by the tank.
 - A household that was sent water isn't thirsty from that day's fine.
