@@ -53,3 +53,60 @@ All of it was in Chromium, with an emulated touch screen for phones. I had no re
 - Double clicks and taps on the buttons that lead onward, at eleven window sizes. The keyboard, large
   text, eleven mornings of notes, and sorting and searching the register.
 - Four ways for a view to reach the sealed truth, in a copy. The compiler refused each.
+
+## 2027-01-09, a second review, of 7ca9ea7
+
+The code is the same as in the review above, so I looked where that didn't. One small bug, for people
+who use a screen reader. I found none in the rules, the figures, the canvas or the save.
+
+### Bugs
+
+**1. The desk's buttons don't tell a screen reader what a move costs or takes.**
+
+- Input: village 7, day 1. Read the names and descriptions of the desk's buttons in Chromium's
+  accessibility tree. Then pick the Choques, search their cellar, and read "Accuse" again.
+- Right answer: each button's name or description has the terms that are printed on it, as "Send water"
+  has "3 cups from the tank." README.md says that no word is hidden from a screen reader once a season
+  has begun, and these moves can't be undone.
+- What it did: "Accuse" is only "Accuse", with no description, whether it shows "Fine them 3 cups" or
+  "Seize the 2 cups". "Inspect the cellar" leaves out "An insult, if it's empty.", which is the page's
+  only warning that a search can cost trust, since the handbook has none. Asking and the other
+  inspections lose their small print too, and no button gives its hours.
+- The words are still in the tree as text inside each button, so some screen readers may reach them by
+  browsing. They aren't in what's announced when a button gets the focus. I had no real screen reader.
+
+### For the owner to decide
+
+- **The chronicle doesn't say what you took, or who brought a cellar back.** In village 7, excuse everyone
+  until day 12, then search the Choques' cellar and accuse them, which seizes 41 cups. Their story says
+  "4 hidden" and "Rightly accused", and neither it nor the register gives the seizure. That page has the
+  41 cups twice, in their cellar at dawn and in the tank's 69. In village 119, excuse everyone, and send
+  the Choques water on day 3. Next morning "Someone left 3 cups by the tank in the dark." The chronicle
+  never says who: their cellar is just missing from day 4's list.
+- **A slow second press on the last verdict can end the day.** If the onward button is below the window, a
+  verdict scrolls it under the pointer. In village 7 at 1280 by 600, excuse the Quispes and the Rojases,
+  reload, and click "Excuse" twice, 0.6 seconds apart. The day ends, and water can no longer be sent. It's
+  the same at 375 by 667, with the verdicts at the foot of the screen. A quick double press is safe.
+- **Accusing everyone can be remembered as fair.** With no inquiry and every short jar accused, 784 of the
+  9,999 villages give "The Steady Keeper", and "on the whole people thought you fair". In village 375 that's
+  above 8 wrongly accused and 18 punished in need, with trust down from 52 to 50.
+- **The register's links don't always show the jar that they name.** In village 7, excuse everyone, and
+  follow the Arayas' "Day 6". At 375 by 667 their story is below the screen, and at 844 by 390 all the
+  stories are. From the keyboard, the focus stays in the register, and the next Tab scrolls back there.
+- **With forced colors, as in Windows' high contrast,** the small jars under "Before" are all drawn empty,
+  "Excuse" and "Accuse" have no outline, and the bar of where the water went is blank, as are its key's
+  colors. The words and figures are all still there.
+
+### What I tried
+
+All but the last was in Chromium, on the built page, with an emulated touch screen for phones.
+
+- The canvas's own pixels, over 12 seasons of random inspections, verdicts and water. 864 jars agreed with
+  the desk on the cups brought and accounted for, and 864 with the chronicle's stories on each cause.
+- Storage that's really full, a frozen tab, and Back after the save had changed. A second tab ending the
+  season during this one's night, and replacing one chronicle with another.
+- The register's filters, pages, columns and links. Tooltips up to 1920 by 1080, phones on their side, a
+  double tap on the handbook's "Close", forced colors and the accessibility tree.
+- 40 changes of season in one tab, and then 90 seconds of animation. It kept one frame loop at 60 frames a
+  second, and about 6 MB of heap.
+- Both other keepers through all 9,999 villages, by `stet eval`. Every season reached its chronicle.
