@@ -10,13 +10,6 @@ spill, a sick child, or a thief? You find out when the rains come.
 
 It's written in Stet, whose pages are experimental. It has only been tried in Chromium.
 
-## An open question
-
-**How much of a cellar should count toward one morning's jar?** A search finds all that's there, old
-or new. To say how much is last night's would tell the keeper a sealed truth, and to count all of it
-would often blame a family for cups that a tear or a gap took. So it counts only for the cups that
-[can't be older](#whats-accounted-for), which late in a season is often none.
-
 ## How to play
 
 - Compare each jar with its chalk mark, the fog over its net, the wind and the village's talk.
@@ -98,6 +91,16 @@ Its register has a "Water sent" column if you sent any. The two other keepers se
 5. **A cellar is drawn with at most 40 flasks.** Each morning's page in the chronicle says in words
    whose cellars held water at dawn and how many cups, even where the jar was full, or else that all
    were empty.
+6. **A search accounts only for the cups that [can't be older](#whats-accounted-for),** even where
+   that's none of that night's theft.
+7. **The keeper's title goes by the harvest and the village's trust alone,** however they were won.
+
+## Limits
+
+- The chronicle doesn't say what an accusation took, who brought a cellar back, or which hardship a
+  household had if it cost no cup.
+- On a small screen, a register's link may leave its jar's story below the window.
+- The page isn't styled for forced colors.
 
 ## The rules that it keeps
 
