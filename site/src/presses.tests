@@ -78,3 +78,33 @@ test "a slow second tap on Skip to dawn plays no move, and a later tap does" {
   expect text_of(tab, ".hearing h2, .reply b") == "The Quispes | You accused them, and took 3 cups."
   expect text_of(tab, ".tank-label span") == "68 cups"
 }
+
+test "a slow second click on the last verdict doesn't end the day" {
+  desk = Device(:mouse, each((1280, 600), (375, 667)))
+  tab = desk.tab
+  desk.load(playing([:judge(:quispe, :excuse), :judge(:rojas, :excuse)], Diary { village: 7 }))
+  desk.press_twice(desk.aim("Excuse"), 600ms)
+  expect tab.is_visible("1 of 12") and tab.is_visible("Choque: excused")
+  expect text_of(tab, ".tank-label span") == "69 cups"
+  tab.click("Send water")
+  expect text_of(tab, ".tank-label span") == "66 cups"
+}
+
+test "quick clicks on buttons that stay put all count, and so do quick keys" {
+  desk = Device(:mouse, (1440, 900))
+  tab = desk.tab
+  desk.load(Diary { village: 7 })
+  for label in ["Rojas: 10 short", "Inspect the net", "Inspect the path", "Excuse"] {
+    tab.click(label)
+    wait(200ms)
+  }
+
+  expect desk.saved().moves
+    == [:inspect(:rojas, :net), :inspect(:rojas, :path), :judge(:rojas, :excuse)]
+  expect tab.is_visible("All 10 accounted for.")
+
+  tab.click("Quispe: 3 short")
+  tab.press_in("Excuse", "enter")
+  tab.press("enter")
+  expect text_of(tab, ".hearing h2") == "The Choques"
+}
