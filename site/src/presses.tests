@@ -1,6 +1,6 @@
 import json
 import test_tabs { BrowserTab, css, open_blank_tab, wait }
-import ./helpers { excusing_all, playing, season_of, text_of }
+import ./helpers { excusing_all, excusing_until, playing, text_of }
 import ./rules/diary { Diary }
 
 with test_tabs
@@ -41,15 +41,16 @@ fn Device.aim(self, target: Str, across: F64 = 0.5) -> Spot {
 
 // Presses whatever is at a spot just now.
 fn Device.press(self, spot: Spot) {
-  root = @tab.bounding_box(css("html"))
-  (x, y) = (spot.x - root.x, spot.y - root.y)
+  top_layer = css(if @tab.count(css("dialog")) > 0 { "dialog" } else { "html" })
+  box = @tab.bounding_box(top_layer)
+  (x, y) = (spot.x - box.x, spot.y - box.y)
   match @pointer {
     :finger => {
-      @tab.finger_down(css("html"), x, y)
+      @tab.finger_down(top_layer, x, y)
       @tab.finger_up()
     }
     :mouse => {
-      @tab.point_at(css("html"), x, y)
+      @tab.point_at(top_layer, x, y)
       @tab.pointer_down()
       @tab.pointer_up()
     }
@@ -107,4 +108,66 @@ test "quick clicks on buttons that stay put all count, and so do quick keys" {
   tab.press_in("Excuse", "enter")
   tab.press("enter")
   expect text_of(tab, ".hearing h2") == "The Choques"
+}
+
+// The screens on which a press can change what's under it, and what to press on each.
+table Scene              | targets: Str {
+  first_jar              | ".spread button:enabled"
+  last_jar               | ".ruling button"
+  just_judged            | ".desk button:enabled"
+  behind_another_tab     | ".ruling button"
+  night                  | ".onward"
+  night_before_full_jars | ".onward"
+  end_of_the_night       | ".onward, .interlude > *"
+  handbook               | "dialog button"
+}
+
+fn Device.stage(self, scene: Scene) {
+  // Any night that was left running ends, and the household that was picked is forgotten.
+  wait(5s)
+  @tab.store(:local, "season", none)
+  first_morning = Diary { village: 7 }
+  diary = match scene {
+    :first_jar | :just_judged | :behind_another_tab | :handbook => first_morning
+    :last_jar => playing([:judge(:quispe, :excuse), :judge(:rojas, :excuse)], first_morning)
+    :night | :end_of_the_night => excusing_all(first_morning)
+    :night_before_full_jars => excusing_all(excusing_until(9, Diary { village: 44 }))
+  }
+
+  @tab.store(:local, "season", json.encode(diary))
+  match scene {
+    :first_jar | :last_jar => {}
+    :just_judged => @tab.press_in("Excuse", "enter")
+    :behind_another_tab => {
+      @tab.store(:local, "season", json.encode(excusing_until(3, first_morning)), is_heard: false)
+    }
+    :night | :night_before_full_jars => @tab.press_in("End the day", "enter")
+    :end_of_the_night => {
+      @tab.press_in("End the day", "enter")
+      wait(3600ms)
+    }
+    :handbook => @tab.press_in("Handbook", "enter")
+  }
+}
+
+// The keeper saw only one thing in that place, so at most the first press was a choice.
+test "wherever the keeper presses twice within a second, the second press plays no move" {
+  set_time_limit(120s)
+  (pointer, size) =
+    each((Pointer.finger, (375, 667)), (:finger, (768, 1024)), (:mouse, (1280, 600)))
+  device = Device(pointer, size)
+  scene = each(Scene.all)
+  device.stage(scene)
+  labels = device.tab.texts(css(scene.targets))
+  expect not labels.is_empty()
+
+  for index, label in labels {
+    if index > 0 { device.stage(scene) }
+    spot = device.aim(css(scene.targets, text: label), across: 0.75)
+    device.press(spot)
+    chosen = device.saved()
+    wait(950ms)
+    device.press(spot)
+    expect (label, device.saved()) == (label, chosen)
+  }
 }
