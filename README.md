@@ -97,6 +97,10 @@ Its register has a "Water sent" column if you sent any. The two other keepers se
 
 ## Limits
 
+- The page can't know what a press meant. A click or tap that comes within 1 second and 30 pixels of
+  the one before plays no move if another button has come to that place in the window meanwhile. Nor
+  does a third press there within the same second. Any other press plays whatever it lands on, and so
+  do keys. A button that now plays another move, or is for another morning, counts as another button.
 - The chronicle doesn't say what an accusation took, who brought a cellar back, or which hardship a
   household had if it cost no cup.
 - On a small screen, a register's link may leave its jar's story below the window.
@@ -214,6 +218,8 @@ their screens.
   "Before" show the same cups accounted for. No real screen reader has been tried. Tests check that no
   word is hidden from one once a season has begun, and that the line of cups accounted for is marked to
   be read out.
+- **That a second press plays no move you didn't choose.** Tests press twice on eight screens, at three
+  sizes, with a mouse or an emulated finger.
 - **The amounts:** how much a gap, a tear or a spill takes, how long a tear lasts, the exact fine, the
   size of each change in trust, the harvest, and the odds behind the hints about fog and wind.
 - **How people react:** which answer a household picks, and what the neighbors make of a verdict on the
@@ -235,6 +241,7 @@ checked at run time wherever the compiler can't prove them.
 |-|-|
 | rules/ | The game and its claims, with no vars or views. Start at season.stet. promises.stet says what each move does, and secrecy.stet proves what stays sealed. twins.tests makes the villages for sealed.tests |
 | game.stet | The page's state: the saved diary of moves, and who is being heard |
+| presses.stet | Stops a second click or tap from playing a move that has just come under it |
 | scene/ | The canvas. picture.stet says what's to be shown, and painter.stet draws it |
 | views/ | The desk, the dialogs and the chronicle |
 | words/ | What the villagers and the chronicler say |

@@ -1,6 +1,7 @@
 import icons { Icon }
 import widgets/tooltips
 import ./game
+import ./presses
 import ./rules/dealer { Dealer, Dice }
 import ./rules/weather { season_length }
 import ./views/dialogs { Handbook, NewSeason }
@@ -14,7 +15,7 @@ type Popup = handbook | new_season
 var popup: Popup? = none
 
 view Page() {
-  <main class="game dark">
+  <main class="game dark" on.mount={presses.watch()}>
     <Masthead/>
     if game.chronicle is some(chronicle) {
       <Ending chronicle={chronicle} on.again={@popup = :new_season}/>

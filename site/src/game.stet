@@ -1,4 +1,5 @@
 // The season that's being played, and which household the keeper is attending to.
+import json
 import storage
 import ./rules/chronicle { Chronicle }
 import ./rules/diary { Diary, VillageNumber, village_count }
@@ -39,6 +40,9 @@ pub fn begin(village: VillageNumber) {
 }
 
 pub fn attend(family: Family) { @picked = family }
+
+// Tells a move from every other, including the same one on another morning or in another village.
+pub fn id_of(move: Move) -> Text { "{@diary.village} {@season.day} {json.encode(move)}" }
 
 pub fn play(move: Move) -> ignorable Bool {
   if not @has_begun { return false }

@@ -1,5 +1,5 @@
 import json
-import test_tabs { BrowserTab, css }
+import test_tabs { BrowserTab, css, wait }
 import ./helpers {
   excusing_all, excusing_until, open_diary, open_page, open_village_seven, text_of,
 }
@@ -29,6 +29,7 @@ test "a verdict from a tab that's behind doesn't fall on a later morning's jar" 
   expect tab.is_visible("3 of 12")
 
   // Now that the jar has been seen, it can be judged.
+  wait(2s)
   tab.click("Accuse")
   expect text_of(tab, ".reply b") == "You accused them, and took 3 cups."
 }

@@ -1,5 +1,5 @@
 import json
-import test_tabs { BrowserTab, css, open_blank_tab, wait }
+import test_tabs { BrowserTab, css, open_blank_tab, role, wait }
 import ./helpers { excusing_all, excusing_until, playing, text_of }
 import ./rules/diary { Diary }
 
@@ -170,4 +170,80 @@ test "wherever the keeper presses twice within a second, the second press plays 
     device.press(spot)
     expect (label, device.saved()) == (label, chosen)
   }
+}
+
+// The keeper has just tapped Skip to dawn at this spot, and Accuse has come under it.
+fn skip_to_accuse() -> (Device, Spot) {
+  phone = Device(:finger, (375, 667))
+  phone.stage(:night)
+  spot = phone.aim("Skip to dawn", across: 0.75)
+  phone.press(spot)
+  (phone, spot)
+}
+
+fn Device.has_accused(self) -> Bool { @saved().moves.last() == some(:judge(:quispe, :accuse)) }
+
+test "a press plays its move once it's over a second or 30 pixels from the one before" {
+  (pause, drift, is_played) =
+    each((990ms, 0.0, false), (1010ms, 0.0, true), (700ms, 30.0, false), (700ms, 32.0, true))
+  (phone, spot) = skip_to_accuse()
+  wait(pause)
+  phone.press(Spot { ..spot, x: spot.x + drift })
+  expect phone.has_accused() == is_played
+}
+
+test "a third press plays no move either, until a second has passed since the first" {
+  (phone, spot) = skip_to_accuse()
+  (pause, is_played) = each((300ms, false), (700ms, true))
+  wait(600ms)
+  phone.press_twice(spot, pause)
+  expect phone.has_accused() == is_played
+}
+
+test "a key plays its move straight after a press that played none" {
+  (phone, spot) = skip_to_accuse()
+  wait(700ms)
+  phone.press(spot)
+  expect not phone.has_accused()
+  phone.tab.press_in("Accuse", each("enter", "space"))
+  expect phone.has_accused()
+}
+
+// The desk is enlarged in the widest window.
+test "two buttons that stay side by side can be pressed quickly, however close the presses" {
+  (pointer, size) =
+    each((Pointer.finger, (375, 667)), (:mouse, (1440, 900)), (:mouse, (1920, 1080)))
+  device = Device(pointer, size)
+  device.load(Diary { village: 7 })
+  path = device.aim("Inspect the path", across: 0.97)
+  device.press(path)
+  wait(600ms)
+  device.press(Spot { ..path, x: path.x + 20.0 })
+  expect device.saved().moves == [:inspect(:quispe, :path), :inspect(:quispe, :cellar)]
+}
+
+test "a morning can be judged quickly, by going back and forth between two places" {
+  desk = Device(:mouse, (1440, 900))
+  desk.load(Diary { village: 7 })
+  (excuse, onward) = (desk.aim("Excuse"), desk.aim(css(".onward")))
+  for spot in [excuse, onward, excuse, onward, excuse, onward] {
+    desk.press(spot)
+    wait(200ms)
+  }
+
+  expect desk.saved() == excusing_until(2, Diary { village: 7 })
+}
+
+test "a second click doesn't play the move that a tooltip was covering" {
+  desk = Device(:mouse, (1280, 800))
+  desk.load(excusing_until(12, Diary { village: 7 }))
+  desk.tab.focus("Ask what happened")
+  desk.tab.press("shift+tab")
+  wait(1s)
+  tooltip = desk.tab.bounding_box(role(:tooltip))
+  ask = desk.tab.bounding_box("Ask what happened")
+  expect tooltip.overlaps(ask)
+  before = desk.saved()
+  desk.press_twice(Spot { x: tooltip.x + tooltip.width / 2.0, y: ask.y + ask.height / 2.0 }, 700ms)
+  expect desk.saved() == before and desk.tab.count(role(:tooltip)) == 0
 }

@@ -4,7 +4,7 @@ import ../game
 import ../rules/case { Jar }
 import ../rules/gift { pitcher_cups }
 import ../rules/inquiry { Subject }
-import ../rules/season { hours_in_a_morning, hours_to_ask, hours_to_inspect, hours_to_send }
+import ../rules/season { Move, hours_in_a_morning, hours_to_ask, hours_to_inspect, hours_to_send }
 import ../scene/colors
 import ../words/evidence { cups }
 import ../words/notes
@@ -104,21 +104,27 @@ view Clues(jar: Jar) {
   </dl>
 }
 
+view MoveButton(move: Move, children: view(), ...button) {
+  <button
+    data-move={game.id_of(move)}
+    disabled={not game.season.allows(move)}
+    on.click={game.play(move)}
+    ...
+  >
+    children()
+  </button>
+}
+
 view Inquiries(jar: Jar) {
   <section class="inquiries" aria-live="polite">
     <h3>"Ask or inspect" <Hours left={game.season.hours}/></h3>
     if jar.account is some(account) {
       <blockquote class="account">"“{people.answer(account)}”"</blockquote>
     } else {
-      <button
-        class="errand ask"
-        aria-label="Ask what happened"
-        disabled={not game.season.allows(:ask(jar.family))}
-        on.click={game.play(:ask(jar.family))}
-      >
+      <MoveButton move={:ask(jar.family)} class="errand ask" aria-label="Ask what happened">
         <b><Icon name={icons.message_circle}/>"Ask what happened" <i>"{hours_to_ask} h"</i></b>
         <small>"People like to be heard, but they can lie."</small>
-      </button>
+      </MoveButton>
     }
     for subject in Subject.all { <Inspection jar={jar} subject={subject}/> }
     <Sending jar={jar}/>
@@ -141,15 +147,14 @@ view Inspection(jar: Jar, subject: Subject) {
       <small>{evidence.finding(found)}</small>
     </p>
   } else {
-    <button
+    <MoveButton
+      move={:inspect(jar.family, subject)}
       class="errand"
       aria-label="Inspect the {subject.name}"
-      disabled={not game.season.allows(:inspect(jar.family, subject))}
-      on.click={game.play(:inspect(jar.family, subject))}
     >
       <b><SubjectIcon subject={subject}/>{errand.title} <i>"{hours_to_inspect} h"</i></b>
       <small>{errand.question}</small>
-    </button>
+    </MoveButton>
   }
 }
 
@@ -170,18 +175,17 @@ view Sending(jar: Jar) {
       <small>"They'll have it at dusk."</small>
     </p>
   } else {
-    <button
+    <MoveButton
+      move={:send_water(jar.family)}
       class="errand send"
       aria-label="Send water"
       aria-describedby="send-terms"
-      disabled={not game.season.allows(:send_water(jar.family))}
-      on.click={game.play(:send_water(jar.family))}
     >
       <b><Icon name={icons.glass_water}/>"Send water" <i>"{hours_to_send} h"</i></b>
       <small id="send-terms">
         {evidence.obstacle_to_sending(game.season) else "{cups(pitcher_cups)} from the tank."}
       </small>
-    </button>
+    </MoveButton>
   }
 }
 
@@ -199,11 +203,11 @@ view Ruling(jar: Jar) {
         <span>"“{people.reply(verdict, jar.manner)}”"</span>
       </p>
     } else {
-      <button class="excuse" aria-label="Excuse" on.click={game.play(:judge(jar.family, :excuse))}>
+      <MoveButton move={:judge(jar.family, :excuse)} class="excuse" aria-label="Excuse">
         <b>"Excuse"</b>
         <small>"Let it pass"</small>
-      </button>
-      <button class="accuse" aria-label="Accuse" on.click={game.play(:judge(jar.family, :accuse))}>
+      </MoveButton>
+      <MoveButton move={:judge(jar.family, :accuse)} class="accuse" aria-label="Accuse">
         <b>"Accuse"</b>
         <small>
           if jar.has_proof() {
@@ -212,7 +216,7 @@ view Ruling(jar: Jar) {
             "Fine them {cups(jar.demand())}"
           }
         </small>
-      </button>
+      </MoveButton>
     }
   </section>
 }

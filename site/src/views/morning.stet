@@ -111,6 +111,7 @@ view Onward() {
 
   <button
     class="onward primary"
+    data-move={if not game.is_night and game.waiting.is_empty() { game.id_of(:end_day) }}
     disabled={@is_judging}
     autofocus={@has_just_judged}
     on.click={go_on()}
