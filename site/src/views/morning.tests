@@ -1,7 +1,8 @@
 import json
 import test_tabs { BrowserTab, css, wait }
 import ../helpers {
-  excusing_all, excusing_until, open_chronicle, open_diary, open_page, season_of, text_of,
+  excusing_all, excusing_until, judge_all, open_chronicle, open_diary, open_page, season_of,
+  text_of,
 }
 import ../rules/diary { Diary }
 
@@ -99,4 +100,31 @@ test "the desk says that every jar is full on just the mornings when it is" {
     expect tab.is_visible("Every jar is full")
       == season_of(diary).jars().all(jar => jar.delivered == jar.mark)
   }
+}
+
+// Village 7's first morning, on which the Choques have just been excused last.
+fn open_judged_morning() -> BrowserTab {
+  tab = open_diary(Diary { village: 7 })
+  judge_all(tab, "Excuse")
+  tab
+}
+
+test "picking the household that was judged last leaves the focus on the hillside" {
+  tab = open_judged_morning()
+  if each(true, false) { tab.reload() } else { tab.press_in("Rojas: excused", "enter") }
+  tab.press_in("Choque: excused", "enter")
+  tab.press("enter")
+  expect tab.is_visible("1 of 12") and text_of(tab, ".hearing h2") == "The Choques"
+  expect tab.is_focused("Choque: excused")
+}
+
+test "on a phone, picking the household that was judged last leaves the hillside where it was" {
+  tab = open_judged_morning()
+  tab.resize(375, 667)
+  tab.reload()
+  tab.hover("Choque: excused")
+  hillside = tab.bounding_box(css("canvas"))
+  tab.tap("Choque: excused")
+  expect text_of(tab, ".hearing h2") == "The Choques"
+  expect tab.bounding_box(css("canvas")) == hillside
 }
