@@ -1,10 +1,13 @@
 import json
 import test_tabs { BrowserTab, css, wait }
 import ../helpers {
-  excusing_all, excusing_until, judge_all, open_chronicle, open_diary, open_page, season_of,
-  text_of,
+  excusing_all, excusing_until, judge_all, open_chronicle, open_diary, open_page, playing,
+  season_of, text_of,
 }
 import ../rules/diary { Diary }
+import ../rules/season { Move }
+import ../rules/village { Family }
+import ../words/people { plural_of }
 
 with test_tabs
 
@@ -127,4 +130,26 @@ test "on a phone, picking the household that was judged last leaves the hillside
   tab.tap("Choque: excused")
   expect text_of(tab, ".hearing h2") == "The Choques"
   expect tab.bounding_box(css("canvas")) == hillside
+}
+
+// The moves have a verdict of each kind with jars still waiting, and a move after the last verdict.
+test "whatever has been played, picking a household only opens its hearing" {
+  set_time_limit(120s)
+  moves: List<Move> = [
+    :ask(:rojas), :judge(:rojas, :accuse), :inspect(:choque, :cellar), :judge(:choque, :excuse),
+    :judge(:quispe, :excuse), :send_water(:quispe),
+  ]
+
+  tab = open_diary(playing(moves[..each(0..=moves.size)], Diary { village: 7 }))
+  tab.resize(375, 667)
+  saved = tab.stored(:local, "season")
+  hillside = tab.bounding_box(css("canvas"))
+  for family in Family.all {
+    plot = css(".plot", showing: family.surname)
+    tab.press_in(plot, "enter")
+    expect tab.is_focused(plot) and tab.bounding_box(css("canvas")) == hillside
+    tab.press("enter")
+    expect text_of(tab, ".hearing h2") == "The {plural_of(family)}"
+    expect tab.stored(:local, "season") == saved
+  }
 }
