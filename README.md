@@ -28,7 +28,8 @@ It's written in Stet, whose pages are experimental. It has only been tried in Ch
   morning again as it really was, and shows how two other keepers would have fared.
 
 At dawn the keyboard's focus goes to the desk, unless it's on something else that outlasts the night,
-such as the handbook.
+such as the handbook. A verdict moves it to the button that leads onward. Picking a household leaves
+it on the hillside.
 
 The season is saved in the browser as you go. If a tab has missed what another one saved, your next
 move there only brings it up to date. A village's number always deals the same nights.

@@ -104,11 +104,16 @@ view Clues(jar: Jar) {
   </dl>
 }
 
+// A verdict is the end of a hearing, so the focus goes on from there.
+fn play(move: Move) {
+  if game.play(move) and move is :judge(_, _) { Window.focus("onward") }
+}
+
 view MoveButton(move: Move, children: view(), ...button) {
   <button
     data-move={game.id_of(move)}
     disabled={not game.season.allows(move)}
-    on.click={game.play(move)}
+    on.click={play(move)}
     ...
   >
     children()

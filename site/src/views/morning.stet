@@ -104,16 +104,13 @@ view News() {
 
 // This button keeps its own place, so that a double click can't land on the next jar's verdict.
 view Onward() {
-  live has_just_judged = game.attended is some(family)
-    and game.diary.moves.last() is some(:judge(judged, _))
-    and judged == family
   live is_judging = not game.is_night and game.attended is some(family) and game.waiting.has(family)
 
   <button
+    id="onward"
     class="onward primary"
     data-move={if not game.is_night and game.waiting.is_empty() { game.id_of(:end_day) }}
     disabled={@is_judging}
-    autofocus={@has_just_judged}
     on.click={go_on()}
   >
     if game.is_night {
