@@ -252,3 +252,22 @@ test "the way onward keeps its place from one hearing to the next, at any size" 
 fn onward_on_the_desk(tab: BrowserTab) -> F64 {
   (tab.bounding_box(css(".onward")).y - tab.bounding_box(css(".desk")).y).round()
 }
+
+// What a screen reader says of a button after its name.
+fn description_of(tab: BrowserTab, button: Str) -> Text {
+  ids = tab.attribute(button, "aria-describedby") else ""
+  ids.words().list().map(id => text_of(tab, "[id='{id}']")).join(" ")
+}
+
+test "a screen reader is told what each move costs and takes" {
+  tab = open_village_seven()
+  tab.click("Choque: 8 short")
+  expect description_of(tab, "Ask what happened")
+    == "1 hour. People like to be heard, but they can lie."
+  expect description_of(tab, "Inspect the cellar") == "2 hours. An insult, if it's empty."
+  expect description_of(tab, "Send water") == "1 hour. 3 cups from the tank."
+  expect description_of(tab, "Excuse") == "Let it pass"
+  expect description_of(tab, "Accuse") == "Fine them 3 cups"
+  tab.click("Inspect the cellar")
+  expect description_of(tab, "Accuse") == "Seize the 2 cups"
+}
