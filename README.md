@@ -217,8 +217,8 @@ their screens.
 - **Everything on the screen:** that a button plays its own move, the words, the figures, the canvas,
   the keyboard and a phone's layout. That includes whether the desk, the drawn jar and the note under
   "Before" show the same cups accounted for. No real screen reader has been tried. Tests check that no
-  word is hidden from one once a season has begun, and that the line of cups accounted for is marked to
-  be read out.
+  word is hidden from one once a season has begun, that each move's button is described by the hours
+  and the small print that it shows, and that the line of cups accounted for is marked to be read out.
 - **That a second press plays no move you didn't choose.** Tests press twice on eight screens, at three
   sizes, with a mouse or an emulated finger.
 - **The amounts:** how much a gap, a tear or a spill takes, how long a tear lasts, the exact fine, the

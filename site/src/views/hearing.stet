@@ -109,14 +109,32 @@ fn play(move: Move) {
   if game.play(move) and move is :judge(_, _) { Window.focus("onward") }
 }
 
-view MoveButton(move: Move, children: view(), ...button) {
+// A screen reader says the name in place of all that's in the button, so the hours and the terms
+// are its description too.
+view MoveButton(
+  move: Move,
+  name: Str,
+  hours: Int? = none,
+  terms: Str,
+  children: view(),
+  ...button,
+) {
   <button
+    aria-label={name}
+    aria-describedby={if hours is none { "terms-{name}" } else { "hours-{name} terms-{name}" }}
     data-move={game.id_of(move)}
     disabled={not game.season.allows(move)}
     on.click={play(move)}
     ...
   >
-    children()
+    <b>
+      children()
+      if hours is some(count) { <i>"{count} h"</i> }
+    </b>
+    if hours is some(count) {
+      <span id="hours-{name}" class="sr-only">"{count.with_noun("hour", "hours")}."</span>
+    }
+    <small id="terms-{name}">{terms}</small>
   </button>
 }
 
@@ -126,9 +144,14 @@ view Inquiries(jar: Jar) {
     if jar.account is some(account) {
       <blockquote class="account">"“{people.answer(account)}”"</blockquote>
     } else {
-      <MoveButton move={:ask(jar.family)} class="errand ask" aria-label="Ask what happened">
-        <b><Icon name={icons.message_circle}/>"Ask what happened" <i>"{hours_to_ask} h"</i></b>
-        <small>"People like to be heard, but they can lie."</small>
+      <MoveButton
+        class="errand ask"
+        move={:ask(jar.family)}
+        name="Ask what happened"
+        hours={hours_to_ask}
+        terms="People like to be heard, but they can lie."
+      >
+        <Icon name={icons.message_circle}/>"Ask what happened"
       </MoveButton>
     }
     for subject in Subject.all { <Inspection jar={jar} subject={subject}/> }
@@ -153,12 +176,13 @@ view Inspection(jar: Jar, subject: Subject) {
     </p>
   } else {
     <MoveButton
-      move={:inspect(jar.family, subject)}
       class="errand"
-      aria-label="Inspect the {subject.name}"
+      move={:inspect(jar.family, subject)}
+      name="Inspect the {subject.name}"
+      hours={hours_to_inspect}
+      terms={errand.question}
     >
-      <b><SubjectIcon subject={subject}/>{errand.title} <i>"{hours_to_inspect} h"</i></b>
-      <small>{errand.question}</small>
+      <SubjectIcon subject={subject}/>{errand.title}
     </MoveButton>
   }
 }
@@ -181,15 +205,13 @@ view Sending(jar: Jar) {
     </p>
   } else {
     <MoveButton
-      move={:send_water(jar.family)}
       class="errand send"
-      aria-label="Send water"
-      aria-describedby="send-terms"
+      move={:send_water(jar.family)}
+      name="Send water"
+      hours={hours_to_send}
+      terms={evidence.obstacle_to_sending(game.season) else "{cups(pitcher_cups)} from the tank."}
     >
-      <b><Icon name={icons.glass_water}/>"Send water" <i>"{hours_to_send} h"</i></b>
-      <small id="send-terms">
-        {evidence.obstacle_to_sending(game.season) else "{cups(pitcher_cups)} from the tank."}
-      </small>
+      <Icon name={icons.glass_water}/>"Send water"
     </MoveButton>
   }
 }
@@ -208,19 +230,27 @@ view Ruling(jar: Jar) {
         <span>"“{people.reply(verdict, jar.manner)}”"</span>
       </p>
     } else {
-      <MoveButton move={:judge(jar.family, :excuse)} class="excuse" aria-label="Excuse">
-        <b>"Excuse"</b>
-        <small>"Let it pass"</small>
+      <MoveButton
+        class="excuse"
+        move={:judge(jar.family, :excuse)}
+        name="Excuse"
+        terms="Let it pass"
+      >
+        "Excuse"
       </MoveButton>
-      <MoveButton move={:judge(jar.family, :accuse)} class="accuse" aria-label="Accuse">
-        <b>"Accuse"</b>
-        <small>
+      <MoveButton
+        class="accuse"
+        move={:judge(jar.family, :accuse)}
+        name="Accuse"
+        terms={
           if jar.has_proof() {
             "Seize the {cups(jar.demand())}"
           } else {
             "Fine them {cups(jar.demand())}"
           }
-        </small>
+        }
+      >
+        "Accuse"
       </MoveButton>
     }
   </section>
