@@ -7,6 +7,7 @@ import ../words/history
 
 data Entry {
   day: Day,
+  day_name: Text,
   household: Text,
   short: Int,
   truth: Text,
@@ -21,6 +22,7 @@ fn entry_of(case: Case) -> Entry {
   outcome = case.outcome() else panic("a season ends with every short jar judged")
   Entry {
     day: case.jar.day,
+    day_name: "Day {case.jar.day}",
     household: case.jar.family.surname,
     short: case.jar.shortfall(),
     truth: history.what_it_was(case, outcome),
@@ -38,7 +40,7 @@ pub view Register(shortfalls: List<Case>, on.revisit: Day) {
   }
 
   live columns = [
-    data_table.column("day", "Day"),
+    data_table.column("day", "Day", also_shows: ["day_name"]),
     data_table.column("household", "Household", filter: true),
     data_table.column("short", "Cups short", numeric: true),
     data_table.column("truth", "What it really was", sortable: false),
@@ -58,7 +60,7 @@ pub view Register(shortfalls: List<Case>, on.revisit: Day) {
             aria-label="See the {entry.household} jar of day {entry.day}"
             on.click={on.revisit(entry.day)}
           >
-            "Day {entry.day}"
+            {entry.day_name}
           </button>
           else => "{@table.cell_text(entry, field)}"
         }
