@@ -25,7 +25,8 @@ It's written in Stet, whose pages are experimental. It has only been tried in Ch
 - Open **Before** to read what a household said on earlier mornings, what you found and took,
   whether you sent water, and how many cups your inspections left unexplained.
 - Keep the beans watered and the village on your side. Then read the chronicle, which draws any
-  morning again as it really was, and shows how two other keepers would have fared.
+  morning again as it really was, and shows how two other keepers would have fared. Its register of
+  short jars can be searched by any words in a row's cells, and filtered by day, household or judgment.
 
 At dawn the keyboard's focus goes to the desk, unless it's on something else that outlasts the night,
 such as the handbook. A verdict moves it to the button that leads onward. Picking a household leaves

@@ -39,15 +39,18 @@ pub view Register(shortfalls: List<Case>, on.revisit: Day) {
     []
   }
 
+  live entries = shortfalls.map(case => entry_of(case))
+  live days = Map
+    .of(@entries, entry => (entry.day, entry.day_name))
+    .map((day, name) => data_table.FilterOption { value: "{day}", label: name })
   live columns = [
-    data_table.column("day", "Day", also_shows: ["day_name"]),
+    data_table.column("day", "Day", options: @days, also_shows: ["day_name"]),
     data_table.column("household", "Household", filter: true),
     data_table.column("short", "Cups short", numeric: true),
     data_table.column("truth", "What it really was", sortable: false),
     data_table.column("answer", "What they said"),
     data_table.column("judgment", "Your judgment", filter: true),
   ] + @water_columns
-  live entries = shortfalls.map(case => entry_of(case))
   live table = data_table.table(@entries, entry => "{entry.day} {entry.household}", @columns)
 
   <section class="register paper light">

@@ -1,5 +1,6 @@
 import test_tabs { BrowserTab, css, wait }
-import ../helpers { open_chronicle, text_of }
+import ../helpers { excusing_until, open_chronicle, open_diary, text_of }
+import ../rules/diary { Diary }
 
 with test_tabs
 
@@ -40,4 +41,32 @@ test "each row of the register is found by all the words that it shows" {
     search(tab, row)
     expect tab.texts(rows).has(row)
   }
+}
+
+test "the register can be filtered to one day, and still sorts the days by number" {
+  tab = open_chronicle([])
+  tab.click("Filter by Day")
+  tab.click("Day 1")
+  tab.press("escape")
+  expect text_of(tab, ".register td:nth-child(-n + 2)")
+    == "Day 1 | Quispe | Day 1 | Rojas | Day 1 | Choque"
+
+  tab.click("Reset")
+  tab.type("Rows per page", "100")
+  days = css(".register td:first-child")
+  in_order = tab.texts(days).sorted_by(name => (name.size, name[..]))
+  expect in_order.size == 46
+  tab.click(css(".register th button", text: "Day"))
+  expect tab.texts(days) == in_order
+  tab.click(css(".register th button", text: "Day"))
+  expect tab.texts(days) == in_order.reversed()
+}
+
+// In village 44, every jar is full on day 10.
+test "the filter offers each day that had a short jar, in order" {
+  tab = open_diary(excusing_until(13, Diary { village: 44 }))
+  tab.click("Filter by Day")
+  choices = tab.texts(css(".register label", showing: "Day "))
+  expect choices.map(choice => Text(choice.cut_last(' ').0))
+    == [1, 2, 3, 4, 5, 6, 7, 8, 9, 11, 12].map(day => "Day {day}")
 }
