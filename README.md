@@ -101,8 +101,8 @@ Its register has a "Water sent" column if you sent any. The two other keepers se
 
 - The page can't know what a press meant. A click or tap that comes within 1 second and 30 pixels of
   the one before plays no move if another button has come to that place in the window meanwhile. Nor
-  does a third press there within the same second. Any other press plays whatever it lands on, and so
-  do keys. A button that now plays another move, or is for another morning, counts as another button.
+  does a third press there within the same second. A button that now plays another move, or is for
+  another morning, counts as another button. This holds back no other press, and no key.
 - The chronicle doesn't say what an accusation took, who brought a cellar back, or which hardship a
   household had if it cost no cup.
 - On a small screen, a register's link may leave its jar's story below the window.
