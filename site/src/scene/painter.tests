@@ -1,6 +1,7 @@
 import test_tabs { BrowserTab, TestColor, css, role, wait }
-import ../helpers { open_chronicle, open_village_seven }
+import ../helpers { excusing_until, open_chronicle, open_diary, open_village_seven, text_of }
 import ../rules/delivery { Cause }
+import ../rules/diary { Diary }
 
 with test_tabs
 
@@ -149,6 +150,29 @@ test "a cellar is drawn only between the search and the seizure" {
   tab.click("Accuse")
   wait(1s)
   expect color_at(tab, first_flask.0, first_flask.1) != colors.water
+}
+
+// The flasks in each row under a house, from the top. Wherever a row begins, the middle of each
+// flask is on one of these points, which go past the widest and deepest cellar that's drawn.
+fn flasks_in_rows(tab: BrowserTab, family: Family) -> List<Int> {
+  rows = List.filled_by(5, row => {
+    List.filled_by(23, step => F64(family.x - 44 + step * 4)).count(x => {
+      color = pixel_at(tab, x, F64(family.y + 115 + row * 11))
+      color.b > 190 and color.b > color.r + 80
+    })
+  })
+
+  rows.filter(flasks => flasks > 0)
+}
+
+test "a cellar is drawn with a flask for each cup, in rows of ten, as far as 40" {
+  set_time_limit(120s)
+  tab = open_diary(excusing_until(13, Diary { village: 15 }))
+  expect text_of(tab, ".standing")
+    == "0 hidden | 6 hidden | 49 hidden | 54 hidden | 31 hidden | 0 hidden"
+  wait(1s)
+  expect Family.all.map(family => flasks_in_rows(tab, family))
+    == [[], [6], [10, 10, 10, 10], [10, 10, 10, 10], [1, 10, 10, 10], []]
 }
 
 test "the tank is drawn at its level" {

@@ -124,3 +124,25 @@ test "the handbook explains what's accounted for, and how a cellar counts" {
   expect tab.has_text(css("dialog"), "a line under its shortfall says how many of the missing cups")
   expect tab.has_text(css("dialog"), "it accounts only for the cups that can't be older")
 }
+
+test "a new season warns of what's lost, refuses a wrong village, and closes on Escape" {
+  tab = open_village_seven()
+  tab.click("Accuse")
+  tab.click("New season")
+  expect tab.texts(css("dialog p"))[0].starts_with("You've been keeping village 7.")
+  expect text_of(tab, "dialog b") == "The season that you're in will be lost."
+
+  tab.type("Village", "10000")
+  tab.click("Begin the season")
+  expect tab.count(role(:dialog)) == 1
+  tab.press("escape")
+  expect tab.count(role(:dialog)) == 0 and tab.is_visible("Quispe: accused")
+}
+
+test "the handbook gives the drinking share, the fine and how long a tear lasts" {
+  tab = open_page()
+  tab.click("Handbook")
+  expect tab.has_text(css("dialog"), "less 3 cups for the household to drink")
+  expect tab.has_text(css("dialog"), "a fine of up to 3 cups")
+  expect tab.has_text(css("dialog"), "A tear goes on losing water for four nights")
+}

@@ -1,6 +1,6 @@
 // The figures here were worked out from village 7's deal by a separate model of the rules.
 import test_tabs { BrowserTab, css, role }
-import ../rules/diary { Diary }
+import ../rules/diary { Diary, VillageNumber }
 import ../rules/village { Family }
 import ../helpers {
   excusing_all, excusing_until, judge_all, open_chronicle, open_diary, open_village_seven, playing,
@@ -320,4 +320,28 @@ test "a double click on End the season doesn't cover the chronicle" {
   ending = tab.bounding_box("End the season")
   tab.double_click("End the season")
   expect tab.bounding_box("Keep another season").overlaps(ending) and tab.count(role(:dialog)) == 0
+}
+
+test "the keeper's title goes by the harvest and the village's trust" {
+  set_time_limit(120s)
+  (village, title, harvest, trust) = each<(VillageNumber, Str, Int, Int)>(
+    (970, "The Beloved Keeper", 100, 75),
+    (68, "The Steady Keeper", 100, 74),
+    (361, "The Hard Keeper", 90, 47),
+    (44, "The Gentle Keeper", 76, 77),
+  )
+
+  tab = open_diary(excusing_until(13, Diary { village }))
+  expect text_of(tab, ".summary h2") == title
+  expect tab.texts(css(".rival > *"))[..3] == ["You", "Harvest {harvest}%", "Trust {trust}"]
+}
+
+test "the page for a morning of full jars has no story, and says so" {
+  tab = open_diary(excusing_until(13, Diary { village: 44 }))
+  tab.click(role(:tab, "10"))
+  expect tab.texts(css(".stories > *")) == [
+    "Day 10, as it really was",
+    "Every jar was full, and nobody hid a drop that night.",
+    "Every cellar was empty at dawn.",
+  ]
 }

@@ -300,3 +300,42 @@ test "as a morning goes on, every move's button is described by the terms that i
     expect_terms_spoken(tab)
   }
 }
+
+test "the clues give each household's own fog, wind and talk" {
+  tab = open_diary(Diary { village: 1 })
+  tab.click(css(".plot", showing: "Varela"))
+  expect tab.texts(css(".clues dd"))[..3] == [
+    "Patchy. It often has dry gaps.",
+    "A gale, and their net is on the ridge.",
+    "They have a fever in the house.",
+  ]
+  tab.click(css(".plot", showing: "Mamani"))
+  expect tab.texts(css(".clues dd"))[0] == "Thick. It seldom fails a net."
+}
+
+test "the wind's clue is of last night's wind" {
+  (day, clue) =
+    each((1, "Still. Any tear is an old one."), (2, "A breeze, which seldom tears a net."))
+  tab = open_diary(excusing_until(day, Diary { village: 9999 }))
+  tab.click(css(".plot", showing: "Quispe"))
+  expect tab.texts(css(".clues dd"))[1] == clue
+}
+
+test "a household's reply to a verdict goes by its manner" {
+  set_time_limit(120s)
+  (village, surname, manner, verdict, reply) = each<(VillageNumber, Str, Str, Str, Str)>(
+    (9999, "Quispe", "secretive", "Excuse", "Hm."),
+    (9999, "Quispe", "secretive", "Accuse", "Take it, and choke on it."),
+    (9999, "Choque", "wary", "Excuse", "That's all? Well. Good morning, then."),
+    (9999, "Choque", "wary", "Accuse", "I knew it would come to this. Take it."),
+    (1, "Varela", "civil", "Excuse", "Thank you. We'll hope for a better night."),
+    (1, "Varela", "civil", "Accuse", "If that's your judgment, keeper. Here."),
+    (9999, "Mamani", "open", "Excuse", "Bless you, keeper. Come up for tea."),
+    (9999, "Mamani", "open", "Accuse", "You'd say that of us, in front of everyone?"),
+  )
+
+  tab = open_diary(Diary { village })
+  tab.click(css(".plot", showing: surname))
+  tab.click(verdict)
+  expect text_of(tab, ".manner, .reply span") == "seem {manner} | “{reply}”"
+}

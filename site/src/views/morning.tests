@@ -153,3 +153,18 @@ test "whatever has been played, picking a household only opens its hearing" {
     expect tab.stored(:local, "season") == saved
   }
 }
+
+fn heard_on(day: Int) -> List<Text> {
+  open_diary(excusing_until(day, Diary { village: 7 })).texts(css(".news li"))
+}
+
+test "all that's heard at the tank is that morning's own news" {
+  expect heard_on(2) == ["Nobody has much to say."]
+  expect heard_on(3)
+    == ["The Mamanis have opened their shutters.", "The Arayas have drawn their shutters."]
+  expect heard_on(6) == [
+    "The tank ran dry last evening, and the beans went 29 cups short.",
+    "The Quispes have taken down their fence.",
+    "The Choques have put up a fence.",
+  ]
+}
