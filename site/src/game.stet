@@ -21,6 +21,20 @@ pub live is_night = pass_night.running
 pub live waiting = @season.jars().filter(jar => jar.awaits_verdict()).map(jar => jar.family)
 pub live attended: Family? = if @picked is none { @waiting.first() } else { @picked }
 
+// What the onward button does. It waits while the jar that's being heard has no verdict.
+pub type Way = skip_night | await_verdict | hear(Family) | end_day
+
+// The button's label, the move that it names and its press all go by this.
+pub live way_onward: Way = if @is_night {
+  :skip_night
+} else if @attended is some(family) and @waiting.has(family) {
+  :await_verdict
+} else if @waiting.first() is some(family) {
+  :hear(family)
+} else {
+  :end_day
+}
+
 pub fn any_village() -> VillageNumber { 1 + Random.below(village_count) }
 
 // Every save goes through here. A tab that was frozen may have missed what another one saved, and
@@ -54,18 +68,19 @@ pub fn play(move: Move) -> ignorable Bool {
   save(next)
 }
 
-// Skips the rest of the night, or goes to the next jar that's waiting, or else ends the day.
 pub fn go_on() {
-  if pass_night.running {
-    pass_night.stop()
-    return break_day()
+  match @way_onward {
+    :skip_night => {
+      pass_night.stop()
+      guard_dawn()
+    }
+    :await_verdict => {}
+    :hear(family) => attend(family)
+    :end_day => {
+      if guard_dawn.running and not @season.jars().any(jar => jar.is_short()) { return }
+      if play(:end_day) and not @season.is_over { pass_night() }
+    }
   }
-
-  if @waiting.first() is some(family) { return attend(family) }
-
-  // With every jar full, this press could be one that was meant to skip the night.
-  if break_day.running and not @season.jars().any(jar => jar.is_short()) { return }
-  if play(:end_day) and not @season.is_over { pass_night() }
 }
 
 // The next morning is already settled by the time that night falls, so this is only a wait.
@@ -73,11 +88,15 @@ action pass_night() {
   restart if running
 
   await sleep(4s)
-  break_day()
+  guard_dawn()
 }
 
-// The first moment of a morning, before the keeper can have taken it in.
-action break_day() {
+// When every jar is full, "End the day" takes the place of "Skip to dawn" at once, and a press that
+// was meant for the night would end a morning unseen. So such a morning can't end while this runs.
+//
+// presses.stet waits longer, but stops only a click or a tap that follows another. This alone stops
+// a key, or a first press that comes just after the night has ended by itself.
+action guard_dawn() {
   restart if running
 
   await sleep(500ms)

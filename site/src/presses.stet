@@ -1,5 +1,8 @@
 // No move can be undone, so a second click or tap in one place mustn't play whichever move has come
 // under it. Each button that plays a move names it in its `data-move`.
+//
+// This stops no key, and no first press. The one place where those are held back is just after
+// dawn, for a shorter time, by `guard_dawn` in game.stet.
 import browser
 import page { Rect }
 

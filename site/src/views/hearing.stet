@@ -105,7 +105,7 @@ view Clues(jar: Jar) {
 }
 
 // A verdict is the end of a hearing, so the focus goes on from there.
-fn play(move: Move) {
+fn play_and_move_focus(move: Move) {
   if game.play(move) and move is :judge(_, _) { Window.focus("onward") }
 }
 
@@ -124,7 +124,7 @@ view MoveButton(
     aria-describedby={if hours is none { "terms-{name}" } else { "hours-{name} terms-{name}" }}
     data-move={game.id_of(move)}
     disabled={not game.season.allows(move)}
-    on.click={play(move)}
+    on.click={play_and_move_focus(move)}
     ...
   >
     <b>

@@ -57,7 +57,7 @@ task watch_the_night {
 }
 
 // The button is about to be disabled, so the focus goes to the top of the next hearing.
-fn go_on() {
+fn go_on_and_move_focus() {
   game.go_on()
   if not game.is_night and not game.season.is_over { Window.focus("desk") }
 }
@@ -104,23 +104,18 @@ view News() {
 
 // This button keeps its own place, so that a double click can't land on the next jar's verdict.
 view Onward() {
-  live is_judging = not game.is_night and game.attended is some(family) and game.waiting.has(family)
-
   <button
     id="onward"
     class="onward primary"
-    data-move={if not game.is_night and game.waiting.is_empty() { game.id_of(:end_day) }}
-    disabled={@is_judging}
-    on.click={go_on()}
+    data-move={if game.way_onward == :end_day { game.id_of(:end_day) }}
+    disabled={game.way_onward == :await_verdict}
+    on.click={go_on_and_move_focus()}
   >
-    if game.is_night {
-      "Skip to dawn"
-    } else if @is_judging {
-      "{game.waiting.size.with_noun("jar", "jars")} to judge"
-    } else if game.waiting.is_empty() {
-      if game.season.day < season_length { "End the day" } else { "End the season" }
-    } else {
-      "Next short jar"
+    match game.way_onward {
+      :skip_night => "Skip to dawn"
+      :await_verdict => "{game.waiting.size.with_noun("jar", "jars")} to judge"
+      :hear(_) => "Next short jar"
+      :end_day => if game.season.day < season_length { "End the day" } else { "End the season" }
     }
   </button>
 }

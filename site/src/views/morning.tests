@@ -11,6 +11,20 @@ import ../words/people { plural_of }
 
 with test_tabs
 
+// The guard in presses.stet sees only a button that names its move.
+test "the onward button names a move just when pressing it plays one" {
+  tab = open_diary(playing([:judge(:quispe, :excuse)], Diary { village: 7 }))
+  expect tab.attribute("2 jars to judge", "data-move") is none
+
+  for label in ["Next short jar", "End the day", "Skip to dawn"] {
+    if tab.is_visible("Excuse") { tab.press_in("Excuse", "enter") }
+    (move, saved) = (tab.attribute(label, "data-move"), tab.stored(:local, "season"))
+    tab.press_in(label, "enter")
+    expect (move is not none) == (label == "End the day")
+    expect (move is not none) == (tab.stored(:local, "season") != saved)
+  }
+}
+
 test "when the night ends by itself, the desk has the focus" {
   tab = open_diary(excusing_all(Diary { village: 7 }))
   tab.press_in("End the day", "enter")
