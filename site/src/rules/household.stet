@@ -67,7 +67,7 @@ pub fn Household.new(family: Family, trust: Trust, sky: Sky, luck: Luck) -> Hous
   claim result.today.truth.trust == trust and result.today.truth.hardship == luck.hardship
   claim result.has_lived(sky, luck, had_tear: false, was_thirsty: false)
   claim result.books == result.today.truth.delivery.books and result.past.is_empty()
-  claim result.today.jar == result.jar_at_dawn(1, sky, luck)
+  claim result.today.jar == result.jar_at_dawn(1, sky, luck, most_from_before: 0)
 
   var condition = Condition { trust, first_trust: trust }
   today = live_through(edit condition, family, 1, sky, luck, cellar: 0, most_from_before: 0)
@@ -103,7 +103,13 @@ pub spec fn Household.has_lived(
 
 // All that a night shows the keeper. Of the truth, that's the cups in the jar, a manner that goes
 // by trust alone, and a hardship if it's talked of.
-pub spec fn Household.jar_at_dawn(self, day: Day, sky: Sky, luck: Luck) -> Jar {
+pub spec fn Household.jar_at_dawn(
+  self,
+  day: Day,
+  sky: Sky,
+  luck: Luck,
+  most_from_before: Cups,
+) -> Jar {
   Jar {
     family: @family,
     day,
@@ -112,6 +118,7 @@ pub spec fn Household.jar_at_dawn(self, day: Day, sky: Sky, luck: Luck) -> Jar {
     cover: sky.cover_at(@family),
     manner: inquiry.manner_of(@family, @trust()),
     rumor: if luck.is_talked_of { @today.truth.hardship } else { none },
+    most_from_before,
   }
 }
 
@@ -125,10 +132,8 @@ pub spec fn Household.has_woken(
   luck: Luck,
 ) -> Bool {
   was_thirsty = yesterday.jar.paid > yesterday.truth.cellar and not yesterday.jar.was_sent_water
-  most_from_before = @today.jar.most_from_before
   @has_lived(sky, luck, before.has_lasting_tear(), was_thirsty)
-    and @today.jar == Jar { ..@jar_at_dawn(day, sky, luck), most_from_before }
-    and most_from_before == could_be_left(before.today.jar)
+    and @today.jar == @jar_at_dawn(day, sky, luck, could_be_left(before.today.jar))
     and @past == before.past + [yesterday]
 }
 
@@ -194,7 +199,7 @@ pub fn Household.shift_trust(edit self, change: Int) {
 }
 
 // Old opinions die hard, so each evening a household's trust slips a little toward where it began.
-pub fn Household.reflect(edit self) {
+pub fn Household.fade_trust(edit self) {
   @shift_trust((@condition.first_trust - @condition.trust) / 10)
 }
 

@@ -90,9 +90,9 @@ test "a household that's still unsure keeps its cellar" {
 test "trust slips back toward where it began" {
   var home = mamanis(50)
   home.shift_trust(30)
-  home.reflect()
+  home.fade_trust()
   expect home.trust() == 77
   home.shift_trust(-67)
-  home.reflect()
+  home.fade_trust()
   expect home.trust() == 14
 }

@@ -1,5 +1,6 @@
 // What a season promises of its first morning, and of each move, given the season before that move
-// and after it. None of this runs.
+// and after it. The claims on `Season` and on its `new` and `play` are made of these, and the steps
+// that prove them for dusk are in dusk_proof.stet. None of this runs.
 part of season
 
 spec fn Season.home(self, family: Family) -> Household { @households[Int(family)] }
@@ -40,7 +41,8 @@ spec fn begins(deal: Deal, season: Season) -> Bool {
     and every index, home in season.households {
       home.trust() == deal.trusts[index]
         and home.has_lived(night.sky, night.lucks[index], had_tear: false, was_thirsty: false)
-        and home.today.jar == home.jar_at_dawn(1, night.sky, night.lucks[index])
+        and home.today.jar
+          == home.jar_at_dawn(1, night.sky, night.lucks[index], most_from_before: 0)
         and home.books == home.today.truth.delivery.books
         and home.past.is_empty()
     }
@@ -130,6 +132,8 @@ spec fn hands_over(before: Household, after: Household, cups: Int) -> Bool {
     and after.books.spilled == before.books.spilled
 }
 
+// Ending a day makes three promises: of the calendar, of each household's night, and of the water.
+
 spec fn turns_the_day(before: Season, after: Season) -> Bool {
   is_last = before.day == season_length
   identical(after, Season {
@@ -156,6 +160,7 @@ spec fn passes_the_night(before: Season, after: Season) -> Bool {
   }
 }
 
+// Where every cup is once dusk has passed and, unless the rains have come, the new jars are in.
 spec fn settles_the_water(before: Season, after: Season) -> Bool {
   returned = left_by_the_tank(before.households)
   brought = if after.is_over { 0 } else { after.jars().sum(jar => jar.delivered) }
@@ -285,76 +290,4 @@ spec fn was_indulged(homes: [Household], index: Int) -> Bool {
   0 <= index < homes.size
     and homes[index].today.awaits_dusk()
     and (not is_in_need(homes[index]) or homes[index].books.hidden >= 6)
-}
-
-// What the keeper's water does to one of `homes`.
-spec fn has_taken_in(homes: [Household], before: Household, after: Household) -> Bool {
-  after.trust() == trust_at_dusk(homes, before) and has_settled(before, after, amends: 0)
-}
-
-// What all of dusk does to one of `homes`.
-spec fn has_reflected(homes: [Household], before: Household, after: Household) -> Bool {
-  trust = trust_at_dusk(homes, before)
-  after.trust() == trust + (before.first_trust() - trust) / 10
-    and has_settled(before, after, amends_of(homes, before))
-}
-
-spec fn has_settled(before: Household, after: Household, amends: Int) -> Bool {
-  after.books.delivered == before.books.delivered + cups_due(before, :delivered) + amends
-    and after.books.hidden == before.books.hidden + cups_due(before, :hidden) - amends
-    and after.books.used == before.books.used + cups_due(before, :used)
-    and after.books.sent == before.books.sent + cups_at_the_door(before)
-    and after.family == before.family
-    and after.first_trust() == before.first_trust()
-    and after.today == case_at_dusk(before)
-    and after.past == before.past
-    and after.has_lasting_tear() == before.has_lasting_tear()
-}
-
-// The rest are steps in the proof of what dusk does.
-
-spec fn cellar_returned(home: Household) -> Int {
-  if home.trust() >= motive.full_trust { home.books.hidden } else { 0 }
-}
-
-spec fn has_made_amends(before: Household, after: Household) -> Bool {
-  after.trust() == before.trust() + (before.first_trust() - before.trust()) / 10
-    and hands_over(before, after, cellar_returned(before))
-    and after.family == before.family
-    and after.first_trust() == before.first_trust()
-    and after.today == before.today
-    and after.past == before.past
-    and after.has_lasting_tear() == before.has_lasting_tear()
-}
-
-proof fn sum_of_six(homes: [Household], f: fn(Household) -> Int) {
-  require homes.size == family_count
-  claim homes.sum(f)
-    == f(homes[0]) + f(homes[1]) + f(homes[2]) + f(homes[3]) + f(homes[4]) + f(homes[5])
-}
-
-proof fn dusk_adds_up(before: [Household], watered: [Household], after: [Household]) {
-  require before.size == family_count
-    and watered.size == family_count
-    and after.size == family_count
-  require every index, home in before { Int(home.family) == index }
-  require has_one_pitcher_at_most(before)
-  require every index, home in before { has_taken_in(before, home, watered[index]) }
-  require every index, home in watered { has_made_amends(home, after[index]) }
-  claim every index, home in before { has_reflected(before, home, after[index]) }
-  claim watered.sum(home => cellar_returned(home)) == before.sum(home => amends_of(before, home))
-  claim after.sum(home => home.books.delivered)
-    == before.sum(home => home.books.delivered) + left_by_the_tank(before)
-  claim after.sum(home => home.books.sent + cups_at_the_door(home))
-    == before.sum(home => home.books.sent + cups_at_the_door(home))
-
-  prove every index, home in before { cellar_returned(watered[index]) == amends_of(before, home) }
-  prove every index, home in before { has_reflected(before, home, after[index]) }
-
-  sum_of_six(before, home => amends_of(before, home))
-  sum_of_six(before, home => cups_due(home, :delivered))
-  sum_of_six(before, home => home.books.delivered)
-  sum_of_six(after, home => home.books.delivered)
-  sum_of_six(before, home => home.books.sent + cups_at_the_door(home))
-  sum_of_six(after, home => home.books.sent + cups_at_the_door(home))
 }

@@ -1,6 +1,6 @@
 // A dry season, from the first jar to the rains. Until it's over, this file gives out only what the
 // keeper could know.
-part promises, secrecy
+part promises, dusk_proof, secrecy
 
 import json { Json }
 import ./case { Case, Jar }
@@ -267,7 +267,7 @@ fn Season.judge(edit self, family: Family, verdict: Verdict) {
 fn Season.close_evening(edit self) {
   proved require @allows(:end_day)
   claim every index, home in old @households {
-    has_reflected(old @households, home, @households[index])
+    has_passed_dusk(old @households, home, @households[index])
   }
 
   claim @last_evening.returned == left_by_the_tank(old @households)
@@ -277,7 +277,7 @@ fn Season.close_evening(edit self) {
   @earlier_tanks.push(@tank)
   sent_back = take_in_water(edit @households)
   spec watered = @households
-  returned = sent_back + make_amends(edit @households)
+  returned = sent_back + make_amends_and_fade(edit @households)
   proof dusk_adds_up(old @households, watered, @households)
   @tank.pour(returned)
   @last_evening = Evening { returned, missed: @tank.draw(@daily_draw) }
@@ -320,16 +320,16 @@ fn take_in_water(edit households: List<Household>) -> Cups {
 }
 
 // Those who trust the keeper bring back their cellars, and then trust fades. Returns the cups.
-fn make_amends(edit households: List<Household>) -> Cups {
+fn make_amends_and_fade(edit households: List<Household>) -> Cups {
   proved require every home in households { not home.today.jar.awaits_verdict() }
   claim households.size == old households.size
-  claim every index, home in old households { has_made_amends(home, households[index]) }
+  claim every index, home in old households { has_made_amends_and_faded(home, households[index]) }
   claim result == old households.sum(home => cellar_returned(home))
 
   var returned = 0
   for edit home in households {
     returned += home.make_amends()
-    home.reflect()
+    home.fade_trust()
   }
 
   returned
