@@ -2,25 +2,16 @@ import random
 import ./chronicle { Chronicle }
 import ./household { Household }
 import ./luck { Luck }
-import ./motive { Trust }
 import ./season { Season }
+import ./staging { mamanis, solid_fog }
 import ./village { family_count }
-import ./weather { Bank, Sky }
-
-// Solid fog over the whole hill, which gives a mark of 15.
-const solid = Sky { wind: :still, banks: [Bank { x: 500, y: 300, reach: 100_000, strength: 100 }] }
-
-// With no need, they hide 3 cups a night at a trust of 30, 2 at 40, and none at 60.
-fn mamanis(trust: Trust, luck: Luck = Luck {}) -> Household {
-  Household(:mamani, trust, solid, luck)
-}
 
 fn figures(jar: Jar) -> (Int, Int) { (jar.accounted_for(), jar.unexplained()) }
 
 // The jar of the second morning, once the cellar has been searched.
 fn searched_next_day(take start: Household, luck: Luck = Luck {}) -> Jar {
   var home = start
-  home.wake(2, solid, luck)
+  home.wake(2, solid_fog, luck)
   home.show(:cellar)
   home.today.jar
 }

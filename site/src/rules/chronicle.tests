@@ -1,5 +1,5 @@
 import ./luck { Luck }
-import ./season { staged, two_short_jars }
+import ./staging { staged, two_short_jars }
 import ./weather { season_length }
 
 fn finish(take start: Season) -> Chronicle {

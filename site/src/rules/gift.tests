@@ -1,6 +1,7 @@
 import ./chronicle { Chronicle }
 import ./luck { Luck }
-import ./season { Move, Season, staged, trusts, truth_of }
+import ./season { Move, Season, todays_truth, trusts }
+import ./staging { after, staged }
 import ./village { Family }
 
 test reception_of {
@@ -8,12 +9,6 @@ test reception_of {
   true, 6, 100 => :hoarder
   false, 6, 45 => :sent_back
   false, 0, 44 => :cellared
-}
-
-fn after(moves: [Move], take start: Season) -> Season {
-  var season = start
-  for move in moves { expect season.play(move) }
-  season
 }
 
 // Excuses each jar that's waiting, and ends the day.
@@ -72,7 +67,7 @@ test "a hoarder is judged by its cellar as it stands when the day ends" {
 test "the aggrieved hide water that they don't need, but not before dusk" {
   sent = after([:send_water(:quispe), :inspect(:quispe, :cellar)], morning_in(7, 1))
   expect sent.jar(:quispe).found(:cellar) == 3 and told_of(sent, :quispe).0 == :cellared
-  expect truth_of(next_dawn(sent), :quispe).cellar == 9
+  expect todays_truth(next_dawn(sent), :quispe).cellar == 9
   expect trusts(next_dawn(sent))[1] == 65
 }
 

@@ -1,22 +1,15 @@
-import ./weather { Bank }
-
-// Solid fog over the whole hill, which gives 18 cups and a mark of 15.
-const solid = Sky { wind: :still, banks: [Bank { x: 500, y: 300, reach: 100_000, strength: 100 }] }
-
-fn mamanis(trust: Trust, luck: Luck = Luck {}) -> Household {
-  Household(:mamani, trust, solid, luck)
-}
+import ./staging { mamanis, solid_fog }
 
 test "a tear costs a third of the catch for four nights" {
   var home = mamanis(60, Luck { net_tears: true })
-  for day in 2..=5 { home.wake(day, solid, Luck {}) }
+  for day in 2..=5 { home.wake(day, solid_fog, Luck {}) }
   expect home.past.map(case => case.jar.delivered) == [9, 9, 9, 9]
   expect home.today.jar.delivered == 15
 }
 
 test "a second tear starts the four nights afresh, and costs no more a night" {
   var home = mamanis(60, Luck { net_tears: true })
-  for day in 2..=7 { home.wake(day, solid, Luck { net_tears: day == 3 }) }
+  for day in 2..=7 { home.wake(day, solid_fog, Luck { net_tears: day == 3 }) }
   expect home.past.map(case => case.jar.delivered) == [9, 9, 9, 9, 9, 9]
   expect home.today.jar.delivered == 15
 }
@@ -24,13 +17,13 @@ test "a second tear starts the four nights afresh, and costs no more a night" {
 test "inspecting a torn net mends it, and inspecting anything else doesn't" (subject: Subject) {
   var home = mamanis(60, Luck { net_tears: true })
   home.show(subject)
-  home.wake(2, solid, Luck {})
+  home.wake(2, solid_fog, Luck {})
   expect home.today.jar.delivered == if subject == :net { 15 } else { 9 }
 }
 
 test "the cellar fills night after night, and a search finds all of it" {
   var home = mamanis(34)
-  home.wake(2, solid, Luck {})
+  home.wake(2, solid_fog, Luck {})
   home.show(:cellar)
   expect home.today.jar.found(:cellar) == 6 and home.today.jar.found(:net) is none
   expect home.trust() == 34
@@ -49,10 +42,10 @@ test "the innocent pay with their drinking water, and next night are thirsty and
   var home = mamanis(60, Luck { gap: 5 })
   expect home.receive(:accuse) == :wronged
   expect home.books == Ledger(13, 13, 0, 0, 0) and home.trust() == 36
-  home.wake(2, solid, Luck { is_talked_of: true })
+  home.wake(2, solid_fog, Luck { is_talked_of: true })
   expect home.today.jar.rumor == :thirst
   expect home.today.truth.delivery.books == Ledger(18, 9, 5, 0, 4)
-  home.wake(3, solid, Luck {})
+  home.wake(3, solid_fog, Luck {})
   expect home.today.truth.hardship is none
 }
 

@@ -1,23 +1,9 @@
 import random
 import ./inquiry { Truth }
-import ./luck { Luck, Night }
-import ./motive { Trust }
-import ./weather { Bank }
+import ./luck { Luck }
+import ./staging { staged, thief_and_double, two_short_jars }
 
-// A season of solid fog, where every mark is 15. Only the first night has any bad luck.
-pub fn staged(trusts: List<Trust>, first_night: List<Luck>) -> Season {
-  sky = Sky { wind: :still, banks: [Bank { x: 500, y: 300, reach: 100_000, strength: 100 }] }
-  var nights = List.filled(season_length, Night { sky, lucks: List.filled(family_count, Luck {}) })
-  nights[0] = Night { sky, lucks: first_night }
-  Season(Deal { trusts, nights })
-}
-
-// The Rojas hide 2 cups, the Varelas spill 4, and the other jars are full.
-pub fn two_short_jars() -> Season {
-  staged([60, 40, 60, 60, 60, 60], [Luck {}, Luck {}, Luck {}, Luck { spill: 4 }, Luck {}, Luck {}])
-}
-
-pub fn truth_of(season: Season, family: Family) -> Truth {
+pub fn todays_truth(season: Season, family: Family) -> Truth {
   season.households[Int(family)].today.truth
 }
 
@@ -117,15 +103,6 @@ test "whatever the keeper does, the season ends and its water adds up" (
   expect jars.size == season_length * family_count and not season.play(:end_day)
   expect season.tank.drawn + season.tank.missed == season.daily_draw * season_length
   expect season.tank.received >= jars.sum(jar => jar.delivered + jar.paid)
-}
-
-// In one the Mamanis hide 2 cups and have a spill ready as their story, and in the other they
-// spill 2.
-pub fn thief_and_double() -> (Season, Season) {
-  lucks = List.filled(family_count, Luck { alibi: :spilled })
-  var clumsy = copy lucks
-  clumsy[Int(Family.mamani)].spill = 2
-  (staged([60, 60, 44, 60, 60, 60], lucks), staged([60, 60, 50, 60, 60, 60], clumsy))
 }
 
 // The proofs in secrecy.stet would say nothing if only equal seasons looked alike.

@@ -4,7 +4,8 @@ import random { Rng }
 import ./inquiry { Subject, Truth }
 import ./luck { Deal, Luck }
 import ./motive
-import ./season { Move, Season, receptions_at_dusk, truth_of }
+import ./season { Move, Season, receptions_at_dusk, todays_truth }
+import ./staging { after }
 import ./village { Family, family_count }
 import ./weather { Day, Sky, season_length }
 
@@ -107,12 +108,6 @@ fn Twins.at_dawn(self, twin: Int) -> Season { after(@earlier, Season(@deals[twin
 
 fn Twins.at_dusk(self, twin: Int) -> Season { after(@morning, @at_dawn(twin)) }
 
-fn after(moves: [Move], take start: Season) -> Season {
-  var season = start
-  for move in moves { _ = season.play(move) }
-  season
-}
-
 fn look_alike(one: Season, other: Season) -> Bool {
   (one.jars(), one.sky(), one.tank, one.last_evening, one.daily_draw)
     == (other.jars(), other.sky(), other.tank, other.last_evening, other.daily_draw)
@@ -136,11 +131,12 @@ fn differ_in_every_secret(one: Season, other: Season) -> Bool {
   short = Family.all.filter(family => one.jar(family).is_short())
   Secret.all.all(secret => {
     short.any(
-      family => holds(secret, truth_of(one, family)) != holds(secret, truth_of(other, family))
+      family => holds(secret, todays_truth(one, family))
+        != holds(secret, todays_truth(other, family))
     )
   })
-    and short.sorted_by(family => -truth_of(one, family).cellar)
-      != short.sorted_by(family => -truth_of(other, family).cellar)
+    and short.sorted_by(family => -todays_truth(one, family).cellar)
+      != short.sorted_by(family => -todays_truth(other, family).cellar)
 }
 
 type Secret = gap | tear | spill | need | theft | cellar | grievance

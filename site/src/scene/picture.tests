@@ -1,6 +1,7 @@
 import ../rules/luck
 import ../rules/rivals
-import ../rules/season { Move, thief_and_double }
+import ../rules/season { Move }
+import ../rules/staging { thief_and_double }
 import ../words/news
 
 test "a morning from the chronicle has that night's sky, and the cellars as they were at dawn" {

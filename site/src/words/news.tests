@@ -1,5 +1,5 @@
 import ../rules/luck { Luck }
-import ../rules/season { staged }
+import ../rules/staging { staged }
 
 test "the news has what's talked of, and keeps quiet about the rest" {
   lucks = [Luck { hardship: :goat, is_talked_of: true }, Luck { hardship: :fever }]
