@@ -1,12 +1,19 @@
 import json
 import test_tabs { BrowserTab, css, role, wait }
 import ./helpers {
-  excusing_all, excusing_until, judge_all, open_chronicle, open_diary, open_page,
-  open_village_seven, skipped, text_of,
+  excusing_all, excusing_to_the_rains, excusing_until, judge_all, open_chronicle, open_diary,
+  open_page, open_village_seven, season_of, skipped, text_of,
 }
 import ./rules/diary { Diary }
+import ./rules/weather { Day }
 
 with test_tabs
+
+// Village 7 on each of those mornings and then at the rains, with every short jar excused.
+fn mornings_and_rains(days: [Day]) -> List<Diary> {
+  start = Diary { village: 7 }
+  days.map(day => excusing_until(day, start)) + [excusing_to_the_rains(start)]
+}
 
 test "the first morning shows each jar against its fog, and opens at the first short one" {
   tab = open_village_seven()
@@ -158,9 +165,9 @@ test "a morning can be judged from the keyboard" {
 test "on every screen, each tooltip is on or inside one that Tab can reach" {
   set_time_limit(120s)
   stop = ":is(button, [tabindex='0'])[data-tip]"
-  for day in [1, 12, 13] {
-    tab = open_diary(excusing_until(day, Diary { village: 7 }))
-    expect (tab.count(css("[data-tip]")) > 0) == (day > 1)
+  for diary in mornings_and_rains([1, 12]) {
+    tab = open_diary(diary)
+    expect (tab.count(css("[data-tip]")) > 0) == (season_of(diary).day > 1)
     expect tab.count(css(":is([data-tip], [title]):not({stop}, {stop} *, figure circle)")) == 0
     tab.close()
   }
@@ -213,23 +220,23 @@ test "every morning and the chronicle fit the narrowest phone, and their paper" 
   set_time_limit(120s)
   tab = open_page()
   tab.resize(320, 640)
-  for day in 1..=13 {
-    tab.store(:local, "season", json.encode(excusing_until(day, Diary { village: 7 })))
-    expect tab.is_visible("{min(day, 12)} of 12")
+  for diary in mornings_and_rains(List.filled_by(12, index => index + 1)) {
+    tab.store(:local, "season", json.encode(diary))
+    expect tab.is_visible("{season_of(diary).day} of 12")
     expect not tab.overflows_horizontally(css("html, .desk, .hearing, .clues"))
   }
 }
 
 test "no label of a button or a tab is cut off on the narrowest phone" {
-  tab = open_diary(excusing_until(each(12, 13), Diary { village: 7 }))
+  tab = open_diary(each(mornings_and_rains([12])))
   tab.resize(320, 640)
   expect not tab.overflows_horizontally(css(":is(.desk, .masthead) button, [role=tab]"))
 }
 
-// Day 3 has the longest captions of a morning, and day 13 is the rains.
+// Day 3 has the longest captions of a morning.
 test "the captions under the jars are whole and apart, at any width" {
   set_time_limit(120s)
-  tab = open_diary(excusing_until(each(3, 13), Diary { village: 7 }))
+  tab = open_diary(each(mornings_and_rains([3])))
   if tab.is_visible("Excuse") { tab.click("Excuse") }
   for width in [320, 340, 360, 390, 430, 480, 900] {
     tab.resize(width, 640)

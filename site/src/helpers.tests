@@ -4,7 +4,7 @@ import ./rules/dealer { Dealer, Dice }
 import ./rules/diary { Diary }
 import ./rules/season { Move, Season }
 import ./rules/village { Family }
-import ./rules/weather { season_length }
+import ./rules/weather { Day, season_length }
 
 // The first morning in village 7, after a gale, as worked out from its deal:
 //
@@ -24,15 +24,22 @@ pub fn open_village_seven() -> BrowserTab {
 }
 
 // A still picture and few frames keep the tests quick.
-pub fn open_page() -> BrowserTab {
+pub fn open_page(size: (Int, Int)? = none, has_touch_screen: Bool = false) -> BrowserTab {
   tab = open_blank_tab()
+  if has_touch_screen { tab.add_touch_screen() }
   tab.set_reduced_motion(true)
   tab.set_frame_rate(2)
+  if size is some((width, height)) { tab.resize(width, height) }
   tab.visit("/")
   tab
 }
 
 pub fn text_of(tab: BrowserTab, selector: Str) -> Text { tab.texts(css(selector)).join(" | ") }
+
+// How far below the top of the desk something is, in whole pixels.
+pub fn place_on_the_desk(tab: BrowserTab, selector: Str) -> F64 {
+  (tab.bounding_box(css(selector)).y - tab.bounding_box(css(".desk")).y).round()
+}
 
 // A selector for all that a screen reader passes over.
 pub const skipped = ":is([inert], [inert] *, [aria-hidden=true], [aria-hidden=true] *)"
@@ -47,9 +54,9 @@ pub fn judge_all(tab: BrowserTab, verdict: Str) {
 
 // Opens the chronicle of a season in village 7, in which the keeper made `moves` on the morning
 // of `day`, and otherwise excused everyone.
-pub fn open_chronicle(moves: [Move], day: Int = 1) -> BrowserTab {
+pub fn open_chronicle(moves: [Move], day: Day = 1) -> BrowserTab {
   diary = playing(moves, excusing_until(day, Diary { village: 7 }))
-  open_diary(excusing_until(season_length + 1, diary))
+  open_diary(excusing_to_the_rains(diary))
 }
 
 // These two provide the Dealer for the test alone, so the page still deals for itself.
@@ -66,14 +73,15 @@ pub fn playing(moves: [Move], take start: Diary) -> Diary {
   diary
 }
 
-// Excuses everyone until the morning of `day`, or until the season is over.
-pub fn excusing_until(day: Int, take start: Diary) -> Diary {
+// Excuses everyone until the morning of `day`.
+pub fn excusing_until(day: Day, take start: Diary) -> Diary {
   var diary = start
-  while season_of(diary).day < day and not season_of(diary).is_over {
-    diary = playing([:end_day], excusing_all(diary))
-  }
-
+  while season_of(diary).day < day { diary = playing([:end_day], excusing_all(diary)) }
   diary
+}
+
+pub fn excusing_to_the_rains(take start: Diary) -> Diary {
+  playing([:end_day], excusing_all(excusing_until(season_length, start)))
 }
 
 // Excuses each jar that's waiting, and leaves the day to be ended.

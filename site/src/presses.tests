@@ -1,6 +1,6 @@
 import json
-import test_tabs { BrowserTab, css, open_blank_tab, role, wait }
-import ./helpers { excusing_all, excusing_until, playing, text_of }
+import test_tabs { BrowserTab, css, role, wait }
+import ./helpers { excusing_all, excusing_until, open_page, playing, text_of }
 import ./rules/diary { Diary }
 
 with test_tabs
@@ -14,13 +14,7 @@ data Device { tab: BrowserTab, pointer: Pointer }
 data Spot { x: F64, y: F64 }
 
 fn Device.new(pointer: Pointer, size: (Int, Int)) -> Device {
-  tab = open_blank_tab()
-  if pointer == :finger { tab.add_touch_screen() }
-  tab.set_reduced_motion(true)
-  tab.set_frame_rate(2)
-  tab.resize(size.0, size.1)
-  tab.visit("/")
-  Device { tab, pointer }
+  Device { tab: open_page(size: size, has_touch_screen: pointer == :finger), pointer }
 }
 
 fn Device.load(self, diary: Diary) {

@@ -1,6 +1,8 @@
 // How many of a short jar's cups are accounted for, wherever the page tells it.
 import test_tabs { BrowserTab, css }
-import ./helpers { excusing_until, judge_all, open_diary, open_village_seven, text_of }
+import ./helpers {
+  excusing_until, judge_all, open_diary, open_village_seven, place_on_the_desk, text_of,
+}
 import ./rules/diary { Diary }
 import ./scene/painter { read_jar }
 
@@ -118,12 +120,9 @@ test "the line comes into a place that a screen reader is watching, and moves no
   tab.resize(each(320, 1280), 640)
   watched = css(".measure + [aria-live=polite][aria-atomic=true]")
   expect tab.count(watched) == 1
-  place = ask_on_the_desk(tab)
+  place = place_on_the_desk(tab, ".ask")
   tab.click("Inspect the path")
   expect tab.texts(watched) == ["0 accounted for, 3 unexplained."]
-  expect ask_on_the_desk(tab) == place and not tab.overflows_horizontally(css(".reckoning"))
-}
-
-fn ask_on_the_desk(tab: BrowserTab) -> F64 {
-  (tab.bounding_box(css(".ask")).y - tab.bounding_box(css(".desk")).y).round()
+  expect place_on_the_desk(tab, ".ask") == place
+    and not tab.overflows_horizontally(css(".reckoning"))
 }

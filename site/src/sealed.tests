@@ -42,7 +42,7 @@ fn dress_of(tab: BrowserTab, path: Str) -> List<Text> {
   dress
 }
 
-fn open_night(village: VillageNumber, earlier: [Move]) -> BrowserTab {
+fn open_twin_at_night(village: VillageNumber, earlier: [Move]) -> BrowserTab {
   if earlier.is_empty() {
     tab = open_page()
     tab.store(:local, "season", none)
@@ -67,7 +67,7 @@ table button_for(move: Move) -> (Family, Text) {
 
 // All that's seen by a keeper who waits out the night, and then judges the morning's jars.
 fn sights_of_judging(village: VillageNumber, twins: Twins) -> List<Text> {
-  tab = open_night(village, twins.earlier)
+  tab = open_twin_at_night(village, twins.earlier)
   wait(3900ms)
   var sights = glance(tab)
   wait(100ms)
@@ -93,7 +93,7 @@ fn sights_of_judging(village: VillageNumber, twins: Twins) -> List<Text> {
 
 // All that's seen by a keeper who skips the night, and then only looks around.
 fn sights_of_looking(village: VillageNumber, twins: Twins) -> List<Text> {
-  tab = open_night(village, twins.earlier)
+  tab = open_twin_at_night(village, twins.earlier)
   tab.press_in("Skip to dawn", "enter")
   var sights = glance(tab)
   plots = Family.all.map(family => css(".plot", showing: family.surname))

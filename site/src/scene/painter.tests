@@ -1,5 +1,5 @@
 import test_tabs { BrowserTab, TestColor, css, role, wait }
-import ../helpers { excusing_until, open_chronicle, open_diary, open_village_seven, text_of }
+import ../helpers { excusing_to_the_rains, open_chronicle, open_diary, open_village_seven, text_of }
 import ../rules/delivery { Cause }
 import ../rules/diary { Diary }
 
@@ -167,7 +167,7 @@ fn flasks_in_rows(tab: BrowserTab, family: Family) -> List<Int> {
 
 test "a cellar is drawn with a flask for each cup, in rows of ten, as far as 40" {
   set_time_limit(120s)
-  tab = open_diary(excusing_until(13, Diary { village: 15 }))
+  tab = open_diary(excusing_to_the_rains(Diary { village: 15 }))
   expect text_of(tab, ".standing")
     == "0 hidden | 6 hidden | 49 hidden | 54 hidden | 31 hidden | 0 hidden"
   wait(1s)

@@ -3,8 +3,8 @@ import test_tabs { BrowserTab, css, role }
 import ../rules/diary { Diary, VillageNumber }
 import ../rules/village { Family }
 import ../helpers {
-  excusing_all, excusing_until, judge_all, open_chronicle, open_diary, open_village_seven, playing,
-  season_of, skipped, text_of,
+  excusing_all, excusing_to_the_rains, excusing_until, judge_all, open_chronicle, open_diary,
+  open_village_seven, playing, season_of, skipped, text_of,
 }
 import ../scene/painter { pitchers, read_jar }
 
@@ -207,7 +207,7 @@ test "a search makes no pardon of sparing the needy, or of excusing an honest ja
   diary = playing([:inspect(:araya, :cellar)], excusing_until(5, diary))
   expect season_of(diary).jar(:araya).found(:cellar) == 3
 
-  tab = open_diary(excusing_until(13, diary))
+  tab = open_diary(excusing_to_the_rains(diary))
   expect entry_for(tab, "Quispe", 3) == "5 hidden, 3 for a fever | Spared in need"
   expect entry_for(tab, "Araya", 5) == "4 to a torn net | Rightly excused"
 }
@@ -227,7 +227,7 @@ fn open_generous_chronicle(gifts: [(Int, Family)]) -> BrowserTab {
     diary = playing([:send_water(family)], excusing_until(day, diary))
   }
 
-  open_diary(excusing_until(13, diary))
+  open_diary(excusing_to_the_rains(diary))
 }
 
 const one_of_each: List<(Int, Family)> = [(1, :rojas), (2, :varela), (3, :quispe), (12, :choque)]
@@ -331,13 +331,13 @@ test "the keeper's title goes by the harvest and the village's trust" {
     (44, "The Gentle Keeper", 76, 77),
   )
 
-  tab = open_diary(excusing_until(13, Diary { village }))
+  tab = open_diary(excusing_to_the_rains(Diary { village }))
   expect text_of(tab, ".summary h2") == title
   expect tab.texts(css(".rival > *"))[..3] == ["You", "Harvest {harvest}%", "Trust {trust}"]
 }
 
 test "the page for a morning of full jars has no story, and says so" {
-  tab = open_diary(excusing_until(13, Diary { village: 44 }))
+  tab = open_diary(excusing_to_the_rains(Diary { village: 44 }))
   tab.click(role(:tab, "10"))
   expect tab.texts(css(".stories > *")) == [
     "Day 10, as it really was",

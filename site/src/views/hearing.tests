@@ -1,7 +1,8 @@
 import json
-import test_tabs { BrowserTab, css, open_blank_tab, role, wait }
+import test_tabs { BrowserTab, css, role, wait }
 import ../helpers {
-  excusing_until, judge_all, open_diary, open_village_seven, playing, season_of, text_of,
+  excusing_until, judge_all, open_diary, open_page, open_village_seven, place_on_the_desk, playing,
+  season_of, text_of,
 }
 import ../rules/diary { Diary, VillageNumber }
 import ../rules/season { Move }
@@ -112,11 +113,7 @@ test "the notes on an earlier jar can be read by the mouse and by the keyboard" 
 }
 
 test "the notes on an earlier jar can be read by touch" {
-  tab = open_blank_tab()
-  tab.add_touch_screen()
-  tab.set_reduced_motion(true)
-  tab.resize(320, 640)
-  tab.visit("/")
+  tab = open_page(size: (320, 640), has_touch_screen: true)
   tab.store(:local, "season", json.encode(second_morning()))
   tab.tap(css(".plot", showing: "Rojas"))
   tab.tap(css(".record .jar"))
@@ -235,7 +232,7 @@ test "the way onward keeps its place from one hearing to the next, at any size" 
   (width, height) = each((320, 640), (360, 640), (390, 844), (1280, 640), (1280, 720))
   tab.resize(width, height)
   tab.click("Mamani: full")
-  place = onward_on_the_desk(tab)
+  place = place_on_the_desk(tab, ".onward")
   for click in [
     "Varela: 9 short",
     "Ask what happened",
@@ -245,12 +242,8 @@ test "the way onward keeps its place from one hearing to the next, at any size" 
     "Quispe: 3 short",
   ] {
     tab.click(click)
-    expect onward_on_the_desk(tab) == place
+    expect place_on_the_desk(tab, ".onward") == place
   }
-}
-
-fn onward_on_the_desk(tab: BrowserTab) -> F64 {
-  (tab.bounding_box(css(".onward")).y - tab.bounding_box(css(".desk")).y).round()
 }
 
 // What a screen reader says of a button after its name.

@@ -1,5 +1,5 @@
 import test_tabs { BrowserTab, css, wait }
-import ../helpers { excusing_until, open_chronicle, open_diary, text_of }
+import ../helpers { excusing_to_the_rains, open_chronicle, open_diary, text_of }
 import ../rules/diary { Diary }
 
 with test_tabs
@@ -64,7 +64,7 @@ test "the register can be filtered to one day, and still sorts the days by numbe
 
 // In village 44, every jar is full on day 10.
 test "the filter offers each day that had a short jar, in order" {
-  tab = open_diary(excusing_until(13, Diary { village: 44 }))
+  tab = open_diary(excusing_to_the_rains(Diary { village: 44 }))
   tab.click("Filter by Day")
   choices = tab.texts(css(".register label", showing: "Day "))
   expect choices.map(choice => Text(choice.cut_last(' ').0))
