@@ -1,9 +1,6 @@
 import json
 import test_tabs { BrowserTab, css, role, wait }
-import ./helpers {
-  excusing_all, excusing_to_the_rains, excusing_until, judge_all, open_chronicle, open_diary,
-  open_page, open_village_seven, season_of, skipped, text_of,
-}
+import ./helpers { excusing_to_the_rains, excusing_until, judge_all, open_chronicle, open_diary, open_page, open_village_seven, season_of, skipped, text_of }
 import ./rules/diary { Diary }
 import ./rules/weather { Day }
 
@@ -84,13 +81,6 @@ test "the day ends only once every short jar has its verdict" {
   expect text_of(tab, ".figures dd") == "2 of 12 | 48 cups a day | 100%"
 }
 
-test "a double click gives one verdict, and never one on the next jar" {
-  tab = open_village_seven()
-  tab.double_click("Accuse")
-  tab.double_click("Next short jar")
-  expect text_of(tab, ".standing") == "accused | 10 short | full | full | 8 short | full"
-}
-
 test "the beans drink at dusk, and the new jars come in at dawn" {
   tab = open_village_seven()
   judge_all(tab, "Excuse")
@@ -107,45 +97,6 @@ test "the beans drink at dusk, and the new jars come in at dawn" {
   expect tab.attribute(css(".record i"), "style") == "height: 50%;"
   tab.click("Rojas: 6 short")
   expect tab.attribute(css(".record i"), "style") == "height: 33%;"
-}
-
-test "a double click on End the day skips the night, and no more" {
-  tab = open_village_seven()
-  judge_all(tab, "Excuse")
-  tab.double_click("End the day")
-  expect tab.is_visible("2 of 12") and tab.is_disabled("4 jars to judge")
-}
-
-// In village 44, every jar is full on day 10.
-test "a double click on Skip to dawn doesn't also end a morning that has nothing to judge" {
-  tab = open_diary(excusing_all(excusing_until(9, Diary { village: 44 })))
-  tab.click("End the day")
-  tab.double_click("Skip to dawn")
-  expect tab.is_visible("10 of 12") and tab.is_visible("Every jar is full")
-}
-
-// The night may be skipped or may end by itself, and either way a press can come just after it.
-test "a press that's meant for the night plays no move at dawn, but a later one does" {
-  set_time_limit(120s)
-  for (village, day) in [(44, 10), (275, 12)] {
-    evening = excusing_all(excusing_until(day - 1, Diary { village }))
-    for is_skipped in [true, false] {
-      for is_key in [true, false] {
-        tab = open_diary(evening)
-        tab.click("End the day")
-        at_dawn = tab.stored(:local, "season")
-        if is_skipped { tab.click("Skip to dawn") } else { wait(4s) }
-        wait(200ms)
-        if is_key { tab.press_in(css(".onward"), "enter") } else { tab.click(css(".onward")) }
-        expect tab.stored(:local, "season") == at_dawn and tab.is_visible("Every jar is full")
-
-        wait(1s)
-        tab.click(css(".onward"))
-        expect tab.is_visible(if day < 12 { "Night falls" } else { "Every short jar" })
-        tab.close()
-      }
-    }
-  }
 }
 
 test "a morning can be judged from the keyboard" {

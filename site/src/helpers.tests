@@ -59,6 +59,14 @@ pub fn open_chronicle(moves: [Move], day: Day = 1) -> BrowserTab {
   open_diary(excusing_to_the_rains(diary))
 }
 
+// The keeper catches the Quispes and wrongs the Rojases on the first morning, and then gives up.
+pub fn open_sorry_chronicle() -> BrowserTab {
+  open_chronicle([:judge(:quispe, :accuse), :judge(:rojas, :accuse)])
+}
+
+// The keeper finds the Quispes' 3 cups on the first morning, and excuses them all the same.
+pub fn open_pardoning_chronicle() -> BrowserTab { open_chronicle([:inspect(:quispe, :cellar)]) }
+
 // These two provide the Dealer for the test alone, so the page still deals for itself.
 pub fn season_of(diary: Diary) -> Season {
   with Dealer = Dice {} { diary.replay() }

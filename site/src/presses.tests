@@ -1,6 +1,10 @@
+// A press that wasn't meant for a move plays none, whichever guard it is that stops it.
 import json
 import test_tabs { BrowserTab, css, role, wait }
-import ./helpers { excusing_all, excusing_until, open_page, playing, text_of }
+import ./helpers {
+  excusing_all, excusing_until, judge_all, open_diary, open_page, open_village_seven, playing,
+  text_of,
+}
 import ./rules/diary { Diary }
 
 with test_tabs
@@ -55,6 +59,28 @@ fn Device.press_twice(self, spot: Spot, pause: Duration) {
   @press(spot)
   wait(pause)
   @press(spot)
+}
+
+test "a double click gives one verdict, and never one on the next jar" {
+  tab = open_village_seven()
+  tab.double_click("Accuse")
+  tab.double_click("Next short jar")
+  expect text_of(tab, ".standing") == "accused | 10 short | full | full | 8 short | full"
+}
+
+test "a double click on End the day skips the night, and no more" {
+  tab = open_village_seven()
+  judge_all(tab, "Excuse")
+  tab.double_click("End the day")
+  expect tab.is_visible("2 of 12") and tab.is_disabled("4 jars to judge")
+}
+
+test "a double click on End the season doesn't cover the chronicle" {
+  tab = open_diary(excusing_all(excusing_until(12, Diary { village: 7 })))
+  tab.resize(1280, 800)
+  ending = tab.bounding_box("End the season")
+  tab.double_click("End the season")
+  expect tab.bounding_box("Keep another season").overlaps(ending) and tab.count(role(:dialog)) == 0
 }
 
 test "a slow second tap on Skip to dawn plays no move, and a later tap does" {
@@ -240,4 +266,38 @@ test "a second click doesn't play the move that a tooltip was covering" {
   before = desk.saved()
   desk.press_twice(Spot { x: tooltip.x + tooltip.width / 2.0, y: ask.y + ask.height / 2.0 }, 700ms)
   expect desk.saved() == before and desk.tab.count(role(:tooltip)) == 0
+}
+
+// The rest are of `guard_dawn`, in game.stet.
+
+// In village 44, every jar is full on day 10.
+test "a double click on Skip to dawn doesn't also end a morning that has nothing to judge" {
+  tab = open_diary(excusing_all(excusing_until(9, Diary { village: 44 })))
+  tab.click("End the day")
+  tab.double_click("Skip to dawn")
+  expect tab.is_visible("10 of 12") and tab.is_visible("Every jar is full")
+}
+
+// The night may be skipped or may end by itself, and either way a press can come just after it.
+test "a press that's meant for the night plays no move at dawn, but a later one does" {
+  set_time_limit(120s)
+  for (village, day) in [(44, 10), (275, 12)] {
+    evening = excusing_all(excusing_until(day - 1, Diary { village }))
+    for is_skipped in [true, false] {
+      for is_key in [true, false] {
+        tab = open_diary(evening)
+        tab.click("End the day")
+        at_dawn = tab.stored(:local, "season")
+        if is_skipped { tab.click("Skip to dawn") } else { wait(4s) }
+        wait(200ms)
+        if is_key { tab.press_in(css(".onward"), "enter") } else { tab.click(css(".onward")) }
+        expect tab.stored(:local, "season") == at_dawn and tab.is_visible("Every jar is full")
+
+        wait(1s)
+        tab.click(css(".onward"))
+        expect tab.is_visible(if day < 12 { "Night falls" } else { "Every short jar" })
+        tab.close()
+      }
+    }
+  }
 }

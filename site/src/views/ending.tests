@@ -3,17 +3,12 @@ import test_tabs { BrowserTab, css, role }
 import ../rules/diary { Diary, VillageNumber }
 import ../rules/village { Family }
 import ../helpers {
-  excusing_all, excusing_to_the_rains, excusing_until, judge_all, open_chronicle, open_diary,
-  open_village_seven, playing, season_of, skipped, text_of,
+  excusing_to_the_rains, excusing_until, judge_all, open_chronicle, open_diary,
+  open_pardoning_chronicle, open_sorry_chronicle, open_village_seven, playing, skipped, text_of,
 }
 import ../scene/painter { pitchers, read_jar }
 
 with test_tabs
-
-// The keeper catches the Quispes and wrongs the Rojases on the first morning, and then gives up.
-fn open_sorry_chronicle() -> BrowserTab {
-  open_chronicle([:judge(:quispe, :accuse), :judge(:rojas, :accuse)])
-}
 
 test "a season played through by its buttons ends in the chronicle" {
   set_time_limit(120s)
@@ -155,33 +150,8 @@ test "each chart numbers the days, under their own dots" {
   }
 }
 
-test "the register lists each short jar, and leads back to its morning" {
-  tab = open_sorry_chronicle()
-  expect tab.texts(css(".register tbody td"))[6..12]
-    == ["Day 1", "Rojas", "10", "6 to a torn net, 4 spilled", "You didn't ask.", "Wrongly accused"]
-  tab.click("See the Varela jar of day 2")
-  expect tab.is_visible("Day 2, as it really was") and tab.bounding_box(css("canvas")).y >= 0.0
-}
-
-// What the register says that a jar really was, and of its judgment.
-fn entry_for(tab: BrowserTab, surname: Str, day: Int) -> Text {
-  row = ".register tr:has([aria-label='See the {surname} jar of day {day}'])"
-  text_of(tab, "{row} td:is(:nth-child(4), :nth-child(6))")
-}
-
-test "the register shows the older water that made an accusation true" {
-  expect entry_for(open_chronicle([:judge(:araya, :accuse)], day: 5), "Araya", 5)
-    == "4 to a torn net; 3 in the cellar from before | Rightly accused"
-  expect entry_for(open_chronicle([]), "Araya", 5) == "4 to a torn net | Rightly excused"
-}
-
-// The keeper finds the Quispes' 3 cups on the first morning, and excuses them all the same.
-fn open_pardoning_chronicle() -> BrowserTab { open_chronicle([:inspect(:quispe, :cellar)]) }
-
-test "excusing a thief is a knowing pardon on the morning of the search, and on no later one" {
+test "a knowing pardon has its own count and story, and moves trust as being fooled does" {
   tab = open_pardoning_chronicle()
-  expect entry_for(tab, "Quispe", 1) == "3 hidden | Knowingly pardoned"
-  expect entry_for(tab, "Quispe", 2) == "3 hidden | Fooled you"
   expect text_of(tab, ".tally dt, .tally dd")
     == "Rightly excused | 23 | Spared in need | 7 | Fooled you | 15 | Knowingly pardoned | 1 | Rightly accused | 0 | Punished in need | 0 | Wrongly accused | 0"
   expect tab.texts(css(".rival > *"))[..3] == ["You", "Harvest 0%", "Trust 48"]
@@ -191,25 +161,6 @@ test "excusing a thief is a knowing pardon on the morning of the search, and on 
   tab.click(role(:tab, "1"))
   expect text_of(tab, ".story:first-of-type :is(.outcome, p)")
     == "Knowingly pardoned | You didn't ask. You saw the water and let them keep it, and the neighbors resented that."
-}
-
-test "the register can be filtered to the knowing pardons" {
-  tab = open_pardoning_chronicle()
-  tab.click("Filter by Your judgment")
-  tab.click(css(".register label", showing: "Knowingly pardoned"))
-  expect text_of(tab, ".register tbody td")
-    == "Day 1 | Quispe | 3 | 3 hidden | You didn't ask. | Knowingly pardoned"
-}
-
-test "a search makes no pardon of sparing the needy, or of excusing an honest jar" {
-  var diary = playing([:inspect(:quispe, :cellar)], excusing_until(3, Diary { village: 7 }))
-  expect season_of(diary).jar(:quispe).found(:cellar) == 11
-  diary = playing([:inspect(:araya, :cellar)], excusing_until(5, diary))
-  expect season_of(diary).jar(:araya).found(:cellar) == 3
-
-  tab = open_diary(excusing_to_the_rains(diary))
-  expect entry_for(tab, "Quispe", 3) == "5 hidden, 3 for a fever | Spared in need"
-  expect entry_for(tab, "Araya", 5) == "4 to a torn net | Rightly excused"
 }
 
 test "the seven outcomes, and a pardon's story, fit the narrowest phone" {
@@ -274,15 +225,6 @@ test "a morning's page and picture show the water that was sent, and what came o
   expect text_of(tab, ".tank-label span") == "66 cups"
 }
 
-test "the register gives what came of the water beside the judgment" {
-  tab = open_chronicle([:judge(:rojas, :accuse), :send_water(:rojas)])
-  expect text_of(tab, ".register tbody tr:nth-child(-n + 2) td:nth-child(n + 6)")
-    == "Fooled you | None | Wrongly accused | Eased a need"
-  tab.click("Filter by Water sent")
-  tab.click(css(".register label", showing: "Eased a need"))
-  expect text_of(tab, ".register tbody td:nth-child(-n + 2)") == "Day 1 | Rojas"
-}
-
 test "the water that was sent fits the narrowest phone" {
   tab = open_generous_chronicle(one_of_each)
   tab.resize(320, 640)
@@ -312,14 +254,6 @@ test "on a phone, another season is offered on the chronicle's first page" {
   tab.resize(320, 640)
   expect text_of(tab, ".summary button") == "Keep another season"
   expect tab.bounding_box("Keep another season").y - tab.bounding_box(css("main")).y < 1280.0
-}
-
-test "a double click on End the season doesn't cover the chronicle" {
-  tab = open_diary(excusing_all(excusing_until(12, Diary { village: 7 })))
-  tab.resize(1280, 800)
-  ending = tab.bounding_box("End the season")
-  tab.double_click("End the season")
-  expect tab.bounding_box("Keep another season").overlaps(ending) and tab.count(role(:dialog)) == 0
 }
 
 test "the keeper's title goes by the harvest and the village's trust" {

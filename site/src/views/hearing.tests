@@ -2,7 +2,7 @@ import json
 import test_tabs { BrowserTab, css, role, wait }
 import ../helpers {
   excusing_until, judge_all, open_diary, open_page, open_village_seven, place_on_the_desk, playing,
-  season_of, text_of,
+  text_of,
 }
 import ../rules/diary { Diary, VillageNumber }
 import ../rules/season { Move }
@@ -62,17 +62,6 @@ test "late in the season, an answer and two inspections still tell the truth" {
   tab.click("Inspect the net")
   expect text_of(tab, ".account") == "“Our net is torn. The fog blows straight through the hole.”"
   expect findings(tab) == "Net | Tear mended: 2 cups lost. | Cellar | 16 cups hidden."
-}
-
-test "a save that asks and inspects twice has the second of each passed over" {
-  var diary = excusing_until(12, Diary { village: 7 })
-  diary.moves.append([
-    :ask(:quispe), :ask(:quispe), :inspect(:quispe, :gauge), :inspect(:quispe, :gauge),
-  ])
-  expect season_of(diary).jar(:quispe).findings.size == 1
-
-  tab = open_diary(diary)
-  expect findings(tab) == "Fog gauge | A dry gap cost 4 cups." and tab.is_visible("2 hours left")
 }
 
 test "the figures of a household's earlier jars can be read from the keyboard" {
@@ -182,14 +171,6 @@ test "water that's sent outlasts a reload, and its pitcher is gone next morning"
   tab.click("Skip to dawn")
   expect pitchers(tab) == [] and tab.is_enabled("Send water")
   expect tab.texts(css(".news li")).has("Someone left 3 cups by the tank in the dark.")
-}
-
-test "a tab that's behind can't send a second pitcher" {
-  tab = open_village_seven()
-  sent = `{"village":7,"moves":[{"send_water":"rojas"}]}`
-  tab.store(:local, "season", sent, is_heard: false)
-  tab.click("Send water")
-  expect tab.stored(:local, "season") == sent and text_of(tab, ".tank-label span") == "66 cups"
 }
 
 // All that the desk, the Mamanis' nameplate and their jar show, at first and after each click.

@@ -1,8 +1,65 @@
 import test_tabs { BrowserTab, css, wait }
-import ../helpers { excusing_to_the_rains, open_chronicle, open_diary, text_of }
+import ../helpers {
+  excusing_to_the_rains, excusing_until, open_chronicle, open_diary, open_pardoning_chronicle,
+  open_sorry_chronicle, playing, season_of, text_of,
+}
 import ../rules/diary { Diary }
 
 with test_tabs
+
+test "the register lists each short jar, and leads back to its morning" {
+  tab = open_sorry_chronicle()
+  expect tab.texts(css(".register tbody td"))[6..12]
+    == ["Day 1", "Rojas", "10", "6 to a torn net, 4 spilled", "You didn't ask.", "Wrongly accused"]
+  tab.click("See the Varela jar of day 2")
+  expect tab.is_visible("Day 2, as it really was") and tab.bounding_box(css("canvas")).y >= 0.0
+}
+
+// What the register says that a jar really was, and of its judgment.
+fn entry_for(tab: BrowserTab, surname: Str, day: Int) -> Text {
+  row = ".register tr:has([aria-label='See the {surname} jar of day {day}'])"
+  text_of(tab, "{row} td:is(:nth-child(4), :nth-child(6))")
+}
+
+test "the register shows the older water that made an accusation true" {
+  expect entry_for(open_chronicle([:judge(:araya, :accuse)], day: 5), "Araya", 5)
+    == "4 to a torn net; 3 in the cellar from before | Rightly accused"
+  expect entry_for(open_chronicle([]), "Araya", 5) == "4 to a torn net | Rightly excused"
+}
+
+test "excusing a thief is a knowing pardon on the morning of the search, and on no later one" {
+  tab = open_pardoning_chronicle()
+  expect entry_for(tab, "Quispe", 1) == "3 hidden | Knowingly pardoned"
+  expect entry_for(tab, "Quispe", 2) == "3 hidden | Fooled you"
+}
+
+test "a search makes no pardon of sparing the needy, or of excusing an honest jar" {
+  var diary = playing([:inspect(:quispe, :cellar)], excusing_until(3, Diary { village: 7 }))
+  expect season_of(diary).jar(:quispe).found(:cellar) == 11
+  diary = playing([:inspect(:araya, :cellar)], excusing_until(5, diary))
+  expect season_of(diary).jar(:araya).found(:cellar) == 3
+
+  tab = open_diary(excusing_to_the_rains(diary))
+  expect entry_for(tab, "Quispe", 3) == "5 hidden, 3 for a fever | Spared in need"
+  expect entry_for(tab, "Araya", 5) == "4 to a torn net | Rightly excused"
+}
+
+test "the register can be filtered to the knowing pardons" {
+  tab = open_pardoning_chronicle()
+  tab.click("Filter by Your judgment")
+  tab.click(css(".register label", showing: "Knowingly pardoned"))
+  expect text_of(tab, ".register tbody td")
+    == "Day 1 | Quispe | 3 | 3 hidden | You didn't ask. | Knowingly pardoned"
+}
+
+test "the register gives what came of the water beside the judgment" {
+  tab = open_chronicle([:judge(:rojas, :accuse), :send_water(:rojas)])
+  expect text_of(tab, ".register tbody tr:nth-child(-n + 2) td:nth-child(n + 6)")
+    == "Fooled you | None | Wrongly accused | Eased a need"
+  tab.click("Filter by Water sent")
+  tab.click(css(".register label", showing: "Eased a need"))
+  expect text_of(tab, ".register tbody td:nth-child(-n + 2)") == "Day 1 | Rojas"
+}
 
 fn search(tab: BrowserTab, words: Str) {
   tab.type("Search", "")
