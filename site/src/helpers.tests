@@ -67,6 +67,19 @@ pub fn open_sorry_chronicle() -> BrowserTab {
 // The keeper finds the Quispes' 3 cups on the first morning, and excuses them all the same.
 pub fn open_pardoning_chronicle() -> BrowserTab { open_chronicle([:inspect(:quispe, :cellar)]) }
 
+// Water is sent on each of those days in village 7, and every short jar is excused.
+pub fn open_generous_chronicle(gifts: [(Int, Family)]) -> BrowserTab {
+  var diary = Diary { village: 7 }
+  for (day, family) in gifts {
+    diary = playing([:send_water(family)], excusing_until(day, diary))
+  }
+
+  open_diary(excusing_to_the_rains(diary))
+}
+
+// These come to one of each of the four things that a household can do with the water.
+pub const one_of_each: List<(Int, Family)> = [(1, :rojas), (2, :varela), (3, :quispe), (12, :choque)]
+
 // These two provide the Dealer for the test alone, so the page still deals for itself.
 pub fn season_of(diary: Diary) -> Season {
   with Dealer = Dice {} { diary.replay() }
@@ -95,6 +108,12 @@ pub fn excusing_to_the_rains(take start: Diary) -> Diary {
 // Excuses each jar that's waiting, and leaves the day to be ended.
 pub fn excusing_all(take start: Diary) -> Diary {
   playing(Family.all.map(family => Move.judge(family, :excuse)), start)
+}
+
+// Village 7 on each of those mornings and then at the rains, with every short jar excused.
+pub fn mornings_and_rains(days: [Day]) -> List<Diary> {
+  start = Diary { village: 7 }
+  days.map(day => excusing_until(day, start)) + [excusing_to_the_rains(start)]
 }
 
 pub fn open_diary(diary: Diary) -> BrowserTab {

@@ -1,31 +1,13 @@
 // The figures here were worked out from village 7's deal by a separate model of the rules.
-import test_tabs { BrowserTab, css, role }
+import test_tabs { css, role }
 import ../rules/diary { Diary, VillageNumber }
-import ../rules/village { Family }
 import ../helpers {
-  excusing_to_the_rains, excusing_until, judge_all, open_chronicle, open_diary,
-  open_pardoning_chronicle, open_sorry_chronicle, open_village_seven, playing, skipped, text_of,
+  excusing_to_the_rains, one_of_each, open_chronicle, open_diary, open_generous_chronicle,
+  open_pardoning_chronicle, open_sorry_chronicle, skipped, text_of,
 }
 import ../scene/painter { pitchers, read_jar }
 
 with test_tabs
-
-test "a season played through by its buttons ends in the chronicle" {
-  set_time_limit(120s)
-  tab = open_village_seven()
-  for _ in 1..12 {
-    judge_all(tab, "Accuse")
-    tab.click("End the day")
-    tab.click("Skip to dawn")
-  }
-
-  judge_all(tab, "Accuse")
-  expect tab.count(css(".summary")) == 0
-  tab.click("End the season")
-  expect tab.is_focused(css(".summary h2")) and text_of(tab, ".summary h2") == "The Doubted Keeper"
-  expect text_of(tab, ".tally dd") == "0 | 0 | 0 | 0 | 28 | 26 | 4"
-  expect text_of(tab, ".figures dd") == "12 of 12 | 48 cups a day | 62%"
-}
 
 test "the chronicle counts the judgments, and compares the keeper with two others" {
   tab = open_sorry_chronicle()
@@ -163,26 +145,6 @@ test "a knowing pardon has its own count and story, and moves trust as being foo
     == "Knowingly pardoned | You didn't ask. You saw the water and let them keep it, and the neighbors resented that."
 }
 
-test "the seven outcomes, and a pardon's story, fit the narrowest phone" {
-  tab = open_pardoning_chronicle()
-  tab.resize(320, 640)
-  expect not tab.overflows_horizontally(css("html, .desk, .tally, .tally div, .tally dt"))
-  tab.click(role(:tab, "1"))
-  expect not tab.overflows_horizontally(css("html, .desk, .story"))
-}
-
-// In village 7, where every short jar is excused.
-fn open_generous_chronicle(gifts: [(Int, Family)]) -> BrowserTab {
-  var diary = Diary { village: 7 }
-  for (day, family) in gifts {
-    diary = playing([:send_water(family)], excusing_until(day, diary))
-  }
-
-  open_diary(excusing_to_the_rains(diary))
-}
-
-const one_of_each: List<(Int, Family)> = [(1, :rojas), (2, :varela), (3, :quispe), (12, :choque)]
-
 test "the chronicle counts the water that was sent, and has it in the books" {
   tab = open_generous_chronicle(one_of_each)
   expect text_of(tab, ".gifts :is(dt, dd)")
@@ -225,21 +187,6 @@ test "a morning's page and picture show the water that was sent, and what came o
   expect text_of(tab, ".tank-label span") == "66 cups"
 }
 
-test "the water that was sent fits the narrowest phone" {
-  tab = open_generous_chronicle(one_of_each)
-  tab.resize(320, 640)
-  expect not tab.overflows_horizontally(css("html, .desk, .books, .tally div, .tally dt"))
-  tab.click(role(:tab, "12"))
-  expect not tab.overflows_horizontally(css("html, .desk, .story"))
-}
-
-test "the charts begin just under the picture and the desk" {
-  tab = open_chronicle([])
-  tab.resize(1280, 800)
-  bottoms = tab.bounding_boxes(css(".revisit, .desk")).map(box => box.y + box.height)
-  expect tab.bounding_box(css(".appendix")).y < max(bottoms[0], bottoms[1]) + 20.0
-}
-
 test "another season can be begun from the chronicle" {
   tab = open_sorry_chronicle()
   tab.click("Keep another season")
@@ -247,13 +194,6 @@ test "another season can be begun from the chronicle" {
   tab.click("Begin the season")
   expect tab.is_visible("Night falls") and tab.is_visible("1 of 12")
   expect tab.bounding_box(css("canvas")).y >= 0.0
-}
-
-test "on a phone, another season is offered on the chronicle's first page" {
-  tab = open_generous_chronicle(one_of_each)
-  tab.resize(320, 640)
-  expect text_of(tab, ".summary button") == "Keep another season"
-  expect tab.bounding_box("Keep another season").y - tab.bounding_box(css("main")).y < 1280.0
 }
 
 test "the keeper's title goes by the harvest and the village's trust" {

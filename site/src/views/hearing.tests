@@ -1,8 +1,7 @@
 import json
 import test_tabs { BrowserTab, css, role, wait }
 import ../helpers {
-  excusing_until, judge_all, open_diary, open_page, open_village_seven, place_on_the_desk, playing,
-  text_of,
+  excusing_until, judge_all, open_diary, open_page, open_village_seven, playing, text_of,
 }
 import ../rules/diary { Diary, VillageNumber }
 import ../rules/season { Move }
@@ -11,6 +10,53 @@ import ../scene/painter { pitchers, read_jar }
 with test_tabs
 
 fn findings(tab: BrowserTab) -> Text { text_of(tab, ".finding b, .finding small") }
+
+test "asking and inspecting use up the morning's hours, across households" {
+  tab = open_village_seven()
+  tab.click("Rojas: 10 short")
+  tab.click("Ask what happened")
+  expect text_of(tab, ".account") == "“Our net is torn. The fog blows straight through the hole.”"
+  tab.click("Inspect the net")
+  expect text_of(tab, ".finding small") == "Tear mended: 6 cups lost."
+    and tab.is_visible("2 hours left")
+
+  expect tab.count(css(".hours .spent")) == 3
+  tab.click("Choque: 8 short")
+  expect tab.count(css(".finding, .account")) == 0
+  tab.click("Inspect the gauge")
+  expect text_of(tab, ".finding small") == "A dry gap cost 4 cups."
+  expect tab.is_disabled("Ask what happened") and tab.is_disabled("Inspect the cellar")
+  expect tab.is_enabled("Excuse") and tab.is_enabled("Accuse")
+}
+
+test "an inspection tells of the one thing inspected" {
+  tab = open_village_seven()
+  tab.click("Inspect the path")
+  expect text_of(tab, ".finding small") == "The path is dry."
+  tab.click("Inspect the cellar")
+  expect text_of(tab, ".finding small") == "The path is dry. | 3 cups hidden."
+}
+
+test "an accusation takes a fine, or whatever a search has found" {
+  tab = open_village_seven()
+  tab.click("Choque: 8 short")
+  expect text_of(tab, ".accuse small") == "Fine them 3 cups"
+  tab.click("Inspect the cellar")
+  expect text_of(tab, ".accuse small") == "Seize the 2 cups"
+  tab.click("Accuse")
+  expect text_of(tab, ".reply b") == "You accused them, and took 2 cups."
+  expect text_of(tab, ".tank-label span") == "71 cups" and tab.is_visible("Choque: accused")
+  expect tab.is_disabled("Ask what happened") and not tab.is_visible("Excuse")
+}
+
+test "a full jar can be looked at, but not judged" {
+  tab = open_village_seven()
+  tab.click("Mamani: full")
+  expect text_of(tab, ".measure > *") == "A full jar | 13 brought, 13 expected"
+  expect not tab.is_visible("Accuse")
+  tab.click("Next short jar")
+  expect text_of(tab, ".hearing h2") == "The Quispes"
+}
 
 // Between them, the three short jars have each thing but a hardship both there and not there.
 test "each inspection of the first morning reads as what happened, under its own heading" {
@@ -204,27 +250,6 @@ test "nothing on the screen tells a thief from an honest double, until the cella
   search = ["Mamani: 2 short", "Inspect the cellar"]
   expect mamanis_as_seen(141, search)[1].contains("2 cups hidden.")
   expect mamanis_as_seen(9, search)[1].contains("Nothing is hidden.")
-}
-
-// A full jar's hearing is the shortest, and the Varelas' has the longest finding.
-test "the way onward keeps its place from one hearing to the next, at any size" {
-  set_time_limit(120s)
-  tab = open_diary(excusing_until(2, Diary { village: 7 }))
-  (width, height) = each((320, 640), (360, 640), (390, 844), (1280, 640), (1280, 720))
-  tab.resize(width, height)
-  tab.click("Mamani: full")
-  place = place_on_the_desk(tab, ".onward")
-  for click in [
-    "Varela: 9 short",
-    "Ask what happened",
-    "Inspect the kitchen",
-    "Send water",
-    "Accuse",
-    "Quispe: 3 short",
-  ] {
-    tab.click(click)
-    expect place_on_the_desk(tab, ".onward") == place
-  }
 }
 
 // What a screen reader says of a button after its name.

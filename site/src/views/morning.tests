@@ -1,8 +1,8 @@
 import json
 import test_tabs { BrowserTab, css, wait }
 import ../helpers {
-  excusing_all, excusing_until, judge_all, open_chronicle, open_diary, open_page, playing,
-  season_of, text_of,
+  excusing_all, excusing_until, judge_all, open_chronicle, open_diary, open_page,
+  open_village_seven, playing, season_of, text_of,
 }
 import ../rules/diary { Diary }
 import ../rules/season { Move }
@@ -10,6 +10,33 @@ import ../rules/village { Family }
 import ../words/people { plural_of }
 
 with test_tabs
+
+test "the day ends only once every short jar has its verdict" {
+  tab = open_village_seven()
+  expect tab.is_disabled("3 jars to judge")
+  judge_all(tab, "Excuse")
+  expect tab.is_focused("End the day")
+  tab.click("End the day")
+  expect text_of(tab, ".figures dd") == "2 of 12 | 48 cups a day | 100%"
+}
+
+test "the beans drink at dusk, and the new jars come in at dawn" {
+  tab = open_village_seven()
+  judge_all(tab, "Excuse")
+  tab.click("End the day")
+  expect tab.is_visible("Night falls") and tab.count(css(".plot")) == 0
+  expect text_of(tab, ".tank-label span") == "21 cups"
+  wait(4s)
+
+  // The Quispes hide 3 of 15, and the Rojases' tear loses 6 of 15. The Varelas meet a gap, a tear
+  // and a fever, and bring none of their 9. The Choques lose 5 of 12 to their tear, and hide 2.
+  expect text_of(tab, ".standing") == "3 short | 6 short | full | 9 short | 7 short | full"
+  expect text_of(tab, ".tank-label span") == "65 cups" and tab.is_visible("5 hours left")
+  expect tab.attribute(css(".record .jar"), "data-tip") == "Day 1: 3 of 6, excused"
+  expect tab.attribute(css(".record i"), "style") == "height: 50%;"
+  tab.click("Rojas: 6 short")
+  expect tab.attribute(css(".record i"), "style") == "height: 33%;"
+}
 
 // The guard in presses.stet sees only a button that names its move.
 test "the onward button names a move just when pressing it plays one" {
@@ -23,6 +50,19 @@ test "the onward button names a move just when pressing it plays one" {
     expect (move is not none) == (label == "End the day")
     expect (move is not none) == (tab.stored(:local, "season") != saved)
   }
+}
+
+test "a morning can be judged from the keyboard" {
+  tab = open_village_seven()
+  tab.press_in("Accuse", "enter")
+  tab.press("enter")
+  expect text_of(tab, ".hearing h2") == "The Rojases"
+  tab.press("tab")
+  expect tab.is_focused("Ask what happened")
+
+  // Looking at another household doesn't take the focus away from the hillside.
+  tab.press_in("Mamani: full", "enter")
+  expect tab.is_focused("Mamani: full")
 }
 
 test "when the night ends by itself, the desk has the focus" {
@@ -77,16 +117,6 @@ test "dawn leaves the focus wherever the keeper has put it" {
   tab.focus(place)
   wait(4s)
   expect tab.count(css(".night")) == 0 and tab.is_focused(place)
-}
-
-test "on a small screen, the hillside stays in view when the night ends by itself" {
-  tab = open_diary(excusing_all(Diary { village: 7 }))
-  (width, height) = each((360, 640), (640, 360))
-  tab.resize(width, height)
-  tab.click("End the day")
-  at_night = tab.bounding_box(css("canvas"))
-  wait(4s)
-  expect tab.count(css(".hearing")) == 1 and tab.bounding_box(css("canvas")) == at_night
 }
 
 test "a morning that's reopened after its last verdict doesn't say that its short jars are full" {
@@ -181,4 +211,18 @@ test "all that's heard at the tank is that morning's own news" {
     "The Quispes have taken down their fence.",
     "The Choques have put up a fence.",
   ]
+}
+
+test "a wrong accusation shows in the family the next morning" {
+  tab = open_village_seven()
+  tab.click("Rojas: 10 short")
+  tab.click("Accuse")
+  expect text_of(tab, ".reply > *")
+    == "You accused them, and took 3 cups. | “You'd say that of us, in front of everyone?”"
+  judge_all(tab, "Excuse")
+  tab.click("End the day")
+  tab.click("Skip to dawn")
+  expect tab.texts(css(".news li")).has("The Rojases have shut their door.")
+  tab.click("Rojas: 10 short")
+  expect text_of(tab, ".manner") == "seem civil" and tab.count(css(".record .accused")) == 1
 }
