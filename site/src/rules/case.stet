@@ -209,7 +209,7 @@ pub fn Case.inspect(edit self, subject: Subject) {
   @jar.findings.push(inquiry.inspect(@truth, subject))
 }
 
-pub fn Case.close(edit self, verdict: Verdict) {
+pub fn Case.judge(edit self, verdict: Verdict) {
   @jar.paid = if verdict == :accuse { @jar.demand() } else { 0 }
   @jar.verdict = verdict
 }
@@ -219,13 +219,13 @@ pub fn Case.awaits_dusk(self) -> Bool { @jar.was_sent_water and @reception is no
 
 pub spec fn Case.with_reception(self, reception: Reception?) -> Case { Case { ..self, reception } }
 
-pub fn Case.leave_pitcher(edit self) {
+pub fn Case.send_water(edit self) {
   proved require @jar.is_short()
 
   @jar.was_sent_water = true
 }
 
-pub fn Case.settle(edit self, reception: Reception) {
+pub fn Case.take_in_water(edit self, reception: Reception) {
   proved require @awaits_dusk() and @jar.verdict is not none
 
   @reception = reception

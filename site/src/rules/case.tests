@@ -12,18 +12,18 @@ fn figures(jar: Jar) -> (Int, Int) { (jar.accounted_for(), jar.unexplained()) }
 fn searched_next_day(take start: Household, luck: Luck = Luck {}) -> Jar {
   var home = start
   home.wake(2, solid_fog, luck)
-  home.show(:cellar)
+  home.inspect(:cellar)
   home.today.jar
 }
 
 test "each inspection accounts for the cups of its own cause, and asking for none" {
   var home = mamanis(50, Luck { gap: 3, net_tears: true, spill: 1, hardship: :guests })
-  home.answer()
+  home.ask()
   expect figures(home.today.jar) == (0, 13) and not home.today.jar.was_inspected()
 
   var seen = List<(Int, Int)>()
   for subject in Subject.all {
-    home.show(subject)
+    home.inspect(subject)
     seen.push(figures(home.today.jar))
   }
 
@@ -53,20 +53,20 @@ test "what was explained, searched or taken before lets a search account for mor
 
   for subject in [Subject.path, Subject.cellar] {
     var inspected = copy first
-    inspected.show(subject)
+    inspected.inspect(subject)
     expect figures(searched_next_day(inspected)) == (2, 0)
   }
 
   // They hide 3, pay them as a fine, and hide 2 more.
   var fined = mamanis(30)
-  _ = fined.receive(:accuse)
+  _ = fined.judge(:accuse)
   expect figures(searched_next_day(fined)) == (2, 0)
 }
 
 test "water that the keeper sent isn't taken for the next jar's" {
   var home = mamanis(40)
-  home.leave_pitcher()
-  _ = home.receive(:excuse)
+  home.send_water()
+  _ = home.judge(:excuse)
   expect home.take_in_water() == :cellared
   jar = searched_next_day(home, Luck { spill: 4 })
   expect jar.found(:cellar) == 7 and figures(jar) == (2, 4)

@@ -203,13 +203,13 @@ pub fn Household.fade_trust(edit self) {
   @shift_trust((@condition.first_trust - @condition.trust) / 10)
 }
 
-pub fn Household.answer(edit self) {
+pub fn Household.ask(edit self) {
   @today.ask()
   @shift_trust(trust_from_being_heard)
 }
 
 // A keeper who climbs up to a torn net mends it while there.
-pub fn Household.show(edit self, subject: Subject) {
+pub fn Household.inspect(edit self, subject: Subject) {
   proved require @today.jar.awaits_verdict()
   claim @books == old @books
   claim if subject == :cellar { @today.jar.found(:cellar) == @books.hidden }
@@ -220,12 +220,12 @@ pub fn Household.show(edit self, subject: Subject) {
 }
 
 // What's demanded comes out of the cellar first, and then out of the day's drinking water.
-pub fn Household.receive(edit self, verdict: Verdict) -> Outcome {
+pub fn Household.judge(edit self, verdict: Verdict) -> Outcome {
   proved require @today.jar.awaits_verdict()
   claim @books.delivered == old @books.delivered + @today.jar.paid
 
   outcome = judgment.outcome_of(verdict, @today.truth, @today.jar.was_searched())
-  @today.close(verdict)
+  @today.judge(verdict)
   from_cellar = min(@today.jar.paid, @books.hidden)
   from_kitchen = @today.jar.paid - from_cellar
   @books.hand_over(from_cellar, from_kitchen)
@@ -234,10 +234,10 @@ pub fn Household.receive(edit self, verdict: Verdict) -> Outcome {
   outcome
 }
 
-pub fn Household.leave_pitcher(edit self) {
+pub fn Household.send_water(edit self) {
   proved require @today.jar.is_short()
 
-  @today.leave_pitcher()
+  @today.send_water()
 }
 
 // At dusk the household takes in the pitcher from its door.
@@ -246,7 +246,7 @@ pub fn Household.take_in_water(edit self) -> Reception {
 
   is_in_need = @today.truth.hardship is not none or @condition.is_thirsty
   reception = gift.reception_of(is_in_need, @books.hidden, @condition.trust)
-  @today.settle(reception)
+  @today.take_in_water(reception)
   @books.take_in(pitcher_cups, reception.fate)
 
   // Thirst is a need, so whoever had it has used the water.

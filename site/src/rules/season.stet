@@ -223,17 +223,17 @@ pub fn Season.play(edit self, move: Move) -> Bool {
   match move {
     :ask(family) => {
       @hours -= hours_to_ask
-      @households[Int(family)].answer()
+      @households[Int(family)].ask()
     }
     :inspect(family, subject) => {
       @hours -= hours_to_inspect
-      @households[Int(family)].show(subject)
+      @households[Int(family)].inspect(subject)
     }
     :judge(family, verdict) => @judge(family, verdict)
     :send_water(family) => {
       @hours -= hours_to_send
       @tank.send(pitcher_cups)
-      @households[Int(family)].leave_pitcher()
+      @households[Int(family)].send_water()
     }
     :end_day => {
       @close_evening()
@@ -251,7 +251,7 @@ fn Season.judge(edit self, family: Family, verdict: Verdict) {
     @home(other).trust() == trust_after(old self, :judge(family, verdict), other)
   }
 
-  outcome = @households[Int(family)].receive(verdict)
+  outcome = @households[Int(family)].judge(verdict)
   @tank.pour(@households[Int(family)].today.jar.paid)
   for neighbor in Family.all {
     if neighbor.is_next_to(family) { @households[Int(neighbor)].shift_trust(outcome.neighbors) }

@@ -24,7 +24,7 @@ test "it says so when an accusation was true only of an earlier night" {
 
 fn line_of(take start: Case, verdict: Verdict) -> (Text, Outcome) {
   var case = start
-  case.close(verdict)
+  case.judge(verdict)
   outcome = case.outcome() else panic("the jar has been judged")
   (what_it_was(case, outcome), outcome)
 }
