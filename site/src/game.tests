@@ -114,7 +114,7 @@ test "a verdict from a tab that's behind doesn't fall on a later morning's jar" 
   expect text_of(tab, ".reply b") == "You accused them, and took 3 cups."
 }
 
-test "a tab that's behind can't send a second pitcher" {
+test "a tab that's behind can't send water a second time" {
   tab = open_village_seven()
   sent = `{"village":7,"moves":[{"send_water":"rojas"}]}`
   tab.store(:local, "season", sent, is_heard: false)

@@ -68,9 +68,9 @@ pub fn open_sorry_chronicle() -> BrowserTab {
 pub fn open_pardoning_chronicle() -> BrowserTab { open_chronicle([:inspect(:quispe, :cellar)]) }
 
 // Water is sent on each of those days in village 7, and every short jar is excused.
-pub fn open_generous_chronicle(gifts: [(Int, Family)]) -> BrowserTab {
+pub fn open_generous_chronicle(sendings: [(Int, Family)]) -> BrowserTab {
   var diary = Diary { village: 7 }
-  for (day, family) in gifts {
+  for (day, family) in sendings {
     diary = playing([:send_water(family)], excusing_until(day, diary))
   }
 
@@ -78,7 +78,9 @@ pub fn open_generous_chronicle(gifts: [(Int, Family)]) -> BrowserTab {
 }
 
 // These come to one of each of the four things that a household can do with the water.
-pub const one_of_each: List<(Int, Family)> = [(1, :rojas), (2, :varela), (3, :quispe), (12, :choque)]
+pub const one_of_each: List<(Int, Family)> = [
+  (1, :rojas), (2, :varela), (3, :quispe), (12, :choque),
+]
 
 // These two provide the Dealer for the test alone, so the page still deals for itself.
 pub fn season_of(diary: Diary) -> Season {

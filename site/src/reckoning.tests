@@ -50,7 +50,7 @@ test "a dry path accounts for nothing, and the cellar for all of the Quispes' ja
   expect read_jar(tab, :quispe) == "wwwhhh........."
 }
 
-test "the Choques' line outlasts a seizure, a pitcher and a reload, but not the day" {
+test "the Choques' line outlasts a seizure, sent water and a reload, but not the day" {
   tab = open_village_seven()
   tab.click("Choque: 8 short")
   expect line_after(tab, "Inspect the gauge") == "4 accounted for, 4 unexplained."
@@ -99,7 +99,7 @@ test "a cellar accounts for the cups that can't be older" {
 }
 
 // The Quispes hid their 16 cups on the first five nights. Last night a tear cost them 2.
-test "an old hoard doesn't account for what a tear lost" {
+test "older water doesn't account for what a tear lost" {
   tab = open_diary(excusing_until(11, Diary { village: 7 }))
   tab.click("Quispe: 2 short")
   expect line_after(tab, "Inspect the cellar") == "0 accounted for, 2 unexplained."

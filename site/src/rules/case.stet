@@ -1,10 +1,10 @@
 // One household's morning: what the keeper knows of it, beside what really happened.
 import ./delivery { Cause, drinking_share }
-import ./gift { Reception, pitcher_cups }
 import ./inquiry { Account, Finding, Manner, Subject, Truth, is_accurate, is_honest }
 import ./judgment { Outcome, Verdict }
 import ./luck { Hardship }
 import ./motive { hold_back }
+import ./sent_water { Reception, cups_to_send }
 import ./village { Family }
 import ./water { Cups }
 import ./weather { Cover, Day }
@@ -86,7 +86,7 @@ pub fn Jar.most_left_in_cellar(self) -> Cups {
   claim result == could_be_left(self)
 
   at_dawn: Int = @found(:cellar) else (@most_from_before + @unexplained())
-  max(0, at_dawn - @paid) + if @was_sent_water { pitcher_cups } else { 0 }
+  max(0, at_dawn - @paid) + if @was_sent_water { cups_to_send } else { 0 }
 }
 
 // The README's three steps, in its own figures.
@@ -166,7 +166,7 @@ pub proof fn the_figures_are_true(case: Case) {
   }
 }
 
-// Talk, an answer, a verdict, its payment and a pitcher change neither figure.
+// Talk, an answer, a verdict, its payment and sent water change neither figure.
 pub proof fn only_inspections_count(jar: Jar, other: Jar) {
   require other.findings == jar.findings and other.most_from_before == jar.most_from_before
   require other.shortfall() == jar.shortfall()
@@ -225,7 +225,7 @@ pub fn Case.send_water(edit self) {
   @jar.was_sent_water = true
 }
 
-pub fn Case.take_in_water(edit self, reception: Reception) {
+pub fn Case.take_in_sent_water(edit self, reception: Reception) {
   proved require @awaits_dusk() and @jar.verdict is not none
 
   @reception = reception

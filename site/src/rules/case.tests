@@ -67,7 +67,7 @@ test "water that the keeper sent isn't taken for the next jar's" {
   var home = mamanis(40)
   home.send_water()
   _ = home.judge(:excuse)
-  expect home.take_in_water() == :cellared
+  expect home.take_in_sent_water() == :cellared
   jar = searched_next_day(home, Luck { spill: 4 })
   expect jar.found(:cellar) == 7 and figures(jar) == (2, 4)
 }

@@ -1,10 +1,10 @@
 // The account of a finished season, with nothing held back.
 import ./case { Case }
-import ./gift { Reception }
 import ./household { Household }
 import ./judgment { Outcome }
 import ./luck { Deal }
 import ./season { Season }
+import ./sent_water { Reception }
 import ./tank { Tank }
 import ./village { Family, family_count }
 import ./water { Ledger }
@@ -64,7 +64,7 @@ pub fn Chronicle.morning(self, day: Day) -> List<Case> {
 }
 
 // The households whose cellars held water at that dawn, whether or not their jars were short.
-pub fn Chronicle.hoarders(self, day: Day) -> List<Case> {
+pub fn Chronicle.stocked_cellars(self, day: Day) -> List<Case> {
   claim every case in result { @morning(day).has(case) }
   claim every case in @morning(day) { result.has(case) == (case.truth.cellar > 0) }
 

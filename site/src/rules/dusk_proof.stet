@@ -58,7 +58,7 @@ proof fn dusk_adds_up(before: [Household], watered: [Household], after: [Househo
     and watered.size == family_count
     and after.size == family_count
   require every index, home in before { Int(home.family) == index }
-  require has_one_pitcher_at_most(before)
+  require is_water_sent_once_at_most(before)
   require every index, home in before { has_taken_in(before, home, watered[index]) }
   require every index, home in watered { has_made_amends_and_faded(home, after[index]) }
   claim every index, home in before { has_passed_dusk(before, home, after[index]) }

@@ -1,11 +1,11 @@
 // One household through the season: its water, its net and its view of the keeper.
 import ./case { Case, Jar, could_be_left }
 import ./delivery { Delivery, drinking_share }
-import ./gift { Reception, pitcher_cups }
 import ./inquiry { Subject, Truth }
 import ./judgment { Outcome, Verdict }
 import ./luck { Hardship, Luck }
 import ./motive { Trust, full_trust }
+import ./sent_water { Reception, cups_to_send }
 import ./village { Family }
 import ./water { Cups, Ledger }
 import ./weather { Day, Sky }
@@ -59,7 +59,7 @@ pub type Household {
   }
 
 spec fn cups_taken_in(case: Case) -> Int {
-  if case.reception is none { 0 } else { pitcher_cups }
+  if case.reception is none { 0 } else { cups_to_send }
 }
 
 pub fn Household.new(family: Family, trust: Trust, sky: Sky, luck: Luck) -> Household {
@@ -240,14 +240,14 @@ pub fn Household.send_water(edit self) {
   @today.send_water()
 }
 
-// At dusk the household takes in the pitcher from its door.
-pub fn Household.take_in_water(edit self) -> Reception {
+// At dusk the household takes in the water that the keeper sent.
+pub fn Household.take_in_sent_water(edit self) -> Reception {
   proved require @today.awaits_dusk() and not @today.jar.awaits_verdict()
 
   is_in_need = @today.truth.hardship is not none or @condition.is_thirsty
-  reception = gift.reception_of(is_in_need, @books.hidden, @condition.trust)
-  @today.take_in_water(reception)
-  @books.take_in(pitcher_cups, reception.fate)
+  reception = sent_water.reception_of(is_in_need, @books.hidden, @condition.trust)
+  @today.take_in_sent_water(reception)
+  @books.take_in(cups_to_send, reception.fate)
 
   // Thirst is a need, so whoever had it has used the water.
   @condition.is_thirsty = false

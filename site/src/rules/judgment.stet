@@ -54,7 +54,7 @@ pub fn outcome_of(verdict: Verdict, truth: Truth, was_searched: Bool) -> Outcome
   weigh(verdict, is_guilty, truth.hardship is not none, was_searched)
 }
 
-table weigh(verdict: Verdict, is_guilty: Bool, is_in_need: Bool, was_searched: Bool) -> Outcome {
+table weigh(verdict: Verdict, is_guilty: Bool, has_hardship: Bool, was_searched: Bool) -> Outcome {
   :excuse | false | _     | _     => :believed
   :excuse | true  | true  | _     => :merciful
   :excuse | true  | false | false => :fooled

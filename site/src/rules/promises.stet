@@ -17,7 +17,7 @@ spec fn Season.has_sent_water(self) -> Bool {
   any home in @households { home.today.jar.was_sent_water }
 }
 
-spec fn has_one_pitcher_at_most(homes: [Household]) -> Bool {
+spec fn is_water_sent_once_at_most(homes: [Household]) -> Bool {
   every index, home in homes {
     every other_index, other in homes {
       index == other_index or not (home.today.jar.was_sent_water and other.today.jar.was_sent_water)

@@ -5,12 +5,12 @@ part promises, dusk_proof, secrecy
 import json { Json }
 import ./case { Case, Jar }
 import ./delivery
-import ./gift { Reception, pitcher_cups }
 import ./household { Household }
 import ./inquiry { Finding, Manner, Subject }
 import ./judgment { Verdict }
 import ./luck { Deal, Hardship }
 import ./motive
+import ./sent_water { Reception, cups_to_send }
 import ./tank { Tank }
 import ./village { Family, family_count }
 import ./water { Cups, Fate }
@@ -67,7 +67,7 @@ pub type Season {
   claim @tank.drawn + @tank.missed == @daily_draw * @earlier_tanks.size
   // Every cup sent is in a household's books, or else stands at its door until dusk.
   claim @tank.sent == @households.sum(home => home.books.sent + cups_at_the_door(home))
-  claim has_one_pitcher_at_most(@households)
+  claim is_water_sent_once_at_most(@households)
 
 pub fn Season.new(take deal: Deal) -> Season {
   claim begins(old deal, result)
@@ -114,7 +114,7 @@ pub fn Season.allows(self, move: Move) -> Bool {
     :send_water(family) => @jar(family).is_short()
       and @households.all(home => not home.today.jar.was_sent_water)
       and @hours >= hours_to_send
-      and @tank.level >= pitcher_cups
+      and @tank.level >= cups_to_send
     :end_day => @households.all(home => not home.today.jar.awaits_verdict())
   }
 }
@@ -232,7 +232,7 @@ pub fn Season.play(edit self, move: Move) -> Bool {
     :judge(family, verdict) => @judge(family, verdict)
     :send_water(family) => {
       @hours -= hours_to_send
-      @tank.send(pitcher_cups)
+      @tank.send(cups_to_send)
       @households[Int(family)].send_water()
     }
     :end_day => {
@@ -275,7 +275,7 @@ fn Season.close_evening(edit self) {
   claim waters_the_beans(old self, self)
 
   @earlier_tanks.push(@tank)
-  sent_back = take_in_water(edit @households)
+  sent_back = take_in_sent_water(edit @households)
   spec watered = @households
   returned = sent_back + make_amends_and_fade(edit @households)
   proof dusk_adds_up(old @households, watered, @households)
@@ -284,8 +284,8 @@ fn Season.close_evening(edit self) {
 }
 
 // Whoever was sent water takes it in, and those next door take note. Returns the cups sent back.
-fn take_in_water(edit households: List<Household>) -> Cups {
-  proved require households.size == family_count and has_one_pitcher_at_most(households)
+fn take_in_sent_water(edit households: List<Household>) -> Cups {
+  proved require households.size == family_count and is_water_sent_once_at_most(households)
   proved require every index, home in households {
     Int(home.family) == index and not home.today.jar.awaits_verdict()
   }
@@ -300,7 +300,7 @@ fn take_in_water(edit households: List<Household>) -> Cups {
   family = Family.all.first_where(it => households[Int(it)].today.awaits_dusk()) else return 0
   prove every index, home in households { index == Int(family) or not home.today.awaits_dusk() }
   proof sum_of_six(households, home => cups_due(home, :delivered))
-  reception = households[Int(family)].take_in_water()
+  reception = households[Int(family)].take_in_sent_water()
   prove reception == reception_due(old households[Int(family)])
   prove has_taken_in(old households, old households[Int(family)], households[Int(family)])
   for at, neighbor in Family.all {
@@ -316,7 +316,7 @@ fn take_in_water(edit households: List<Household>) -> Cups {
     if neighbor.is_next_to(family) { households[Int(neighbor)].shift_trust(reception.neighbors) }
   }
 
-  if reception.fate == :delivered { pitcher_cups } else { 0 }
+  if reception.fate == :delivered { cups_to_send } else { 0 }
 }
 
 // Those who trust the keeper bring back their cellars, and then trust fades. Returns the cups.

@@ -86,7 +86,7 @@ fn Twins.deal_night(edit self, day: Day, edit dice: Rng) {
 }
 
 // The keeper goes along the short jars and judges each, with one question, one inspection and, if
-// the tank allows, one pitcher.
+// the tank allows, one sending of water.
 fn any_morning(season: Season, edit dice: Rng) -> List<Move> {
   short = season.jars().filter(jar => jar.is_short()).map(jar => jar.family)
   (asked, inspected, helped) = (dice.choice(short), dice.choice(short), dice.choice(short))

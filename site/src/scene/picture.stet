@@ -2,9 +2,9 @@
 import ../rules/case { Case, Jar }
 import ../rules/chronicle { Chronicle }
 import ../rules/delivery { Cause }
-import ../rules/gift { pitcher_cups }
 import ../rules/inquiry { Manner }
 import ../rules/season { Season }
+import ../rules/sent_water { cups_to_send }
 import ../rules/village { Family }
 import ../rules/water { Cups }
 import ../rules/weather { Cover, Day, Sky }
@@ -25,6 +25,7 @@ pub data Plot {
   mark: Cups? = none,
   cover: Cover? = none,
   is_waiting: Bool = false,
+  // Water that has been sent is drawn as a pitcher at the door.
   has_pitcher: Bool = false,
   // These two have only what has come to light.
   losses: List<Loss> = [],
@@ -56,7 +57,7 @@ pub fn of_night(season: Season) -> Picture {
   poured = season.jars().sum(jar => jar.delivered + jar.paid)
 
   // Another tab may have got on with the morning.
-  sent = pitcher_cups * season.jars().count(jar => jar.was_sent_water)
+  sent = cups_to_send * season.jars().count(jar => jar.was_sent_water)
   Picture { ..of_morning(season), light: :night, tank_level: season.tank.level + sent - poured }
 }
 

@@ -2,8 +2,8 @@
 import widgets/dialog
 import ../game
 import ../rules/diary { VillageNumber }
-import ../rules/gift { pitcher_cups }
 import ../rules/season { hours_in_a_morning, hours_to_ask, hours_to_inspect, hours_to_send }
+import ../rules/sent_water { cups_to_send }
 import ../rules/weather { season_length }
 
 pub view Welcome() {
@@ -100,7 +100,7 @@ pub view Handbook(on.close) {
     </p>
     <h3>"Sending water"</h3>
     <p>
-      "Once a morning, you can send {pitcher_cups} cups to one household whose jar is short, before or after your verdict. It takes {hours_to_send} hour, and the cups leave the tank at once, so it must have that many. They get them at dusk."
+      "Once a morning, you can send {cups_to_send} cups to one household whose jar is short, before or after your verdict. It takes {hours_to_send} hour, and the cups leave the tank at once, so it must have that many. They get them at dusk."
     </p>
     <p>
       "A household is in need if it has a hardship, or if today's fine took its drinking water. Then it uses the cups, isn't left thirsty by the fine, and trusts you more. So do those next door, unless it has a hoard in its cellar. A household with no need leaves the cups by the tank, or hides them if it thinks you unfair, and either way you lose trust next door. Only the chronicle will say which it was."

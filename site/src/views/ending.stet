@@ -55,7 +55,7 @@ pub view Ending(chronicle: Chronicle, on.again) {
         :morning(day) => <Stories
           day={day}
           cases={chronicle.morning(day)}
-          hoarders={chronicle.hoarders(day)}
+          stocked_cellars={chronicle.stocked_cellars(day)}
         />
       }
     </tabs.Panel>

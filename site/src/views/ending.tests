@@ -147,7 +147,7 @@ test "a knowing pardon has its own count and story, and moves trust as being foo
 
 test "the chronicle counts the water that was sent, and has it in the books" {
   tab = open_generous_chronicle(one_of_each)
-  expect text_of(tab, ".gifts :is(dt, dd)")
+  expect text_of(tab, ".receptions :is(dt, dd)")
     == "Eased a need | 1 | Helped a hoarder | 1 | Sent back | 1 | Went to the cellar | 1"
   expect text_of(tab, ".books h2, .books li")
     == "The nets collected 762 cups, and you sent 12 | 452 delivered | 245 used at home | 14 spilled | 63 still hidden"
@@ -159,8 +159,8 @@ test "the chronicle counts the water that was sent, and has it in the books" {
 
 test "each of the four has its own count, and there are none if no water was sent" {
   tab = open_generous_chronicle([(1, :quispe), (2, :varela), (3, :mamani)])
-  expect text_of(tab, ".gifts dd") == "2 | 0 | 0 | 1"
-  expect open_generous_chronicle([]).count(css(".gifts")) == 0
+  expect text_of(tab, ".receptions dd") == "2 | 0 | 0 | 1"
+  expect open_generous_chronicle([]).count(css(".receptions")) == 0
 }
 
 test "a morning's page and picture show the water that was sent, and what came of it" {
@@ -176,13 +176,13 @@ test "a morning's page and picture show the water that was sent, and what came o
 
   for index, (day, family) in one_of_each {
     tab.click(role(:tab, "{day}"))
-    expect text_of(tab, ".story:has(.gift) > :is(.outcome, .gift)") == pages[index]
-    expect text_of(tab, ".story:has(.gift) h3").contains(family.surname)
+    expect text_of(tab, ".story:has(.reception) > :is(.outcome, .reception)") == pages[index]
+    expect text_of(tab, ".story:has(.reception) h3").contains(family.surname)
     expect pitchers(tab) == [family]
   }
 
   tab.click(role(:tab, "4"))
-  expect tab.count(css(".gift")) == 0 and pitchers(tab) == []
+  expect tab.count(css(".reception")) == 0 and pitchers(tab) == []
   tab.click(role(:tab, "1"))
   expect text_of(tab, ".tank-label span") == "66 cups"
 }

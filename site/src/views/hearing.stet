@@ -2,9 +2,9 @@
 import icons { Icon }
 import ../game
 import ../rules/case { Jar }
-import ../rules/gift { pitcher_cups }
 import ../rules/inquiry { Subject }
 import ../rules/season { Move, hours_in_a_morning, hours_to_ask, hours_to_inspect, hours_to_send }
+import ../rules/sent_water { cups_to_send }
 import ../scene/colors
 import ../words/evidence { cups }
 import ../words/notes
@@ -209,7 +209,7 @@ view Sending(jar: Jar) {
       move={:send_water(jar.family)}
       name="Send water"
       hours={hours_to_send}
-      terms={evidence.obstacle_to_sending(game.season) else "{cups(pitcher_cups)} from the tank."}
+      terms={evidence.obstacle_to_sending(game.season) else "{cups(cups_to_send)} from the tank."}
     >
       <Icon name={icons.glass_water}/>"Send water"
     </MoveButton>

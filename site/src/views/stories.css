@@ -16,7 +16,7 @@ h2 { font-size: 1.5rem }
 .story h3 { font-size: 1.05rem }
 .story p, .legend { grid-column: 1 / -1 }
 .story p { color: var(--faded-ink) }
-.gift { margin-top: 4px }
+.reception { margin-top: 4px }
 .legend { column-gap: 12px }
 
 .cellars { padding-top: 10px; border-top: 1px solid var(--rule); font-size: 0.86rem; line-height: 1.35 }

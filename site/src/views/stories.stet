@@ -5,7 +5,7 @@ import ../scene/colors
 import ../words/history
 import ../words/people
 
-pub view Stories(day: Day, cases: List<Case>, hoarders: List<Case>) {
+pub view Stories(day: Day, cases: List<Case>, stocked_cellars: List<Case>) {
   short = cases.filter(case => case.jar.is_short())
 
   <article class="stories">
@@ -14,7 +14,7 @@ pub view Stories(day: Day, cases: List<Case>, hoarders: List<Case>) {
       <p>"Every jar was full, and nobody hid a drop that night."</p>
     }
     for case in short key case.jar.family { <Story case={case}/> }
-    <p class="cellars">{history.cellars_at_dawn(hoarders)}</p>
+    <p class="cellars">{history.cellars_at_dawn(stocked_cellars)}</p>
   </article>
 }
 
@@ -27,7 +27,7 @@ view Story(case: Case) {
     <Losses case={case}/>
     <p>"{history.candor(case)} {history.consequence(case, outcome)}"</p>
     if case.reception is some(reception) {
-      <p class="gift">
+      <p class="reception">
         <span class="outcome {reception.name}">{history.name_of(reception)}</span>
         " {history.what_came_of(reception)}"
       </p>

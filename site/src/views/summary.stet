@@ -1,8 +1,8 @@
 // The chronicle's first page: how the keeper is remembered, and where the water went.
 import ../rules/chronicle { Chronicle }
-import ../rules/gift { Reception }
 import ../rules/judgment { Outcome }
 import ../rules/rivals
+import ../rules/sent_water { Reception }
 import ../rules/tank { opening_level }
 import ../scene/colors
 import ../words/history
@@ -26,14 +26,14 @@ pub view Summary(chronicle: Chronicle, on.again) {
         }
       </dl>
     </section>
-    if chronicle.books.sent > 0 { <Gifts chronicle={chronicle}/> }
+    if chronicle.books.sent > 0 { <SentWater chronicle={chronicle}/> }
     <Rivals chronicle={chronicle}/>
     <button class="again primary" on.click={on.again()}>"Keep another season"</button>
   </article>
 }
 
-view Gifts(chronicle: Chronicle) {
-  <section class="gifts">
+view SentWater(chronicle: Chronicle) {
+  <section class="receptions">
     <h3>"The water that you sent"</h3>
     <dl class="tally">
       for reception in Reception.all {

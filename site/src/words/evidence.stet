@@ -1,9 +1,9 @@
 // How the page puts what the keeper sees and finds.
 import ../rules/case { Jar }
-import ../rules/gift { pitcher_cups }
 import ../rules/inquiry { Finding, Subject }
 import ../rules/luck { Hardship }
 import ../rules/season { Season, hours_to_send }
+import ../rules/sent_water { cups_to_send }
 import ../rules/village { Family }
 import ../rules/weather { Cover, Wind }
 
@@ -78,7 +78,7 @@ pub fn obstacle_to_sending(season: Season) -> Text? {
 
   if season.jars().any(jar => jar.was_sent_water) { return "You've sent water today." }
   if season.hours < hours_to_send { return "No hours are left." }
-  if season.tank.level < pitcher_cups { return "The tank has under {cups(pitcher_cups)}." }
+  if season.tank.level < cups_to_send { return "The tank has under {cups(cups_to_send)}." }
   none
 }
 

@@ -2,9 +2,9 @@
 import ../rules/case { Case }
 import ../rules/chronicle { Chronicle, Legacy }
 import ../rules/delivery { Cause }
-import ../rules/gift { Reception, pitcher_cups }
 import ../rules/inquiry
 import ../rules/judgment { Outcome }
+import ../rules/sent_water { Reception, cups_to_send }
 import ./evidence { cups, object_of }
 import ./people { plural_of }
 
@@ -45,7 +45,7 @@ pub fn what_came_of(reception: Reception) -> Text {
     :cellared => "They had no need of them, and hid them in the cellar. They thought no more or less of you, but the neighbors knew, and resented it."
   }
 
-  "You sent {cups(pitcher_cups)}. {sequel}"
+  "You sent {cups(cups_to_send)}. {sequel}"
 }
 
 pub table label_of(cause: Cause) -> Str {
@@ -79,10 +79,10 @@ fn is_for_old_water(case: Case, outcome: Outcome) -> Bool {
   outcome is :caught | :harsh and case.truth.delivery.books.hidden == 0
 }
 
-pub fn cellars_at_dawn(hoarders: [Case]) -> Text {
-  if hoarders.is_empty() { return "Every cellar was empty at dawn." }
-  hoards = hoarders.map(case => "the {plural_of(case.jar.family)}' {cups(case.truth.cellar)}")
-  "In the cellars at dawn: {listed(hoards)}."
+pub fn cellars_at_dawn(stocked: [Case]) -> Text {
+  if stocked.is_empty() { return "Every cellar was empty at dawn." }
+  cellars = stocked.map(case => "the {plural_of(case.jar.family)}' {cups(case.truth.cellar)}")
+  "In the cellars at dawn: {listed(cellars)}."
 }
 
 // What lay in each cellar when the rains came.

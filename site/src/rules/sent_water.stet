@@ -3,7 +3,7 @@
 import ./motive { Trust, broken_trust }
 import ./water { Cups, Fate }
 
-pub const pitcher_cups = 3
+pub const cups_to_send = 3
 
 // A household with this much in its cellar could have helped itself.
 const hoard = 6
@@ -20,6 +20,7 @@ pub table Reception | fate: Fate | own: Int | neighbors: Int {
 claim Reception.all.map(reception => reception.fate) == [:used, :used, :delivered, :hidden]
 claim every reception: Reception { reception.own >= 0 }
 
+// A household is in need if it has a hardship, or if that day's fine took its drinking water.
 pub fn reception_of(is_in_need: Bool, cellar: Cups, trust: Trust) -> Reception {
   if is_in_need {
     return if cellar < hoard { :eased } else { :hoarder }
