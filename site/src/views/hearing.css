@@ -37,31 +37,6 @@ header p { grid-column: 1 / -1; font-size: 0.85rem; color: var(--faded-ink) }
 
 .clues dt { color: var(--faded-ink); font: inherit }
 
-/* The pointer meets only the button's parts, so the long tooltip never opens between two jars. */
-.record { display: flex; align-items: stretch; gap: 0; width: fit-content; max-width: 100%; height: auto; min-height: 0; margin: -5px -2.5px; padding: 0; outline-offset: -2px; pointer-events: none }
-.record > * { padding: 5px 0; cursor: pointer; pointer-events: auto }
-
-.jar { width: 23px; min-width: 0; padding-inline: 2.5px }
-
-.jar span {
-  display: flex;
-  align-items: end;
-  height: 22px;
-  border: 1px solid var(--rule);
-  border-radius: 3px;
-  background: #fffaf0;
-}
-
-.opener { flex: none; display: grid; place-items: center; width: 22px }
-.record[aria-expanded="true"] .opener { rotate: 180deg }
-
-.notes { grid-column: 1 / -1; display: grid; gap: 4px; margin-top: 6px; font-size: 0.85rem; line-height: 1.3 }
-.notes b { font-weight: 600 }
-
-.record i { flex: 1; background: #4db4d6 }
-.record .excused { border: 2px solid var(--excuse) }
-.record .accused { border: 2px dashed var(--accuse) }
-
 .inquiries { display: grid; grid-template-columns: 1fr 1fr; gap: 6px }
 .inquiries h3, .ask, .account { grid-column: 1 / -1 }
 .inquiries h3 { display: flex; justify-content: space-between; font-size: 1rem }
@@ -88,9 +63,11 @@ header p { grid-column: 1 / -1; font-size: 0.85rem; color: var(--faded-ink) }
 }
 
 button.errand:enabled:hover { border-color: #a9700f; background: #fff3d6 }
-.errand b { display: flex; align-items: center; gap: 6px; font-size: 0.9rem; font-weight: 600 }
-.errand i { margin-left: auto; white-space: nowrap; font-size: 0.78rem; font-style: normal; color: #8a5a08 }
-.errand small { font-size: 0.78rem; font-weight: 400; color: var(--faded-ink) }
+
+/* What's inside a button comes from move_button.stet, so these rules have to reach past this file. */
+.errand :global(b) { display: flex; align-items: center; gap: 6px; font-size: 0.9rem; font-weight: 600 }
+.errand :global(i) { margin-left: auto; white-space: nowrap; font-size: 0.78rem; font-style: normal; color: #8a5a08 }
+.errand :global(small) { font-size: 0.78rem; font-weight: 400; color: var(--faded-ink) }
 
 .finding { background: #e9dfc9; border-color: transparent; animation: appear 0.4s }
 .finding small { color: inherit }
@@ -102,7 +79,7 @@ button.errand:enabled:hover { border-color: #a9700f; background: #fff3d6 }
 
 /* The reason why water can't be sent has to stay easy to read. */
 .send:disabled { border: 1px dashed var(--rule); background: none; opacity: 1 }
-.send:disabled b { opacity: 0.5 }
+.send:disabled :global(b) { opacity: 0.5 }
 
 .nothing-due { color: var(--faded-ink); font-size: 0.9rem }
 
@@ -119,8 +96,8 @@ button.errand:enabled:hover { border-color: #a9700f; background: #fff3d6 }
 .ruling { display: grid; grid-template-columns: 1fr 1fr; gap: 8px; min-height: 62px; margin-top: auto }
 .ruling button { display: grid; align-content: center; gap: 0; height: auto; border: 0; color: #fffaf0 }
 .ruling button:hover { filter: brightness(1.12) }
-.ruling button b { font: 700 1.15rem var(--font-heading) }
-.ruling button small { color: inherit; font-weight: 400 }
+.ruling button :global(b) { font: 700 1.15rem var(--font-heading) }
+.ruling button :global(small) { color: inherit; font-weight: 400 }
 .excuse { background: var(--excuse) }
 .accuse { background: var(--accuse) }
 
@@ -129,5 +106,5 @@ button.errand:enabled:hover { border-color: #a9700f; background: #fff3d6 }
 
 @media (max-width: 350px) {
   .errand { padding-inline: 6px }
-  .errand b { gap: 4px }
+  .errand :global(b) { gap: 4px }
 }

@@ -3,12 +3,13 @@ import icons { Icon }
 import ../game
 import ../rules/case { Jar }
 import ../rules/inquiry { Subject }
-import ../rules/season { Move, hours_in_a_morning, hours_to_ask, hours_to_inspect, hours_to_send }
+import ../rules/season { hours_in_a_morning, hours_to_ask, hours_to_inspect, hours_to_send }
 import ../rules/sent_water { cups_to_send }
 import ../scene/colors
 import ../words/evidence { cups }
-import ../words/notes
 import ../words/people
+import ./move_button { MoveButton }
+import ./record { Record }
 
 pub view Hearing(jar: Jar) {
   speaker = people.speaker_of(jar.family)
@@ -39,50 +40,6 @@ pub view Hearing(jar: Jar) {
   </article>
 }
 
-// A small jar for each earlier morning, in which a tear or a habit of hiding shows as a pattern.
-// They're all one button, so that they don't lengthen the keyboard's way to the verdict. It opens
-// the notes, since a finger gets no tooltip.
-view Record(jars: List<Jar>) {
-  var is_open = false
-
-  <dd>
-    <button
-      class="record plain"
-      aria-label="Earlier jars"
-      aria-expanded={@is_open}
-      data-tip={if @is_open { none } else { jars.map(jar => tip_for(jar)).join("\n") }}
-      on.click={@is_open = not @is_open}
-    >
-      for jar in jars key jar.day {
-        <span class="jar" data-tip={if @is_open { none } else { tip_for(jar) }}>
-          <span class.excused={jar.verdict == :excuse} class.accused={jar.verdict == :accuse}>
-            <i style.height="{jar.delivered * 100 / jar.mark}%"></i>
-          </span>
-        </span>
-      }
-      <span class="opener" data-tip={if @is_open { none } else { "Read your notes" }}>
-        <Icon name={icons.chevron_down}/>
-      </span>
-    </button>
-  </dd>
-  if @is_open {
-    <dd class="notes">
-      for jar in jars key jar.day {
-        <p><b>"{summary_of(jar)}."</b> " {notes.of_jar(jar).join(" ")}"</p>
-      }
-    </dd>
-  }
-}
-
-fn summary_of(jar: Jar) -> Text {
-  "Day {jar.day}: {jar.delivered} of {jar.mark}, {evidence.standing(jar)}"
-}
-
-fn tip_for(jar: Jar) -> Text {
-  lines = notes.of_jar(jar)
-  if lines.is_empty() { summary_of(jar) } else { "{summary_of(jar)}. {lines.join(" ")}" }
-}
-
 view Clues(jar: Jar) {
   earlier = game.season.earlier_jars(jar.family)
 
@@ -102,40 +59,6 @@ view Clues(jar: Jar) {
     <dt>"Before"</dt>
     if earlier.is_empty() { <dd>"This is their first jar."</dd> } else { <Record jars={earlier}/> }
   </dl>
-}
-
-// A verdict is the end of a hearing, so the focus goes on from there.
-fn play_and_move_focus(move: Move) {
-  if game.play(move) and move is :judge(_, _) { Window.focus("onward") }
-}
-
-// A screen reader says the name in place of all that's in the button, so the hours and the terms
-// are its description too.
-view MoveButton(
-  move: Move,
-  name: Str,
-  hours: Int? = none,
-  terms: Str,
-  children: view(),
-  ...button,
-) {
-  <button
-    aria-label={name}
-    aria-describedby={if hours is none { "terms-{name}" } else { "hours-{name} terms-{name}" }}
-    data-move={game.id_of(move)}
-    disabled={not game.season.allows(move)}
-    on.click={play_and_move_focus(move)}
-    ...
-  >
-    <b>
-      children()
-      if hours is some(count) { <i>"{count} h"</i> }
-    </b>
-    if hours is some(count) {
-      <span id="hours-{name}" class="sr-only">"{count.with_noun("hour", "hours")}."</span>
-    }
-    <small id="terms-{name}">{terms}</small>
-  </button>
 }
 
 view Inquiries(jar: Jar) {

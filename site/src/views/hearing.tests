@@ -1,10 +1,6 @@
-import json
-import test_tabs { BrowserTab, css, role, wait }
-import ../helpers {
-  excusing_until, judge_all, open_diary, open_page, open_village_seven, playing, text_of,
-}
+import test_tabs { BrowserTab, css }
+import ../helpers { excusing_until, judge_all, open_diary, open_village_seven, text_of }
 import ../rules/diary { Diary, VillageNumber }
-import ../rules/season { Move }
 import ../scene/painter { pitchers, read_jar }
 
 with test_tabs
@@ -110,67 +106,6 @@ test "late in the season, an answer and two inspections still tell the truth" {
   expect findings(tab) == "Net | Tear mended: 2 cups lost. | Cellar | 16 cups hidden."
 }
 
-test "the figures of a household's earlier jars can be read from the keyboard" {
-  tab = open_diary(excusing_until(3, Diary { village: 7 }))
-  tab.hover(css(".record .jar:nth-child(2)"))
-  wait(1s)
-  expect tab.texts(role(:tooltip)) == ["Day 2: 12 of 15, excused"]
-
-  tab.hover(css("h1"))
-  tab.focus("Ask what happened")
-  tab.press("shift+tab")
-  wait(1s)
-  expect tab.texts(role(:tooltip)) == ["Day 1: 3 of 6, excused Day 2: 12 of 15, excused"]
-}
-
-// The Rojases were asked, had their net mended and were sent water, which they sent back.
-fn second_morning() -> Diary {
-  moves: List<Move> = [:ask(:rojas), :inspect(:rojas, :net), :send_water(:rojas)]
-  excusing_until(2, playing(moves, Diary { village: 7 }))
-}
-
-const first_note = "Day 1: 5 of 15, excused. They blamed a torn net. A tear lost 6 cups, and you mended it. You sent water. 4 cups were unexplained."
-
-test "the notes on an earlier jar can be read by the mouse and by the keyboard" {
-  tab = open_diary(second_morning())
-  tab.click(css(".plot", showing: "Rojas"))
-  tab.hover(css(".record .jar"))
-  wait(1s)
-  expect tab.texts(role(:tooltip)) == [first_note] and text_of(tab, ".notes p") == ""
-  tab.click(css(".record .jar"))
-  wait(1s)
-  expect text_of(tab, ".notes p") == first_note and tab.count(role(:tooltip)) == 0
-
-  tab.press_in("Earlier jars", "enter")
-  expect text_of(tab, ".notes p") == ""
-  tab.press("space")
-  expect text_of(tab, ".notes p") == first_note
-}
-
-test "the notes on an earlier jar can be read by touch" {
-  tab = open_page(size: (320, 640), has_touch_screen: true)
-  tab.store(:local, "season", json.encode(second_morning()))
-  tab.tap(css(".plot", showing: "Rojas"))
-  tab.tap(css(".record .jar"))
-  expect text_of(tab, ".notes p") == first_note
-  expect not tab.overflows_horizontally(css("html, .desk, .clues"))
-}
-
-test "the notes have every earlier morning, with what was found and taken" {
-  diary = playing(
-    [:inspect(:quispe, :kitchen), :inspect(:quispe, :cellar), :judge(:quispe, :accuse)],
-    excusing_until(3, Diary { village: 7 }),
-  )
-  tab = open_diary(excusing_until(4, diary))
-  tab.click(css(".plot", showing: "Quispe"))
-  tab.click(css(".record .opener"))
-  expect tab.texts(css(".notes p")) == [
-    "Day 1: 3 of 6, excused.",
-    "Day 2: 12 of 15, excused.",
-    "Day 3: 0 of 8, accused. The kitchen showed 3 cups extra for a fever. The cellar held 11 cups. You took 11 cups. Every cup was accounted for.",
-  ]
-}
-
 test "water leaves the tank at once, and the desk says why nobody else can have any" {
   tab = open_diary(excusing_until(2, Diary { village: 7 }))
   tab.click("Varela: 9 short")
@@ -250,54 +185,6 @@ test "nothing on the screen tells a thief from an honest double, until the cella
   search = ["Mamani: 2 short", "Inspect the cellar"]
   expect mamanis_as_seen(141, search)[1].contains("2 cups hidden.")
   expect mamanis_as_seen(9, search)[1].contains("Nothing is hidden.")
-}
-
-// What a screen reader says of a button after its name.
-fn description_of(tab: BrowserTab, button: Str) -> Text {
-  ids = tab.attribute(button, "aria-describedby") else ""
-  ids.words().list().map(id => text_of(tab, "[id='{id}']")).join(" ")
-}
-
-test "a screen reader is told what each move costs and takes" {
-  tab = open_village_seven()
-  tab.click("Choque: 8 short")
-  expect description_of(tab, "Ask what happened")
-    == "1 hour. People like to be heard, but they can lie."
-  expect description_of(tab, "Inspect the cellar") == "2 hours. An insult, if it's empty."
-  expect description_of(tab, "Send water") == "1 hour. 3 cups from the tank."
-  expect description_of(tab, "Excuse") == "Let it pass"
-  expect description_of(tab, "Accuse") == "Fine them 3 cups"
-  tab.click("Inspect the cellar")
-  expect description_of(tab, "Accuse") == "Seize the 2 cups"
-}
-
-fn expect_terms_spoken(tab: BrowserTab) {
-  buttons = ".desk button:has(small, b i)"
-  expect tab.count(css(buttons)) > 0
-  for text in tab.texts(css(buttons)) {
-    name = tab.name_of(css(buttons, text: text))
-    hours = tab.texts(css("[aria-label='{name}'] i"))
-      .map(shown => if shown == "1 h" { "1 hour." } else { shown.replace(" h", " hours.") })
-    small_print = tab.texts(css("[aria-label='{name}'] small"))
-    expect description_of(tab, name) == (hours + small_print).join(" ")
-  }
-}
-
-// The tank is empty on that morning in village 450, so between them these give each reason why
-// water can't be sent.
-test "as a morning goes on, every move's button is described by the terms that it shows" {
-  set_time_limit(120s)
-  (village, day, errands) = each<(VillageNumber, Int, List<Text>)>(
-    (7, 1, ["Inspect the cellar", "Send water", "Excuse", "Next short jar", "Accuse"]),
-    (450, 11, ["Inspect the net", "Inspect the cellar", "Ask what happened", "Accuse"]),
-  )
-
-  tab = open_diary(excusing_until(day, Diary { village }))
-  expect_terms_spoken(tab)
-  for errand in errands {
-    tab.press_in(errand, "enter")
-    expect_terms_spoken(tab)
-  }
 }
 
 test "the clues give each household's own fog, wind and talk" {

@@ -3,6 +3,16 @@ import ../rules/case { Jar }
 import ../rules/inquiry { Account, Finding }
 import ./evidence { cups, object_of }
 
+pub fn summary_of(jar: Jar) -> Text {
+  "Day {jar.day}: {jar.delivered} of {jar.mark}, {evidence.standing(jar)}"
+}
+
+// The summary and the notes in one line.
+pub fn tip_for(jar: Jar) -> Text {
+  lines = of_jar(jar)
+  if lines.is_empty() { summary_of(jar) } else { "{summary_of(jar)}. {lines.join(" ")}" }
+}
+
 pub fn of_jar(jar: Jar) -> List<Text> {
   var notes = List<Text>()
   if jar.account is some(account) { notes.push(said(account)) }
