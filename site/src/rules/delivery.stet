@@ -52,8 +52,6 @@ pub fn Delivery.new(seen: Catch, luck: Luck, is_torn: Bool, need: Need, trust: T
   }
 }
 
-pub fn Delivery.shortfall(self) -> Cups { @mark - @books.delivered }
-
 pub fn Delivery.lost_to(self, cause: Cause) -> Cups {
   match cause {
     :dry => @lost_to_gap

@@ -17,5 +17,3 @@ pub const family_count = 6
 pub fn Family.is_on_ridge(self) -> Bool { @y < 300 }
 
 pub fn Family.is_next_to(self, other: Family) -> Bool { (Int(self) - Int(other)).abs() == 1 }
-
-pub fn Family.neighbors(self) -> List<Family> { Family.all.filter(other => @is_next_to(other)) }

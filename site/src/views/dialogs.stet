@@ -1,7 +1,10 @@
 // The welcome, the keeper's handbook, and the choice of a new village.
 import widgets/dialog
 import ../game
+import ../rules/case { largest_fine }
+import ../rules/delivery { drinking_share }
 import ../rules/diary { VillageNumber }
+import ../rules/household { nights_to_mend }
 import ../rules/season { hours_in_a_morning, hours_to_ask, hours_to_inspect, hours_to_send }
 import ../rules/sent_water { cups_to_send }
 import ../rules/weather { season_length }
@@ -73,16 +76,18 @@ view VillageForm(first: VillageNumber, on.choose: VillageNumber, children: view(
   </form>
 }
 
+const number_words = ["no", "one", "two", "three", "four", "five", "six", "seven", "eight", "nine"]
+
 pub view Handbook(on.close) {
   <dialog.Dialog class="letter light" aria-label="The keeper's handbook" on.close={on.close()}>
     <h2 tabindex="-1" autofocus>"The keeper's handbook"</h2>
     <h3>"The jars"</h3>
     <p>
-      "The chalk mark is what the fog over a net should have given, less 3 cups for the household to drink. A jar falls short of it for five reasons, and often for more than one: a dry gap in the fog, a torn net, a spill, a hardship at home, or water hidden in the cellar."
+      "The chalk mark is what the fog over a net should have given, less {drinking_share} cups for the household to drink. A jar falls short of it for five reasons, and often for more than one: a dry gap in the fog, a torn net, a spill, a hardship at home, or water hidden in the cellar."
     </p>
     <h3>"Your morning"</h3>
     <p>
-      "You have {hours_in_a_morning} hours. Asking takes {hours_to_ask}, and a household with something to hide may lie. Inspecting takes {hours_to_inspect}, and always tells the truth, but only about that one thing. A tear goes on losing water for four nights unless you inspect the net. The kitchen shows that morning's hardship, if there is one, and the extra cups drunk for it. Nobody minds your looking there."
+      "You have {hours_in_a_morning} hours. Asking takes {hours_to_ask}, and a household with something to hide may lie. Inspecting takes {hours_to_inspect}, and always tells the truth, but only about that one thing. A tear goes on losing water for {number_words[nights_to_mend]} nights unless you inspect the net. The kitchen shows that morning's hardship, if there is one, and the extra cups drunk for it. Nobody minds your looking there."
     </p>
     <h3>"What's accounted for"</h3>
     <p>
@@ -93,7 +98,7 @@ pub view Handbook(on.close) {
     </p>
     <h3>"Your verdict"</h3>
     <p>
-      "An accusation brings in a fine of up to 3 cups, or all that you've found in the cellar. The innocent pay with their drinking water, so you won't know from that."
+      "An accusation brings in a fine of up to {largest_fine} cups, or all that you've found in the cellar. The innocent pay with their drinking water, so you won't know from that."
     </p>
     <p>
       "Households trust you more when you believe the honest, spare the needy and catch the rest. They trust you less when you're fooled, pardon a thief or are harsh, and far less when you wrong them. Those next door take note too. Win a household over, and it will bring back what it hid."

@@ -35,7 +35,7 @@ view Story(case: Case) {
   </section>
 }
 
-pub view Losses(case: Case) {
+view Losses(case: Case) {
   <ul class="legend">
     for cause in case.truth.delivery.causes() {
       <li><i style.background-color={colors.of_cause(cause)}></i>{history.loss(case, cause)}</li>
