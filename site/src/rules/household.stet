@@ -123,6 +123,7 @@ pub spec fn Household.jar_at_dawn(
 }
 
 // `before` is the same household on the day before, and `yesterday` is its case as dusk left that.
+// A spec's sum has no limit and a jar's cups do, so `could_be_left` is compared, and not passed in.
 pub spec fn Household.has_woken(
   self,
   before: Household,
@@ -133,7 +134,8 @@ pub spec fn Household.has_woken(
 ) -> Bool {
   was_thirsty = yesterday.jar.paid > yesterday.truth.cellar and not yesterday.jar.was_sent_water
   @has_lived(sky, luck, before.has_lasting_tear(), was_thirsty)
-    and @today.jar == @jar_at_dawn(day, sky, luck, could_be_left(before.today.jar))
+    and @today.jar == @jar_at_dawn(day, sky, luck, @today.jar.most_from_before)
+    and @today.jar.most_from_before == could_be_left(before.today.jar)
     and @past == before.past + [yesterday]
 }
 
