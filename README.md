@@ -1,39 +1,56 @@
 # Keeper of the Fog Nets
 
-A game of judgment in a village that harvests fog. For twelve dry days, six households bring the
-night's catch to a common tank, and some jars come short. Was it a dry gap in the fog, a torn net, a
-spill, a sick child, or a thief? You find out when the rains come.
+This is a game of judgment, played in a browser, about being fair to people when you can't be sure.
+You keep the common tank in a village that harvests fog. For twelve dry days, six households bring you
+the night's catch, and some jars come short. Was it a dry gap in the fog, a torn net, a spill, a sick
+child, or a thief? Your aim is to keep the beans watered and the village on your side. You find out
+what really happened when the rains come.
 
-    stet run --watch    # play at http://127.0.0.1:8080
-    stet test           # needs Node 22.15 or later, and Chromium
-    stet prove
+## Starting the game
 
-It's written in Stet, whose pages are experimental. It has only been tried in Chromium.
+The game is written in Stet. Run this in the project's folder, and open http://127.0.0.1:8080. It
+needs Node 22.15 or later.
 
-## How to play
+    stet run --watch
 
-- Compare each jar with its chalk mark, the fog over its net, the wind and the village's talk.
-- You have five hours a morning. **Ask** (1 hour) and you may be lied to. **Inspect** (2 hours) the
-  fog gauge, the net, the path, the cellar or the kitchen, and you learn the truth about that alone.
-  Inspecting a torn net mends it. The kitchen shows that morning's hardship and the extra cups drunk
-  for it, even 0, or else that there's none. It moves no trust, and isn't a search.
-- Once you've inspected a jar, a line under its shortfall says how many of the missing cups are
-  **accounted for**, and how many are unexplained. See below.
-- **Excuse** or **accuse** every short jar. The household and those next door grow more open or more
-  secretive, which you can see in their faces, shutters and fences.
-- **Send water** (1 hour) to a household whose jar is short, at the beans' expense. See below.
-- Open **Before** to read what a household said on earlier mornings, what you found and took,
-  whether you sent water, and how many cups your inspections left unexplained.
-- Keep the beans watered and the village on your side. Then read the chronicle, which draws any
-  morning again as it really was, and shows how two other keepers would have fared. Its register of
-  short jars can be searched by any words in a row's cells, and filtered by day, household or judgment.
+Choose a village, and click "Begin the season". A village can have any whole number from 1 to 9999,
+and the page offers one at random. The same number always deals the same nights. "Handbook" gives the
+rules as you play, and "New season" replaces the season that you're in.
 
-At dawn the keyboard's focus goes to the desk, unless it's on something else that outlasts the night,
-such as the handbook. A verdict moves it to the button that leads onward. Picking a household leaves
-it on the hillside.
+## A first morning, in village 7
 
-The season is saved in the browser as you go. If a tab has missed what another one saved, your next
-move there only brings it up to date. A village's number always deals the same nights.
+1. Type 7 under "Village", and click "Begin the season". Watch the night pass, or click "Skip to dawn".
+   The tank has 69 cups. The Quispes are 3 cups short, the Rojases 10 and the Choques 8, and the other
+   three jars are full.
+2. The desk opens at the Quispes, who seem secretive, and brought 3 cups of the 6 expected. Click
+   "Cellar", which takes 2 of your 5 hours. The desk says "3 cups hidden." and "All 3 accounted for."
+3. Click "Accuse". The desk says "You accused them, and took 3 cups.", and the tank has 72.
+4. Click "Next short jar" to hear the Rojases, and then "Ask what happened", which takes 1 hour. They
+   say "Our net is torn. The fog blows straight through the hole."
+5. Click "Net", which takes your last 2 hours. The desk says "Tear mended: 6 cups lost." and "6
+   accounted for, 4 unexplained." Click "Excuse".
+6. Click "Next short jar". You have no hours left for the Choques, so you have to guess. Click "Excuse".
+7. Click "End the day". The beans drink 48 cups, which leaves 24 in the tank, and night falls.
+
+At the rains, the chronicle will say that the Quispes were rightly accused, and the Rojases rightly
+excused, since they had spilled the other 4 cups. The Choques fooled you. They lost 4 cups to a dry gap
+and 2 to a torn net, but they hid 2 as well.
+
+## The rules
+
+### Looking into a short jar
+
+Compare each jar with its chalk mark, the fog over its net, the wind and the village's talk. Open
+**Before** to read what a household said on earlier mornings, what you found and took, whether you sent
+water, and how many cups your inspections left unexplained.
+
+You have five hours a morning for the whole village. You can **ask** a household what happened, which
+takes 1 hour, and you may be lied to. You can **inspect** its fog gauge, net, path, cellar or kitchen,
+which takes 2 hours, and you learn the truth about that alone.
+
+Inspecting a torn net mends it. Inspecting the cellar is a **search**, and costs you trust if it's
+empty. The kitchen shows that morning's hardship and the extra cups drunk for it, even 0, or else that
+there's none. A look there moves no trust, and isn't a search.
 
 ### What's accounted for
 
@@ -45,20 +62,38 @@ chronicle's colors, and that morning's note under "Before" ends with how many we
 
 The gauge, the net, the path and the kitchen account for all the cups that they find. The cellar may
 hold older water too, so it accounts only for what it holds **beyond the most that could be left from
-before**. That goes by your own notes on the household, and is 0 on the first morning. Each day:
+before**. That goes by your own notes on the household, and is 0 on the first morning. Each day it
+changes in three steps:
 
-- it becomes what you found in the cellar, or if you didn't search, grows by the unexplained cups
-- then it falls by what you took, but not below 0
-- and it grows by 3 if you sent water, which they may have hidden
+1. It becomes what you found in the cellar. If you didn't search, it grows by the unexplained cups.
+2. It falls by what you took, but not below 0.
+3. It grows by 3 if you sent water, which they may have hidden.
 
-So if a jar was left with 3 cups unexplained on day 1, a cellar of 5 on day 2 accounts for 2. A cup
-that's unexplained may still have been hidden, even after a search.
+So if a jar was left with 3 cups unexplained on day 1, a cellar of 5 on day 2 accounts for 2. A search
+may account for only part of that night's theft, or for none of it, so a cup that's unexplained may
+still have been hidden.
+
+### Verdicts
+
+You must **excuse** or **accuse** every short jar before the day can end. An accusation takes all the
+water that a search found, or else a fine of up to 3 cups. The household and those next door then grow
+more open or more secretive, which you can see in their faces, shutters and fences.
+
+An accusation is right whenever the cellar holds water, old or new. Where it was true only of older
+water, the chronicle's register adds the cellar as it stood at dawn, as in "4 to a torn net; 3 in the
+cellar from before".
+
+A keeper who saw the water wasn't fooled. Excusing a household that hid water that night with no
+hardship is "Knowingly pardoned" if you searched its cellar that same morning, and otherwise "Fooled
+you". The two move trust alike. The chronicle's "Spared in need" and "Punished in need" go by a hardship
+alone, and not by that day's fine.
 
 ### Sending water
 
 Once a morning in the whole village, you can send 3 cups to a household whose jar is short, before or
-after its verdict. They leave the tank at once, so it must have 3. When you can't send, the desk says
-why. The jar still needs its verdict, and a pitcher stands at their door that morning.
+after its verdict. It takes 1 hour. The cups leave the tank at once, at the beans' expense, so it must
+have 3. When you can't send, the desk says why. The jar still needs its verdict, and a pitcher stands
+at their door that morning.
 
 They get the water at dusk, so it changes none of that morning's answers, findings or verdicts. A
 household is **in need** if it had a hardship that morning, thirst included, or if that day's fine
@@ -71,49 +106,73 @@ took any of its drinking water. Its cellar and trust count as they stand when yo
 | No need, trust 45 or more | Sent back | delivered | 0 | −3 |
 | No need, trust under 45 | Went to the cellar | hidden | 0 | −6 |
 
-A household that uses the water isn't thirsty next morning from that day's fine. Cups sent back join
-the nameless total that's left by the tank in the dark. Then dusk goes on with the new trust: cellars
-are brought back, trust fades, and the beans draw. Only the chronicle says which of the four it was.
-Its register has a "Water sent" column if you sent any. The two other keepers send nothing.
+A household that uses the water isn't thirsty next morning from that day's fine. Only the chronicle
+says which of the four it was.
 
-## What the owner has settled
+### Dusk and the beans
 
-1. **An accusation is right whenever the cellar holds water, old or new.** Where it was true only of
-   older water, the register adds the cellar as it stood at dawn, as in "4 to a torn net; 3 in the
-   cellar from before".
-2. **A keeper who saw the water wasn't fooled.** Excusing a household that hid water that night with
-   no need is "Knowingly pardoned" if you searched its cellar that same morning, and otherwise "Fooled
-   you". The two move trust alike. The trust charts have a key to their dots, and number the days.
-3. **"Beans need" goes by the whole season's fog,** the nights to come included. It gives that total
-   to within 14 cups, and nothing about any household.
-4. **A saved season always replays as it was played.** Only the village and the moves are saved, with
-   no version. So no change may alter what a village deals, when a move is allowed, or the cups, trust
-   and harvest that come of it. A new kind of move may be added, as the kitchen and sending water were,
-   and a season that's already saved can use it from then on.
-5. **A cellar is drawn with at most 40 flasks.** Each morning's page in the chronicle says in words
-   whose cellars held water at dawn and how many cups, even where the jar was full, or else that all
-   were empty.
-6. **A search accounts only for the cups that [can't be older](#whats-accounted-for),** even where
-   that's none of that night's theft.
-7. **The keeper's title goes by the harvest and the village's trust alone,** however they were won.
+When you end the day, any water that you sent is taken in first. Then dusk goes on with the new trust:
+households that trust you enough bring back their cellars, trust fades, and the beans draw on the tank.
+Cups that are brought back or sent back make one nameless total, which is left by the tank in the dark.
+Each cup that the beans go without costs 1% of the harvest.
+
+"Beans need" goes by the whole season's fog, the nights to come included. It gives away that total to
+within 14 cups, and nothing about any household.
+
+### The chronicle
+
+The chronicle opens when the rains come.
+
+- It gives you a title, which goes by the harvest and the village's trust alone, however they were won.
+- It shows how two other keepers would have fared. One always excuses, the other always accuses, and
+  neither sends water.
+- It draws any morning again as it really was. That page says in words whose cellars held water at dawn
+  and how many cups, even where the jar was full, or else that all were empty. A cellar is never drawn
+  with more than 40 flasks.
+- It charts each household's trust. The charts have a key to their dots, and number the days.
+- Its register of short jars can be searched by any words in a row's cells, and filtered by day,
+  household or judgment. It has a "Water sent" column if you sent any.
+
+### Saving
+
+The season is saved in the browser as you go. If a tab has missed what another one saved, your next
+move there only brings it up to date.
+
+A saved season always replays as it was played. Only the village and the moves are saved, with no
+version. So no change to the program may alter what a village deals, when a move is allowed, or the
+cups, trust and harvest that come of it. A new kind of move may be added, as the kitchen and sending
+water were, and a season that's already saved can use it from then on.
+
+### Keys, clicks and taps
+
+At dawn the keyboard's focus goes to the desk, unless it's on something else that outlasts the night,
+such as the handbook. A verdict moves it to the button that leads onward. Picking a household leaves
+it on the hillside.
+
+No move can be undone, and the page can't know what a press meant. Stet itself ignores the second half of
+a double click that lands on another control. The game holds back two more kinds of press, and no other.
+
+- A click or tap that comes within 1 second and 30 pixels of the one before plays no move if another
+  button has come to that place in the window meanwhile. Nor does a third press there within the same
+  second. A button that now plays another move, or is for another morning, counts as another button.
+  This never holds back a key.
+- A morning on which every jar is full can't be ended in its first half second, even by a key, since
+  that press may have been meant to skip the night.
 
 ## Limits
 
-- The page can't know what a press meant. A click or tap that comes within 1 second and 30 pixels of
-  the one before plays no move if another button has come to that place in the window meanwhile. Nor
-  does a third press there within the same second. A button that now plays another move, or is for
-  another morning, counts as another button. This holds back no other press, and no key.
+- Stet's pages are experimental, and this one has only been tried in Chromium.
 - The chronicle doesn't say what an accusation took, who brought a cellar back, or which hardship a
   household had if it cost no cup.
 - On a small screen, a register's link may leave its jar's story below the window.
 - The page isn't styled for forced colors.
 
-## The rules that it keeps
+## What's proved
 
-Each point under these rules is proved, for any village and any moves, unless it says otherwise. The
+Each point in this section is proved, for any village and any moves, unless it says otherwise. The
 proofs cover `Season.new` and `Season.play`, through which every move on the page goes, and the
-chronicle that's made from them. They don't cover the screen, or most of the game's amounts: see
-[What's only tested](#whats-only-tested).
+chronicle that's made from them. They don't cover the screen, or most of the game's amounts, which are
+[only tested](#whats-only-tested).
 
 **Every cup collected or sent is delivered, used, spilled or hidden.**
 
@@ -168,19 +227,18 @@ chronicle that's made from them. They don't cover the screen, or most of the gam
 - No cause is given more cups than it took that night, so older water never passes for a new theft.
 - The gauge, the net, the path and the kitchen each account for all that their cause took once they're
   inspected, and for none before.
-- A search accounts only for the cups that [can't be older](#whats-accounted-for). That may be fewer
-  than were hidden that night, or none of them.
+- A search accounts only for the cups that [can't be older](#whats-accounted-for).
 - Nothing but an inspection changes a jar's two figures that morning.
 
 **A household that hid nothing that night never lies when asked.** It may still refuse to say.
 
 **The truth stays sealed until the rains.** Besides the hours, the tank and your own moves, you learn
-only these:
+only these things:
 
-- each dawn, the sky, and each household's jar, its manner and any hardship that's talked of
-- the answer when you ask, and the one finding when you inspect
-- the total that was brought back or sent back at dusk, but not by whom
-- what the beans need, which goes by the whole season's fog
+- Each dawn you see the sky, and each household's jar, its manner and any hardship that's talked of.
+- You hear the answer when you ask, and get the one finding when you inspect.
+- You hear the total that was brought back or sent back at dusk, but not by whom.
+- You're told [what the beans need](#dusk-and-the-beans).
 
 Two seasons that agree in those look the same to you, whatever differs underneath. So a verdict, its
 payment, sending water and the cups accounted for tell you nothing more that morning. A manner goes by
@@ -213,40 +271,63 @@ their screens.
 - The day can end once no jar is waiting.
 - A move that isn't allowed changes nothing, and no move changes the weather or the luck to come.
 
-### What's only tested
-
-- **Everything on the screen:** that a button plays its own move, the words, the figures, the canvas,
-  the keyboard and a phone's layout. That includes whether the desk, the drawn jar and the note under
-  "Before" show the same cups accounted for. No real screen reader has been tried. Tests check that no
-  word is hidden from one once a season has begun, that each move's button is described by the hours
-  and the small print that it shows, and that the line of cups accounted for is marked to be read out.
-- **That a second press plays no move you didn't choose.** Tests press twice on eight screens, at three
-  sizes, with a mouse or an emulated finger.
-- **The amounts:** how much a gap, a tear or a spill takes, how long a tear lasts, the exact fine, the
-  size of each change in trust, the harvest, and the odds behind the hints about fog and wind.
-- **How people react:** which answer a household picks, and what the neighbors make of a verdict on the
-  guilty.
-- **The rest of the chronicle:** the tallies, the charts, the register's note of older water, the
-  keeper's legacy and the two other keepers.
-- **Saving,** also with two tabs at once. That a saved season replays as it always has is tested by two
-  checksums over all 9,999 villages. One dates from before the kitchen and sending water, and the other
-  has both.
-- **The game's balance:** a keeper who pays attention does better, on average, than one who always
-  excuses or always accuses.
-
 No proof says that a call returns. Arithmetic, indexes and ranges, such as a trust from 0 to 100, are
 checked at run time wherever the compiler can't prove them.
 
+## What's only tested
+
+- **Everything on the screen** is only tested: that a button plays its own move, the words, the
+  figures, the canvas, the keyboard and a phone's layout. That includes the first morning above, and
+  whether the desk, the drawn jar and the note under "Before" show the same cups accounted for.
+- **No real screen reader** has been tried. Tests check that no word is hidden from one once a season
+  has begun, that each move's button is described by the hours and the small print that it shows, and
+  that the line of cups accounted for is marked to be read out.
+- **The presses that are held back** are only tested. Tests press twice on eight screens, at three
+  sizes, with a mouse or an emulated finger. They also click and press a key just after dawn.
+- **The amounts** are only tested: how much a gap, a tear or a spill takes, how long a tear lasts, the
+  exact fine, the size of each change in trust, the harvest, and the odds behind the hints about fog
+  and wind.
+- **How people react** is only tested: which answer a household picks, and what the neighbors make of a
+  verdict on the guilty.
+- **The rest of the chronicle** is only tested: the tallies, the charts, the register's note of older
+  water, the keeper's title and the two other keepers.
+- **Saving** is only tested, also with two tabs at once. Two checksums over all 9,999 villages test that
+  a saved season replays as it always has. One dates from before the kitchen and sending water, and the
+  other has both.
+- **The game's balance** is only tested: a keeper who pays attention does better, on average, than one
+  who always excuses or always accuses.
+
 ## Where things are
 
-| In site/src | |
+Run these two before you commit a change. The tests need Chromium, and take some minutes.
+
+    stet prove --thorough
+    stet test --thorough --scripts
+
+| In site/src | What it holds |
 |-|-|
-| rules/ | The game and its claims, with no vars or views. Start at season.stet. promises.stet says what each move does, and secrecy.stet proves what stays sealed. twins.tests makes the villages for sealed.tests |
-| game.stet | The page's state: the saved diary of moves, and who is being heard |
-| presses.stet | Stops a second click or tap from playing a move that has just come under it |
-| scene/ | The canvas. picture.stet says what's to be shown, and painter.stet draws it |
-| views/ | The desk, the dialogs and the chronicle |
-| words/ | What the villagers and the chronicler say |
+| rules/ | This has the game and its claims, with no vars or views. Start at season.stet. promises.stet says what each move does, dusk_proof.stet has the steps that prove that for dusk, and secrecy.stet proves what stays sealed. |
+| app.stet | This is the page and its masthead. |
+| game.stet | This has the page's state: the saved diary of moves, who is being heard, and what the onward button does. It also holds back a press just after dawn. |
+| presses.stet | This stops a second click or tap from playing a move that has just come under it. |
+| scene/ | This is the canvas. picture.stet says what's to be shown, and painter.stet draws it. |
+| views/ | These are the desk, the dialogs and the chronicle. Start at morning.stet or ending.stet. |
+| words/ | This has what the villagers, the keeper's notes and the chronicler say. |
+
+A file's tests are beside it, in the .tests file of the same name. So saving is tested in game.tests,
+and both kinds of press that are held back in presses.tests. These have no file of their own to test:
+
+| In site/src | What it holds |
+|-|-|
+| accessibility.tests | This tests what a keyboard and a screen reader can reach on every screen. |
+| layout.tests | This tests that every screen fits its window, down to the narrowest phone. |
+| reckoning.tests | This tests the cups accounted for, wherever the page tells them. |
+| sealed.tests | This compares the screens of twin villages, which rules/twins.tests makes. |
+| helpers.tests | These helpers open a tab, and play a saved season to any morning or to the rains. |
+| rules/staging.tests | These helpers set up households and seasons by hand. |
+
+Each `spec fn`, and each plain model in a test, repeats a rule on purpose. Keep it apart from the code
+that it checks, so that one slip can't change both.
 
 The page uses Stet's look, icons, dialog, tabs, tooltips and data table. It leaves out toasts, since
 the morning's news has to stay in view while you judge, and shortcuts, since a verdict can't be
